@@ -1,0 +1,79 @@
+// What a helpline asks its callers, and which recordings it has in each language.
+
+import ./language { Key, Language }
+
+// A position in the plan's list of menus. Every call begins at menu 0.
+pub type MenuId = Size
+
+// The server's own number for a team of agents.
+pub type QueueId = Int
+
+pub type Target = menu(MenuId) | queue(QueueId)
+
+// The key has to be from '1' to '9', since the others mean the same in every menu.
+pub data Choice { key: Key, target: Target }
+
+pub data Menu {
+  choices: List<Choice>,
+  // Where a caller goes who asks for a person here, or stays silent.
+  person_queue: QueueId,
+}
+
+// Something that the helpline says, in whichever language.
+pub type Phrase =
+  // "For isiZulu, press 1." This is the only phrase that every language has to have.
+  | language_option
+  // A menu's question and its choices.
+  | question(MenuId)
+
+pub data Recording { language: Language, phrase: Phrase }
+
+pub type BadPlan =
+  | no_menus
+  // This menu has a choice whose key isn't from '1' to '9'.
+  | reserved_key(MenuId)
+  // This menu has two choices with the same key.
+  | repeated_key(MenuId)
+  // This menu has a choice that leads to a menu which doesn't exist.
+  | broken_link(MenuId)
+  // This language has no `language_option`, so its speakers couldn't find it.
+  | unannounced(Language)
+
+// Menus and recordings that have been checked.
+pub type Plan { pub readonly menus: List<Menu>, recordings: Set<Recording> }
+  claim @menus.size > 0
+  claim every menu in @menus { menu.links_within(@menus.size) }
+
+export fn Plan.new(menus: [Menu], recordings: [Recording]) -> Plan fails BadPlan {
+  if menus.is_empty() { fail :no_menus }
+  if menus.find_where(menu => menu.has_reserved_key()) is some(id) { fail :reserved_key(id) }
+  if menus.find_where(menu => menu.has_repeated_key()) is some(id) { fail :repeated_key(id) }
+  if menus.find_where(menu => not menu.links_within(menus.size)) is some(id) {
+    fail :broken_link(id)
+  }
+
+  plan = Plan { menus, recordings: Set.of(recordings) }
+  for language in Language.all {
+    if not plan.has(language, :language_option) { fail :unannounced(language) }
+  }
+
+  plan
+}
+
+pub fn Plan.has(self, language: Language, phrase: Phrase) -> Bool {
+  @recordings.has(Recording { language, phrase })
+}
+
+pub fn Menu.target_for(self, key: Key) -> Target? {
+  @choices.first_where(choice => choice.key == key)?.target
+}
+
+fn Menu.has_reserved_key(self) -> Bool { @choices.any(choice => choice.key is not '1'..='9') }
+
+fn Menu.has_repeated_key(self) -> Bool {
+  Set.of(@choices.map(choice => choice.key)).size < @choices.size
+}
+
+fn Menu.links_within(self, menu_count: Size) -> Bool {
+  @choices.all(choice => choice.target is not :menu(id) or id < menu_count)
+}
