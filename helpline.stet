@@ -1,1 +1,58 @@
-// The call flow of a helpline that answers in South Africa's eleven spoken official languages.
+// The call flow of a helpline that answers in South Africa's eleven spoken official languages. The
+// phone server reports what happens on a line, and carries out the instructions that it gets back.
+
+// A panic would end the phone server, and every call on it.
+must only panic explicitly
+
+import ./flow { Flow }
+import ./language { Key }
+import ./plan { Plan }
+import ./prompt { Sound, sounds_for }
+
+// Numbers a call's prompts, so that a late report about an earlier one can be ignored.
+pub type Turn = Size
+
+pub type Event =
+  // The server has picked up the line.
+  | answered
+  | key(Key)
+  // This prompt has played to its end.
+  | finished(Turn)
+
+// Sounds to play one after another. Report `finished` after the last.
+pub data Prompt { turn: Turn, sounds: List<Sound> }
+
+pub type Instruction =
+  | play(Prompt)
+  // Cut this prompt off.
+  | stop(Turn)
+
+// One caller's progress. It has its own copy of the plan, and shares nothing with other calls.
+pub type Call { flow: Flow, turn: Turn = 0, is_playing: Bool = false }
+
+export fn Call.new(plan: Plan) -> Call { Call { flow: Flow.new(plan) } }
+
+// Returns what the server has to do about the event, in order. That may be nothing.
+export fn Call.handle(edit self, event: Event) -> List<Instruction> {
+  has_moved = match event {
+    :answered => @flow.answer()
+    :key(key) => @flow.press(key)
+    :finished(turn) => {
+      if turn != @turn or not @is_playing { return [] }
+      @is_playing = false
+      @flow.finish_prompt()
+    }
+  }
+
+  if has_moved { @next_turn() } else { [] }
+}
+
+fn Call.next_turn(edit self) -> List<Instruction> {
+  var instructions = List<Instruction>()
+  if @is_playing { instructions.push(:stop(@turn)) }
+
+  @turn += 1
+  @is_playing = true
+  instructions.push(:play(Prompt { turn: @turn, sounds: sounds_for(@flow) }))
+  instructions
+}

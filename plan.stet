@@ -25,6 +25,8 @@ pub type Phrase =
   | language_option
   // A menu's question and its choices.
   | question(MenuId)
+  // "Please stay on the line."
+  | please_hold
 
 pub data Recording { language: Language, phrase: Phrase }
 

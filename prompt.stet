@@ -1,0 +1,35 @@
+// Chooses what a caller hears at each stage of the call.
+
+import ./flow { Flow }
+import ./language { Language }
+import ./plan { Phrase, Recording }
+
+pub type Sound =
+  // One of the plan's recordings.
+  | speech(Recording)
+  // The helpline's name and "0 for a person", which all callers hear until they choose a language.
+  | greeting
+  // A stretch of music, with no words.
+  | music
+
+pub fn sounds_for(flow: Flow) -> List<Sound> {
+  match flow.stage {
+    :ringing => []
+    :languages(:first) if flow.language is none => [Sound.greeting] + announce(Language.all)
+    :languages(:first) => announce(Language.all)
+    :languages(:second) => announce(Language.all.filter(language => language.page is :second))
+    :question => say(flow, :question(flow.menu))
+    :holding => say(flow, :please_hold) + [Sound.music]
+  }
+}
+
+// Each language is announced in itself, so that its speakers can find it.
+fn announce(languages: [Language]) -> List<Sound> {
+  languages.map(language => Sound.speech(Recording { language, phrase: :language_option }))
+}
+
+// A phrase that's missing in the caller's language is left out, and never taken from another.
+fn say(flow: Flow, phrase: Phrase) -> List<Sound> {
+  language = flow.language else return []
+  if flow.plan.has(language, phrase) { [:speech(Recording { language, phrase })] } else { [] }
+}

@@ -1,0 +1,41 @@
+// A small helpline for the tests.
+
+import ./language { Language }
+import ./plan { Choice, Menu, Phrase, Plan, Recording }
+
+pub const general = 10
+pub const grants = 11
+pub const lost_cards = 12
+pub const health = 13
+
+pub fn menus() -> List<Menu> {
+  [
+    Menu {
+      choices: [Choice { key: '1', target: :menu(1) }, Choice { key: '2', target: :queue(health) }],
+      person_queue: general,
+    },
+    Menu {
+      choices: [
+        Choice { key: '1', target: :queue(grants) },
+        Choice { key: '2', target: :queue(lost_cards) },
+        Choice { key: '9', target: :menu(0) },
+      ],
+      person_queue: grants,
+    },
+  ]
+}
+
+pub const phrases: List<Phrase> = [:language_option, :question(0), :question(1), :please_hold]
+
+// Every phrase is recorded in every language, except that isiZulu lacks these.
+pub fn plan(missing_in_zulu: [Phrase] = []) -> Plan {
+  var recordings = List<Recording>()
+  for language in Language.all {
+    for phrase in phrases {
+      if language is :zulu and missing_in_zulu.has(phrase) { continue }
+      recordings.push(Recording { language, phrase })
+    }
+  }
+
+  Plan.new(menus(), recordings) catch e { panic("the sample plan is bad: {e}") }
+}
