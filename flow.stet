@@ -8,7 +8,23 @@ pub const repeat_key: Key = '#'
 // The key that a caller chose in a menu. It's the same in every language.
 pub data Answer { menu: MenuId, key: Key }
 
-pub type Stage = ringing | languages(Page) | question | holding
+// An agent who is free. List one who has several languages or queues once for each pair of them.
+pub data Agent { id: AgentId, queue: QueueId, language: Language }
+
+// The server's own number for an agent.
+pub type AgentId = Int
+
+pub type Destination = agent(AgentId)
+
+pub data Handover {
+  to: Destination,
+  queue: QueueId,
+  // The language to speak to the caller. It's none if they never chose one.
+  language: Language?,
+  answers: List<Answer>,
+}
+
+pub type Stage = ringing | languages(Page) | question | holding | transferred(Handover)
 
 pub type Flow {
   pub readonly plan: Plan,
@@ -19,6 +35,8 @@ pub type Flow {
   pub readonly answers: List<Answer> = [],
   // This is none until the caller is done with the menus.
   pub readonly queue: QueueId? = none,
+  // The server's latest report.
+  pub readonly free_agents: List<Agent> = [],
 }
   claim @menu < @plan.menus.size
 
@@ -34,12 +52,30 @@ pub fn Flow.answer(edit self) -> Bool {
 }
 
 pub fn Flow.press(edit self, key: Key) -> Bool {
-  if @stage is :ringing { return false }
+  if @stage is :ringing | :transferred(_) { return false }
   if not @choose(key) { @ask_again() }
   true
 }
 
 pub fn Flow.finish_prompt(edit self) -> Bool { @stage is :holding }
+
+pub fn Flow.report_agents(edit self, agents: [Agent]) -> Bool {
+  @free_agents = agents
+  @is_waiting() and @transfer_to_agent()
+}
+
+pub fn Flow.fail_transfer(edit self) -> Bool {
+  :transferred(handover) = @stage else return false
+  match handover.to {
+    :agent(id) => @free_agents.retain(agent => agent.id != id)
+  }
+
+  @seek_agent()
+  true
+}
+
+// Whether the caller should be given an agent as soon as there's one.
+pub fn Flow.is_waiting(self) -> Bool { @stage is :holding }
 
 // Does what the key stands for. Returns false, and changes nothing, if it stands for nothing here.
 fn Flow.choose(edit self, key: Key) -> Bool {
@@ -51,7 +87,7 @@ fn Flow.choose(edit self, key: Key) -> Bool {
   match @stage {
     :languages(page) => @choose_language(page, key)
     :question => @choose_answer(key)
-    :ringing | :holding => false
+    :ringing | :holding | :transferred(_) => false
   }
 }
 
@@ -94,5 +130,29 @@ fn Flow.enter_menu(edit self, menu: MenuId) {
 
 fn Flow.enter_queue(edit self, queue: QueueId) {
   @queue = queue
-  @stage = :holding
+  @seek_agent()
+}
+
+fn Flow.seek_agent(edit self) {
+  if not @transfer_to_agent() { @stage = :holding }
+}
+
+// Returns false if no suitable agent is free.
+fn Flow.transfer_to_agent(edit self) -> Bool {
+  agent = @free_agent(@language) else return false
+  @stage = :transferred(Handover {
+    to: :agent(agent.id),
+    queue: agent.queue,
+    language: @language,
+    answers: @answers,
+  })
+
+  true
+}
+
+// Finds the first agent in the caller's queue who speaks the language. With none, any will do.
+fn Flow.free_agent(self, language: Language?) -> Agent? {
+  @free_agents.first_where(agent => {
+    @queue == agent.queue and (language is none or language == agent.language)
+  })
 }

@@ -4,12 +4,13 @@
 // A panic would end the phone server, and every call on it.
 must only panic explicitly
 
-import ./flow { Flow }
+import ./flow { Agent, Flow, Handover }
 import ./language { Key }
-import ./plan { Plan }
+import ./plan { Plan, QueueId }
 import ./prompt { Sound, sounds_for }
 
-// Numbers a call's prompts, so that a late report about an earlier one can be ignored.
+// Numbers a call's prompts and transfers, so that a late report about an earlier one can be
+// ignored.
 pub type Turn = Size
 
 pub type Event =
@@ -18,14 +19,23 @@ pub type Event =
   | key(Key)
   // This prompt has played to its end.
   | finished(Turn)
+  // All the agents who are free now, with those to try first at the front. Report this when a call
+  // begins, and whenever it changes, starting with the caller who has waited longest.
+  | agents(List<Agent>)
+  // This transfer couldn't be made, and the caller is still on the line.
+  | transfer_failed(Turn)
 
 // Sounds to play one after another. Report `finished` after the last.
 pub data Prompt { turn: Turn, sounds: List<Sound> }
+
+// The call is over for the library, unless you report `transfer_failed`.
+pub data Transfer { turn: Turn, handover: Handover }
 
 pub type Instruction =
   | play(Prompt)
   // Cut this prompt off.
   | stop(Turn)
+  | transfer(Transfer)
 
 // One caller's progress. It has its own copy of the plan, and shares nothing with other calls.
 pub type Call { flow: Flow, turn: Turn = 0, is_playing: Bool = false }
@@ -42,9 +52,17 @@ export fn Call.handle(edit self, event: Event) -> List<Instruction> {
       @is_playing = false
       @flow.finish_prompt()
     }
+    :agents(agents) => @flow.report_agents(agents)
+    :transfer_failed(turn) => turn == @turn and @flow.fail_transfer()
   }
 
   if has_moved { @next_turn() } else { [] }
+}
+
+// Returns the queue that the caller is in, from when they finish the menus until they're
+// transferred.
+export fn Call.queue(self) -> QueueId? {
+  if @flow.stage is :transferred(_) { none } else { @flow.queue }
 }
 
 fn Call.next_turn(edit self) -> List<Instruction> {
@@ -52,7 +70,14 @@ fn Call.next_turn(edit self) -> List<Instruction> {
   if @is_playing { instructions.push(:stop(@turn)) }
 
   @turn += 1
-  @is_playing = true
-  instructions.push(:play(Prompt { turn: @turn, sounds: sounds_for(@flow) }))
+  @is_playing = @flow.stage is not :transferred(_)
+  instructions.push(
+    if @flow.stage is :transferred(handover) {
+      :transfer(Transfer { turn: @turn, handover })
+    } else {
+      :play(Prompt { turn: @turn, sounds: sounds_for(@flow) })
+    }
+  )
+
   instructions
 }

@@ -1,6 +1,7 @@
 import ./flow { Answer }
+import ./language { Language }
 import ./plan { Phrase }
-import ./sample { health }
+import ./sample { grants, health, lost_cards }
 
 fn describe_sound(sound: Sound) -> Text {
   match sound {
@@ -10,10 +11,17 @@ fn describe_sound(sound: Sound) -> Text {
   }
 }
 
+fn describe_handover(handover: Handover) -> Text {
+  language = handover.language?.name else "any language"
+  answers = handover.answers.map(answer => "{answer.menu}:{Char(answer.key)}")
+  "{handover.to} of {handover.queue} in {language} [{answers.join(" ")}]"
+}
+
 fn describe(instructions: [Instruction]) -> Text {
   lines = instructions.map(instruction => match instruction {
     :play(prompt) => prompt.sounds.map(describe_sound).join(" ")
     :stop(_) => "stop"
+    :transfer(transfer) => describe_handover(transfer.handover)
   })
 
   lines.join("; ")
@@ -21,6 +29,15 @@ fn describe(instructions: [Instruction]) -> Text {
 
 fn Call.report(edit self, event: Event) -> Text { describe(@handle(event)) }
 fn Call.finish(edit self) -> Text { @report(:finished(@turn)) }
+
+fn Call.fail_transfer(edit self) -> Text { @report(:transfer_failed(@turn)) }
+
+// Reports these agents as free, and numbers them from 1.
+fn Call.staff(edit self, agents: [(QueueId, Language)]) -> Text {
+  @report(:agents(List.filled_by(agents.size, at => {
+    Agent { id: at + 1, queue: agents[at].0, language: agents[at].1 }
+  })))
+}
 
 // Presses the keys, and describes the answer to the last.
 fn Call.dial(edit self, keys: Str) -> Text {
@@ -45,7 +62,7 @@ test "a caller chooses a language, answers the menus and holds" {
   expect call.finish() == ""
   expect call.dial("2") == "xhosa.please_hold music"
   expect call.finish() == "xhosa.please_hold music"
-  expect call.flow.queue == health
+  expect call.queue() == health
 }
 
 test "a key cuts off the prompt that's playing" {
@@ -78,4 +95,39 @@ test "a late or repeated report changes nothing" {
   expect call.report(:finished(call.turn - 1)) == ""
   expect call.report(:answered) == ""
   expect call.is_playing
+}
+
+test "the first free agent of the right queue and language gets the caller and the answers" {
+  var call = answered()
+  agents: List<(QueueId, Language)> = [
+    (grants, :zulu),
+    (lost_cards, :english),
+    (lost_cards, :zulu),
+    (lost_cards, :zulu),
+  ]
+  expect call.staff(agents) == ""
+  expect call.dial("112") == "stop; agent(3) of 12 in zulu [0:1 1:2]"
+  expect call.queue() is none
+}
+
+test "a caller on hold is transferred once, when a suitable agent comes free" {
+  var call = answered()
+  _ = call.staff([(health, :zulu)])
+  _ = call.staff([])
+  _ = call.dial("12")
+  expect call.staff([(health, :english), (grants, :zulu)]) == ""
+  expect call.staff([(health, :zulu)]) == "stop; agent(1) of 13 in zulu [0:2]"
+  expect call.staff([(health, :zulu)]) == ""
+  expect call.dial("#") == "" and call.finish() == ""
+}
+
+test "after a failed transfer the next agent is tried, and then the caller waits" {
+  var call = answered()
+  _ = call.staff([(health, :zulu), (health, :zulu)])
+  _ = call.dial("12")
+  expect call.fail_transfer() == "agent(2) of 13 in zulu [0:2]"
+  expect call.report(:transfer_failed(call.turn - 1)) == ""
+  expect call.fail_transfer() == "zulu.please_hold music"
+  expect call.fail_transfer() == ""
+  expect call.queue() == health
 }

@@ -14,7 +14,7 @@ pub type Sound =
 
 pub fn sounds_for(flow: Flow) -> List<Sound> {
   match flow.stage {
-    :ringing => []
+    :ringing | :transferred(_) => []
     :languages(:first) if flow.language is none => [Sound.greeting] + announce(Language.all)
     :languages(:first) => announce(Language.all)
     :languages(:second) => announce(Language.all.filter(language => language.page is :second))
