@@ -3,6 +3,7 @@
 import ./language { Key, Language, Page, language_for, second_page_key }
 import ./plan { MenuId, Plan, QueueId, Target }
 
+pub const person_key: Key = '0'
 pub const repeat_key: Key = '#'
 
 // The key that a caller chose in a menu. It's the same in every language.
@@ -37,6 +38,8 @@ pub type Flow {
   pub readonly queue: QueueId? = none,
   // The server's latest report.
   pub readonly free_agents: List<Agent> = [],
+  // Whether there has been a silence since the caller's last key.
+  pub readonly was_silent: Bool = false,
 }
   claim @menu < @plan.menus.size
 
@@ -53,11 +56,19 @@ pub fn Flow.answer(edit self) -> Bool {
 
 pub fn Flow.press(edit self, key: Key) -> Bool {
   if @stage is :ringing | :transferred(_) { return false }
+  @was_silent = false
   if not @choose(key) { @ask_again() }
   true
 }
 
 pub fn Flow.finish_prompt(edit self) -> Bool { @stage is :holding }
+
+pub fn Flow.hear_silence(edit self) -> Bool {
+  if not @expects_key() { return false }
+  if @was_silent { @ask_for_person() } else { @ask_again() }
+  @was_silent = true
+  true
+}
 
 pub fn Flow.report_agents(edit self, agents: [Agent]) -> Bool {
   @free_agents = agents
@@ -74,16 +85,24 @@ pub fn Flow.fail_transfer(edit self) -> Bool {
   true
 }
 
+// Whether the caller has been asked something, so that silence counts.
+pub fn Flow.expects_key(self) -> Bool { @stage is :languages(_) | :question }
+
 // Whether the caller should be given an agent as soon as there's one.
 pub fn Flow.is_waiting(self) -> Bool { @stage is :holding }
 
 // Does what the key stands for. Returns false, and changes nothing, if it stands for nothing here.
 fn Flow.choose(edit self, key: Key) -> Bool {
-  if key == repeat_key {
-    @ask_again()
-    return true
+  match key {
+    flow.person_key => @ask_for_person()
+    flow.repeat_key => @ask_again()
+    else => return @choose_option(key)
   }
 
+  true
+}
+
+fn Flow.choose_option(edit self, key: Key) -> Bool {
   match @stage {
     :languages(page) => @choose_language(page, key)
     :question => @choose_answer(key)
@@ -120,6 +139,8 @@ fn Flow.choose_answer(edit self, key: Key) -> Bool {
 fn Flow.ask_again(edit self) {
   if @stage is :languages(_) { @stage = :languages(:first) }
 }
+
+fn Flow.ask_for_person(edit self) { @enter_queue(@queue else @plan.menus[@menu].person_queue) }
 
 fn Flow.enter_menu(edit self, menu: MenuId) {
   proved require menu < @plan.menus.size

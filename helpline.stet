@@ -19,6 +19,8 @@ pub type Event =
   | key(Key)
   // This prompt has played to its end.
   | finished(Turn)
+  // The silence timer of this prompt has run out.
+  | silence(Turn)
   // All the agents who are free now, with those to try first at the front. Report this when a call
   // begins, and whenever it changes, starting with the caller who has waited longest.
   | agents(List<Agent>)
@@ -26,7 +28,12 @@ pub type Event =
   | transfer_failed(Turn)
 
 // Sounds to play one after another. Report `finished` after the last.
-pub data Prompt { turn: Turn, sounds: List<Sound> }
+pub data Prompt {
+  turn: Turn,
+  sounds: List<Sound>,
+  // If this is true, start the silence timer when the prompt has finished.
+  expects_key: Bool,
+}
 
 // The call is over for the library, unless you report `transfer_failed`.
 pub data Transfer { turn: Turn, handover: Handover }
@@ -52,6 +59,7 @@ export fn Call.handle(edit self, event: Event) -> List<Instruction> {
       @is_playing = false
       @flow.finish_prompt()
     }
+    :silence(turn) => turn == @turn and @flow.hear_silence()
     :agents(agents) => @flow.report_agents(agents)
     :transfer_failed(turn) => turn == @turn and @flow.fail_transfer()
   }
@@ -75,7 +83,7 @@ fn Call.next_turn(edit self) -> List<Instruction> {
     if @flow.stage is :transferred(handover) {
       :transfer(Transfer { turn: @turn, handover })
     } else {
-      :play(Prompt { turn: @turn, sounds: sounds_for(@flow) })
+      :play(Prompt { turn: @turn, sounds: sounds_for(@flow), expects_key: @flow.expects_key() })
     }
   )
 

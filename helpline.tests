@@ -1,7 +1,7 @@
 import ./flow { Answer }
 import ./language { Language }
 import ./plan { Phrase }
-import ./sample { grants, health, lost_cards }
+import ./sample { general, grants, health, lost_cards }
 
 fn describe_sound(sound: Sound) -> Text {
   match sound {
@@ -29,6 +29,12 @@ fn describe(instructions: [Instruction]) -> Text {
 
 fn Call.report(edit self, event: Event) -> Text { describe(@handle(event)) }
 fn Call.finish(edit self) -> Text { @report(:finished(@turn)) }
+
+// Lets the prompt finish, and its silence timer run out.
+fn Call.stay_silent(edit self) -> Text {
+  expect @finish() == ""
+  @report(:silence(@turn))
+}
 
 fn Call.fail_transfer(edit self) -> Text { @report(:transfer_failed(@turn)) }
 
@@ -58,7 +64,7 @@ test "a caller chooses a language, answers the menus and holds" {
   var call = Call.new(sample.plan())
   expect call.report(:answered) == "greeting {all_languages}"
   expect call.finish() == ""
-  expect call.dial("2") == "xhosa.question(0)"
+  expect call.dial("2") == "xhosa.question(0) xhosa.menu_help"
   expect call.finish() == ""
   expect call.dial("2") == "xhosa.please_hold music"
   expect call.finish() == "xhosa.please_hold music"
@@ -73,18 +79,18 @@ test "a key cuts off the prompt that's playing" {
 test "the last three languages take 9 first, and a second 9 does no harm" {
   var call = answered()
   expect call.dial(each("9", "99")) == "stop; swati venda ndebele"
-  expect call.dial("2") == "stop; venda.question(0)"
+  expect call.dial("2") == "stop; venda.question(0) venda.menu_help"
 }
 
 test "# repeats the menu" {
   var call = answered()
   expect call.dial("9#") == "stop; greeting {all_languages}"
-  expect call.dial("11#") == "stop; zulu.question(1)"
+  expect call.dial("11#") == "stop; zulu.question(1) zulu.menu_help"
 }
 
 test "going back to a menu withdraws the answers from there on" {
   var call = answered()
-  expect call.dial("119") == "stop; zulu.question(0)"
+  expect call.dial("119") == "stop; zulu.question(0) zulu.menu_help"
   _ = call.dial("2")
   expect call.flow.answers == [Answer { menu: 0, key: '2' }]
 }
@@ -130,4 +136,54 @@ test "after a failed transfer the next agent is tried, and then the caller waits
   expect call.fail_transfer() == "zulu.please_hold music"
   expect call.fail_transfer() == ""
   expect call.queue() == health
+}
+
+test "0 leads to the person of whichever menu the caller is in" {
+  var call = answered()
+  _ = call.staff([(general, :english), (general, :zulu), (grants, :zulu)])
+  (keys, expected) = each(
+    ("0", "agent(1) of 10 in any language []"),
+    ("90", "agent(1) of 10 in any language []"),
+    ("10", "agent(2) of 10 in zulu []"),
+    ("110", "agent(3) of 11 in zulu [0:1]"),
+  )
+
+  expect call.dial(keys) == "stop; {expected}"
+}
+
+test "0 on hold keeps the queue that the caller chose" {
+  var call = answered()
+  expect call.dial("120") == "stop; zulu.please_hold music"
+  expect call.queue() == health
+}
+
+test "one silence repeats the menu, and a second leads to a person" {
+  var call = answered()
+  _ = call.staff([(general, :zulu)])
+  _ = call.dial("1")
+  expect call.stay_silent() == "zulu.question(0) zulu.menu_help"
+  expect call.stay_silent() == "agent(1) of 10 in zulu []"
+}
+
+test "a caller who never presses a key reaches a person" {
+  var call = answered()
+  expect call.stay_silent() == "greeting {all_languages}"
+  expect call.stay_silent() == "music"
+  expect call.staff([(general, :sotho)]) == "stop; agent(1) of 10 in any language []"
+}
+
+test "a key starts the count of silences again, and makes the old timer stale" {
+  var call = answered()
+  _ = call.stay_silent()
+  timer = call.turn
+  _ = call.dial("1")
+  expect call.report(:silence(timer)) == ""
+  expect call.stay_silent() == "zulu.question(0) zulu.menu_help"
+}
+
+test "the silence timer is asked for in a menu, and not on hold" {
+  var call = answered()
+  expect call.handle(:key('1')) is [_, :play(Prompt { expects_key: true, .. })]
+  expect call.handle(:key('0')) is [_, :play(Prompt { expects_key: false, .. })]
+  expect call.report(:silence(call.turn)) == ""
 }

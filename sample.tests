@@ -25,7 +25,13 @@ pub fn menus() -> List<Menu> {
   ]
 }
 
-pub const phrases: List<Phrase> = [:language_option, :question(0), :question(1), :please_hold]
+pub const phrases: List<Phrase> = [
+  :language_option,
+  :question(0),
+  :question(1),
+  :menu_help,
+  :please_hold,
+]
 
 // Every phrase is recorded in every language, except that isiZulu lacks these.
 pub fn plan(missing_in_zulu: [Phrase] = []) -> Plan {
