@@ -4,6 +4,7 @@ import ./language { Key, Language, Page, language_for, second_page_key }
 import ./plan { MenuId, Plan, QueueId, Target }
 
 pub const person_key: Key = '0'
+pub const language_key: Key = '*'
 pub const repeat_key: Key = '#'
 
 // The key that a caller chose in a menu. It's the same in every language.
@@ -95,6 +96,7 @@ pub fn Flow.is_waiting(self) -> Bool { @stage is :holding }
 fn Flow.choose(edit self, key: Key) -> Bool {
   match key {
     flow.person_key => @ask_for_person()
+    flow.language_key => @stage = :languages(:first)
     flow.repeat_key => @ask_again()
     else => return @choose_option(key)
   }
@@ -117,7 +119,7 @@ fn Flow.choose_language(edit self, page: Page, key: Key) -> Bool {
   }
 
   @language = language_for(page, key) else return false
-  @enter_menu(@menu)
+  if @queue is none { @enter_menu(@menu) } else { @seek_agent() }
   true
 }
 

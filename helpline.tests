@@ -187,3 +187,27 @@ test "the silence timer is asked for in a menu, and not on hold" {
   expect call.handle(:key('0')) is [_, :play(Prompt { expects_key: false, .. })]
   expect call.report(:silence(call.turn)) == ""
 }
+
+test "a change of language returns to the same menu, and keeps the answers" {
+  var call = answered()
+  _ = call.staff([(lost_cards, :zulu), (lost_cards, :venda)])
+  expect call.dial("11*") == "stop; {all_languages}"
+  expect call.dial("92") == "stop; venda.question(1) venda.menu_help"
+  expect call.dial("2") == "stop; agent(2) of 12 in venda [0:1 1:2]"
+}
+
+test "a caller on hold can change language, and isn't transferred until they have" {
+  var call = answered()
+  _ = call.dial("12*")
+  expect call.staff([(health, :zulu), (health, :english)]) == ""
+  expect call.queue() == health
+  expect call.dial("4") == "stop; agent(2) of 13 in english [0:2]"
+}
+
+test "silence in the list of languages keeps the one that the caller had" {
+  var call = answered()
+  _ = call.staff([(grants, :english), (grants, :zulu)])
+  _ = call.dial("11*")
+  _ = call.stay_silent()
+  expect call.stay_silent() == "agent(2) of 11 in zulu [0:1]"
+}

@@ -25,7 +25,7 @@ pub type Phrase =
   | language_option
   // A menu's question and its choices.
   | question(MenuId)
-  // "For a person, press 0. To hear that again, press hash."
+  // "For a person, press 0. For another language, press star. To hear that again, press hash."
   | menu_help
   // "Please stay on the line."
   | please_hold
