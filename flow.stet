@@ -1,7 +1,7 @@
 // Where one caller is in the call, and where each key takes them.
 
 import ./language { Key, Language, Page, language_for, second_page_key }
-import ./plan { MenuId, Plan, QueueId, Target }
+import ./plan { MenuId, Phrase, Plan, QueueId, Target }
 
 pub const person_key: Key = '0'
 pub const language_key: Key = '*'
@@ -26,7 +26,14 @@ pub data Handover {
   answers: List<Answer>,
 }
 
-pub type Stage = ringing | languages(Page) | question | holding | transferred(Handover)
+pub type Stage =
+  | ringing
+  | languages(Page)
+  | question
+  // The menu isn't recorded in the caller's language, so they're offered a person or another one.
+  | not_recorded
+  | holding
+  | transferred(Handover)
 
 pub type Flow {
   pub readonly plan: Plan,
@@ -87,10 +94,15 @@ pub fn Flow.fail_transfer(edit self) -> Bool {
 }
 
 // Whether the caller has been asked something, so that silence counts.
-pub fn Flow.expects_key(self) -> Bool { @stage is :languages(_) | :question }
+pub fn Flow.expects_key(self) -> Bool { @stage is :languages(_) | :question | :not_recorded }
 
 // Whether the caller should be given an agent as soon as there's one.
 pub fn Flow.is_waiting(self) -> Bool { @stage is :holding }
+
+// Whether the phrase is recorded in the caller's language.
+pub fn Flow.can_say(self, phrase: Phrase) -> Bool {
+  @language is some(language) and @plan.has(language, phrase)
+}
 
 // Does what the key stands for. Returns false, and changes nothing, if it stands for nothing here.
 fn Flow.choose(edit self, key: Key) -> Bool {
@@ -108,7 +120,7 @@ fn Flow.choose_option(edit self, key: Key) -> Bool {
   match @stage {
     :languages(page) => @choose_language(page, key)
     :question => @choose_answer(key)
-    :ringing | :holding | :transferred(_) => false
+    :ringing | :not_recorded | :holding | :transferred(_) => false
   }
 }
 
@@ -148,7 +160,13 @@ fn Flow.enter_menu(edit self, menu: MenuId) {
   proved require menu < @plan.menus.size
 
   @menu = menu
-  @stage = :question
+  if @can_say(:question(menu)) {
+    @stage = :question
+  } else if @can_say(:not_recorded) {
+    @stage = :not_recorded
+  } else {
+    @ask_for_person()
+  }
 }
 
 fn Flow.enter_queue(edit self, queue: QueueId) {

@@ -211,3 +211,28 @@ test "silence in the list of languages keeps the one that the caller had" {
   _ = call.stay_silent()
   expect call.stay_silent() == "agent(2) of 11 in zulu [0:1]"
 }
+
+test "a menu that isn't recorded is left to the caller, who may hear it in another language" {
+  var call = answered([:question(1)])
+  expect call.dial("11") == "stop; zulu.not_recorded"
+  expect call.dial("*2") == "stop; xhosa.question(1) xhosa.menu_help"
+  expect call.flow.answers == [Answer { menu: 0, key: '1' }]
+}
+
+test "or may have a person in their own" {
+  var call = answered([:question(1)])
+  _ = call.staff([(grants, :english), (grants, :zulu)])
+  expect call.dial("110") == "stop; agent(2) of 11 in zulu [0:1]"
+}
+
+test "a language with nothing but its name goes straight to a person" {
+  var call = answered(sample.phrases[1..])
+  _ = call.staff([(general, :english)])
+  expect call.dial("1") == "stop; music"
+  expect call.staff([(general, :zulu)]) == "stop; agent(1) of 10 in zulu []"
+}
+
+test "a menu is still asked if only its help is missing" {
+  var call = answered([:menu_help])
+  expect call.dial("1") == "stop; zulu.question(0)"
+}

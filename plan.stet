@@ -27,6 +27,9 @@ pub type Phrase =
   | question(MenuId)
   // "For a person, press 0. For another language, press star. To hear that again, press hash."
   | menu_help
+  // "The next question isn't available in isiZulu. For a person, press 0. For another language,
+  // press star."
+  | not_recorded
   // "Please stay on the line."
   | please_hold
 

@@ -19,6 +19,7 @@ pub fn sounds_for(flow: Flow) -> List<Sound> {
     :languages(:first) => announce(Language.all)
     :languages(:second) => announce(Language.all.filter(language => language.page is :second))
     :question => say(flow, :question(flow.menu)) + say(flow, :menu_help)
+    :not_recorded => say(flow, :not_recorded)
     :holding => say(flow, :please_hold) + [Sound.music]
   }
 }

@@ -30,6 +30,7 @@ pub const phrases: List<Phrase> = [
   :question(0),
   :question(1),
   :menu_help,
+  :not_recorded,
   :please_hold,
 ]
 
