@@ -1,7 +1,7 @@
 // Where one caller is in the call, and where each key takes them.
 
 import ./language { Key, Language, Page, language_for, second_page_key }
-import ./plan { MenuId, Phrase, Plan, QueueId, Target }
+import ./plan { MenuId, Phrase, Plan, QueueId, Recording }
 
 pub const person_key: Key = '0'
 pub const language_key: Key = '*'
@@ -29,6 +29,8 @@ pub data Handover {
 pub type Stage =
   | ringing
   | languages(Page)
+  // This plays to its end, and keys are held until then.
+  | notice
   | question
   // The menu isn't recorded in the caller's language, so they're offered a person or another one.
   | not_recorded
@@ -48,6 +50,9 @@ pub type Flow {
   pub readonly free_agents: List<Agent> = [],
   // Whether there has been a silence since the caller's last key.
   pub readonly was_silent: Bool = false,
+  // Keys that were pressed ahead and are still to be used, oldest first.
+  pub readonly held_keys: List<Key> = [],
+  heard_notices: Set<Recording> = Set(),
 }
   claim @menu < @plan.menus.size
 
@@ -59,17 +64,25 @@ pub fn Flow.new(plan: Plan) -> Flow { Flow { plan } }
 pub fn Flow.answer(edit self) -> Bool {
   if @stage is not :ringing { return false }
   @stage = :languages(:first)
+  _ = @use_held_keys()
   true
 }
 
 pub fn Flow.press(edit self, key: Key) -> Bool {
-  if @stage is :ringing | :transferred(_) { return false }
-  @was_silent = false
-  if not @choose(key) { @ask_again() }
-  true
+  @held_keys.push(key)
+  @use_held_keys()
 }
 
-pub fn Flow.finish_prompt(edit self) -> Bool { @stage is :holding }
+pub fn Flow.finish_prompt(edit self) -> Bool {
+  if @stage is :notice and @language is some(language) {
+    @heard_notices.add(Recording { language, phrase: :notice(@menu) })
+    @enter_menu(@menu)
+    _ = @use_held_keys()
+    return true
+  }
+
+  @stage is :holding
+}
 
 pub fn Flow.hear_silence(edit self) -> Bool {
   if not @expects_key() { return false }
@@ -104,6 +117,25 @@ pub fn Flow.can_say(self, phrase: Phrase) -> Bool {
   @language is some(language) and @plan.has(language, phrase)
 }
 
+fn Flow.takes_keys(self) -> Bool { @stage is not :ringing | :notice | :transferred(_) }
+
+// Uses keys until they run out or have to wait. Returns whether it used any.
+fn Flow.use_held_keys(edit self) -> Bool {
+  var used = 0
+  while used < @held_keys.size and @takes_keys() {
+    @use_key(@held_keys[used])
+    used += 1
+  }
+
+  if @stage is :transferred(_) { @held_keys.clear() } else { @held_keys.remove_range(0, used) }
+  used > 0
+}
+
+fn Flow.use_key(edit self, key: Key) {
+  @was_silent = false
+  if not @choose(key) { @ask_again() }
+}
+
 // Does what the key stands for. Returns false, and changes nothing, if it stands for nothing here.
 fn Flow.choose(edit self, key: Key) -> Bool {
   match key {
@@ -120,7 +152,7 @@ fn Flow.choose_option(edit self, key: Key) -> Bool {
   match @stage {
     :languages(page) => @choose_language(page, key)
     :question => @choose_answer(key)
-    :ringing | :not_recorded | :holding | :transferred(_) => false
+    :ringing | :notice | :not_recorded | :holding | :transferred(_) => false
   }
 }
 
@@ -160,13 +192,21 @@ fn Flow.enter_menu(edit self, menu: MenuId) {
   proved require menu < @plan.menus.size
 
   @menu = menu
-  if @can_say(:question(menu)) {
+  owes_notice = @plan.menus[menu].has_notice and not @has_heard_notice()
+  if owes_notice and @can_say(:notice(menu)) {
+    @stage = :notice
+  } else if not owes_notice and @can_say(:question(menu)) {
     @stage = :question
   } else if @can_say(:not_recorded) {
     @stage = :not_recorded
   } else {
     @ask_for_person()
   }
+}
+
+fn Flow.has_heard_notice(self) -> Bool {
+  language = @language else return false
+  @heard_notices.has(Recording { language, phrase: :notice(@menu) })
 }
 
 fn Flow.enter_queue(edit self, queue: QueueId) {

@@ -52,8 +52,8 @@ fn Call.dial(edit self, keys: Str) -> Text {
   last
 }
 
-fn answered(missing_in_zulu: [Phrase] = []) -> Call {
-  var call = Call.new(sample.plan(missing_in_zulu))
+fn answered(missing_in_zulu: [Phrase] = [], has_notices: Bool = false) -> Call {
+  var call = Call.new(sample.plan(missing_in_zulu, has_notices))
   _ = call.handle(:answered)
   call
 }
@@ -235,4 +235,50 @@ test "a language with nothing but its name goes straight to a person" {
 test "a menu is still asked if only its help is missing" {
   var call = answered([:menu_help])
   expect call.dial("1") == "stop; zulu.question(0)"
+}
+
+test "keys pressed before the line is picked up skip their menus" {
+  var call = Call.new(sample.plan())
+  expect call.dial("41") == ""
+  expect call.report(:answered) == "english.question(1) english.menu_help"
+}
+
+test "keys wait for each notice, and are then used once and in order" {
+  var call = answered(has_notices: true)
+  _ = call.staff([(grants, :zulu), (lost_cards, :zulu)])
+  expect call.dial("1") == "stop; zulu.notice(0)"
+  expect call.dial("12") == ""
+  expect call.report(:silence(call.turn)) == ""
+  expect call.finish() == "zulu.notice(1)"
+  expect call.report(:finished(call.turn - 1)) == ""
+  expect call.finish() == "agent(2) of 12 in zulu [0:1 1:2]"
+}
+
+test "a notice is heard once in each language" {
+  var call = answered(has_notices: true)
+  _ = call.dial("1")
+  _ = call.finish()
+  expect call.dial("*1") == "stop; zulu.question(0) zulu.menu_help"
+  expect call.dial("*2") == "stop; xhosa.notice(0)"
+}
+
+test "a question isn't asked without its notice" {
+  var call = answered([:notice(0)], has_notices: true)
+  expect call.dial("1") == "stop; zulu.not_recorded"
+}
+
+test "a notice is played even if its question is missing" {
+  var call = answered([:question(0)], has_notices: true)
+  expect call.dial("1") == "stop; zulu.notice(0)"
+  expect call.finish() == "zulu.not_recorded"
+}
+
+test "keys that are left at a transfer don't come back if it fails" {
+  var call = Call.new(sample.plan())
+  _ = call.staff([(health, :zulu)])
+  _ = call.dial("12*")
+  expect call.report(:answered) == "agent(1) of 13 in zulu [0:2]"
+  _ = call.dial("4")
+  _ = call.fail_transfer()
+  expect call.flow.held_keys.is_empty() and call.flow.language == Language.zulu
 }

@@ -17,12 +17,16 @@ pub data Menu {
   choices: List<Choice>,
   // Where a caller goes who asks for a person here, or stays silent.
   person_queue: QueueId,
+  // If this is true, the question is only asked in a language that also has the menu's notice.
+  has_notice: Bool = false,
 }
 
 // Something that the helpline says, in whichever language.
 pub type Phrase =
   // "For isiZulu, press 1." This is the only phrase that every language has to have.
   | language_option
+  // What a caller has to hear in full before a menu, such as "In an emergency, dial 112."
+  | notice(MenuId)
   // A menu's question and its choices.
   | question(MenuId)
   // "For a person, press 0. For another language, press star. To hear that again, press hash."

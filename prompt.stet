@@ -18,6 +18,7 @@ pub fn sounds_for(flow: Flow) -> List<Sound> {
     :languages(:first) if flow.language is none => [Sound.greeting] + announce(Language.all)
     :languages(:first) => announce(Language.all)
     :languages(:second) => announce(Language.all.filter(language => language.page is :second))
+    :notice => say(flow, :notice(flow.menu))
     :question => say(flow, :question(flow.menu)) + say(flow, :menu_help)
     :not_recorded => say(flow, :not_recorded)
     :holding => say(flow, :please_hold) + [Sound.music]

@@ -8,11 +8,12 @@ pub const grants = 11
 pub const lost_cards = 12
 pub const health = 13
 
-pub fn menus() -> List<Menu> {
+pub fn menus(has_notices: Bool) -> List<Menu> {
   [
     Menu {
       choices: [Choice { key: '1', target: :menu(1) }, Choice { key: '2', target: :queue(health) }],
       person_queue: general,
+      has_notice: has_notices,
     },
     Menu {
       choices: [
@@ -21,12 +22,15 @@ pub fn menus() -> List<Menu> {
         Choice { key: '9', target: :menu(0) },
       ],
       person_queue: grants,
+      has_notice: has_notices,
     },
   ]
 }
 
 pub const phrases: List<Phrase> = [
   :language_option,
+  :notice(0),
+  :notice(1),
   :question(0),
   :question(1),
   :menu_help,
@@ -35,7 +39,7 @@ pub const phrases: List<Phrase> = [
 ]
 
 // Every phrase is recorded in every language, except that isiZulu lacks these.
-pub fn plan(missing_in_zulu: [Phrase] = []) -> Plan {
+pub fn plan(missing_in_zulu: [Phrase] = [], has_notices: Bool = false) -> Plan {
   var recordings = List<Recording>()
   for language in Language.all {
     for phrase in phrases {
@@ -44,5 +48,5 @@ pub fn plan(missing_in_zulu: [Phrase] = []) -> Plan {
     }
   }
 
-  Plan.new(menus(), recordings) catch e { panic("the sample plan is bad: {e}") }
+  Plan.new(menus(has_notices), recordings) catch e { panic("the sample plan is bad: {e}") }
 }
