@@ -50,6 +50,8 @@ pub type Flow {
   pub readonly free_agents: List<Agent> = [],
   // Whether there has been a silence since the caller's last key.
   pub readonly was_silent: Bool = false,
+  // Whether the caller is being told that their last key was invalid.
+  pub readonly is_apologizing: Bool = false,
   // Keys that were pressed ahead and are still to be used, oldest first.
   pub readonly held_keys: List<Key> = [],
   heard_notices: Set<Recording> = Set(),
@@ -69,11 +71,22 @@ pub fn Flow.answer(edit self) -> Bool {
 }
 
 pub fn Flow.press(edit self, key: Key) -> Bool {
+  // Keys arrive one at a time, so those that come during an apology are the rest of a run that has
+  // gone wrong. They were meant for menus that the caller never reached.
+  if @is_apologizing and key != person_key { return false }
+
+  @is_apologizing = false
   @held_keys.push(key)
   @use_held_keys()
 }
 
 pub fn Flow.finish_prompt(edit self) -> Bool {
+  if @is_apologizing {
+    @is_apologizing = false
+    @ask_again()
+    return true
+  }
+
   if @stage is :notice and @language is some(language) {
     @heard_notices.add(Recording { language, phrase: :notice(@menu) })
     @enter_menu(@menu)
@@ -107,7 +120,9 @@ pub fn Flow.fail_transfer(edit self) -> Bool {
 }
 
 // Whether the caller has been asked something, so that silence counts.
-pub fn Flow.expects_key(self) -> Bool { @stage is :languages(_) | :question | :not_recorded }
+pub fn Flow.expects_key(self) -> Bool {
+  not @is_apologizing and @stage is :languages(_) | :question | :not_recorded
+}
 
 // Whether the caller should be given an agent as soon as there's one.
 pub fn Flow.is_waiting(self) -> Bool { @stage is :holding }
@@ -117,7 +132,9 @@ pub fn Flow.can_say(self, phrase: Phrase) -> Bool {
   @language is some(language) and @plan.has(language, phrase)
 }
 
-fn Flow.takes_keys(self) -> Bool { @stage is not :ringing | :notice | :transferred(_) }
+fn Flow.takes_keys(self) -> Bool {
+  not @is_apologizing and @stage is not :ringing | :notice | :transferred(_)
+}
 
 // Uses keys until they run out or have to wait. Returns whether it used any.
 fn Flow.use_held_keys(edit self) -> Bool {
@@ -127,13 +144,18 @@ fn Flow.use_held_keys(edit self) -> Bool {
     used += 1
   }
 
-  if @stage is :transferred(_) { @held_keys.clear() } else { @held_keys.remove_range(0, used) }
+  if @is_apologizing or @stage is :transferred(_) {
+    @held_keys.clear()
+  } else {
+    @held_keys.remove_range(0, used)
+  }
+
   used > 0
 }
 
 fn Flow.use_key(edit self, key: Key) {
   @was_silent = false
-  if not @choose(key) { @ask_again() }
+  if not @choose(key) { @is_apologizing = true }
 }
 
 // Does what the key stands for. Returns false, and changes nothing, if it stands for nothing here.
@@ -221,6 +243,7 @@ fn Flow.seek_agent(edit self) {
 // Returns false if no suitable agent is free.
 fn Flow.transfer_to_agent(edit self) -> Bool {
   agent = @free_agent(@language) else return false
+  @is_apologizing = false
   @stage = :transferred(Handover {
     to: :agent(agent.id),
     queue: agent.queue,

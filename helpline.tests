@@ -282,3 +282,39 @@ test "keys that are left at a transfer don't come back if it fails" {
   _ = call.fail_transfer()
   expect call.flow.held_keys.is_empty() and call.flow.language == Language.zulu
 }
+
+test "an invalid choice clears the keys that were held behind it" {
+  var call = answered(has_notices: true)
+  _ = call.dial(each("1712", "170"))
+  expect call.finish() == "tone zulu.invalid_choice"
+  expect call.finish() == "zulu.question(0) zulu.menu_help"
+  expect call.flow.answers.is_empty()
+}
+
+test "keys that follow an invalid choice are dropped until the apology is over" {
+  var call = answered()
+  expect call.dial("1" + each("7", "A")) == "stop; tone zulu.invalid_choice"
+  expect call.dial("12*#") == ""
+  expect call.report(:silence(call.turn)) == ""
+  expect call.finish() == "zulu.question(0) zulu.menu_help"
+  expect call.dial("1") == "stop; zulu.question(1) zulu.menu_help"
+}
+
+test "0 works even during an apology" {
+  var call = answered()
+  _ = call.staff([(general, :zulu)])
+  expect call.dial("170") == "stop; agent(1) of 10 in zulu []"
+}
+
+test "an invalid language gets a tone, and then the whole list" {
+  var call = answered()
+  expect call.dial("94") == "stop; tone"
+  expect call.finish() == "greeting {all_languages}"
+}
+
+test "a free agent doesn't wait for an apology" {
+  var call = answered()
+  _ = call.dial("127")
+  expect call.staff([(health, :zulu)]) == "stop; agent(1) of 13 in zulu [0:2]"
+  expect call.fail_transfer() == "zulu.please_hold music"
+}

@@ -31,6 +31,8 @@ pub type Phrase =
   | question(MenuId)
   // "For a person, press 0. For another language, press star. To hear that again, press hash."
   | menu_help
+  // "Sorry, that isn't one of the choices."
+  | invalid_choice
   // "The next question isn't available in isiZulu. For a person, press 0. For another language,
   // press star."
   | not_recorded

@@ -9,10 +9,14 @@ pub type Sound =
   | speech(Recording)
   // The helpline's name and "0 for a person", which all callers hear until they choose a language.
   | greeting
+  // An error tone, of a second or so.
+  | tone
   // A stretch of music, with no words.
   | music
 
 pub fn sounds_for(flow: Flow) -> List<Sound> {
+  if flow.is_apologizing { return [Sound.tone] + say(flow, :invalid_choice) }
+
   match flow.stage {
     :ringing | :transferred(_) => []
     :languages(:first) if flow.language is none => [Sound.greeting] + announce(Language.all)

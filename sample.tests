@@ -34,6 +34,7 @@ pub const phrases: List<Phrase> = [
   :question(0),
   :question(1),
   :menu_help,
+  :invalid_choice,
   :not_recorded,
   :please_hold,
 ]
