@@ -7,6 +7,9 @@ pub const person_key: Key = '0'
 pub const language_key: Key = '*'
 pub const repeat_key: Key = '#'
 
+const wait_key: Key = '1'
+const callback_key: Key = '2'
+
 // The key that a caller chose in a menu. It's the same in every language.
 pub data Answer { menu: MenuId, key: Key }
 
@@ -16,7 +19,10 @@ pub data Agent { id: AgentId, queue: QueueId, language: Language }
 // The server's own number for an agent.
 pub type AgentId = Int
 
-pub type Destination = agent(AgentId)
+pub type Destination =
+  | agent(AgentId)
+  // Book a callback, play this recording, and hang up.
+  | callback(Recording)
 
 pub data Handover {
   to: Destination,
@@ -34,11 +40,15 @@ pub type Stage =
   | question
   // The menu isn't recorded in the caller's language, so they're offered a person or another one.
   | not_recorded
+  // No suitable agent is free, and the caller is asked what to do.
+  | offer
+  // The offer's keys still work here.
   | holding
   | transferred(Handover)
 
 pub type Flow {
   pub readonly plan: Plan,
+  pub readonly can_call_back: Bool,
   pub readonly stage: Stage = :ringing,
   // This is none until the caller has chosen one.
   pub readonly language: Language? = none,
@@ -58,7 +68,7 @@ pub type Flow {
 }
   claim @menu < @plan.menus.size
 
-pub fn Flow.new(plan: Plan) -> Flow { Flow { plan } }
+pub fn Flow.new(plan: Plan, can_call_back: Bool) -> Flow { Flow { plan, can_call_back } }
 
 // Each of the next few methods takes one event, and returns whether the caller moved, and so needs
 // a new prompt.
@@ -94,7 +104,9 @@ pub fn Flow.finish_prompt(edit self) -> Bool {
     return true
   }
 
-  @stage is :holding
+  if @stage is not :holding { return false }
+  @seek_agent()
+  true
 }
 
 pub fn Flow.hear_silence(edit self) -> Bool {
@@ -113,6 +125,7 @@ pub fn Flow.fail_transfer(edit self) -> Bool {
   :transferred(handover) = @stage else return false
   match handover.to {
     :agent(id) => @free_agents.retain(agent => agent.id != id)
+    :callback(_) => @can_call_back = false
   }
 
   @seek_agent()
@@ -121,15 +134,22 @@ pub fn Flow.fail_transfer(edit self) -> Bool {
 
 // Whether the caller has been asked something, so that silence counts.
 pub fn Flow.expects_key(self) -> Bool {
-  not @is_apologizing and @stage is :languages(_) | :question | :not_recorded
+  not @is_apologizing and @stage is :languages(_) | :question | :not_recorded | :offer
 }
 
 // Whether the caller should be given an agent as soon as there's one.
-pub fn Flow.is_waiting(self) -> Bool { @stage is :holding }
+pub fn Flow.is_waiting(self) -> Bool { @stage is :offer | :holding }
 
 // Whether the phrase is recorded in the caller's language.
 pub fn Flow.can_say(self, phrase: Phrase) -> Bool {
   @language is some(language) and @plan.has(language, phrase)
+}
+
+pub fn Flow.offers_callback(self) -> Bool {
+  @can_call_back
+    and @can_say(:all_busy)
+    and @can_say(:callback_option)
+    and @can_say(:callback_booked)
 }
 
 fn Flow.takes_keys(self) -> Bool {
@@ -174,7 +194,8 @@ fn Flow.choose_option(edit self, key: Key) -> Bool {
   match @stage {
     :languages(page) => @choose_language(page, key)
     :question => @choose_answer(key)
-    :ringing | :notice | :not_recorded | :holding | :transferred(_) => false
+    :offer | :holding => @choose_from_offer(key)
+    :ringing | :notice | :not_recorded | :transferred(_) => false
   }
 }
 
@@ -204,11 +225,35 @@ fn Flow.choose_answer(edit self, key: Key) -> Bool {
   true
 }
 
-fn Flow.ask_again(edit self) {
-  if @stage is :languages(_) { @stage = :languages(:first) }
+fn Flow.choose_from_offer(edit self, key: Key) -> Bool {
+  match key {
+    flow.wait_key => @stage = :holding
+    flow.callback_key if @offers_callback() => {
+      language = @language else return false
+      queue = @queue else return false
+      @transfer(:callback(Recording { language, phrase: :callback_booked }), queue, language)
+    }
+    else => return false
+  }
+
+  true
 }
 
-fn Flow.ask_for_person(edit self) { @enter_queue(@queue else @plan.menus[@menu].person_queue) }
+fn Flow.ask_again(edit self) {
+  match @stage {
+    :languages(_) => @stage = :languages(:first)
+    :offer | :holding => @seek_agent()
+    :ringing | :notice | :question | :not_recorded | :transferred(_) => {}
+  }
+}
+
+fn Flow.ask_for_person(edit self) {
+  if @is_waiting() {
+    @stage = :holding
+  } else {
+    @enter_queue(@queue else @plan.menus[@menu].person_queue)
+  }
+}
 
 fn Flow.enter_menu(edit self, menu: MenuId) {
   proved require menu < @plan.menus.size
@@ -237,21 +282,20 @@ fn Flow.enter_queue(edit self, queue: QueueId) {
 }
 
 fn Flow.seek_agent(edit self) {
-  if not @transfer_to_agent() { @stage = :holding }
+  if @transfer_to_agent() { return }
+  @stage = if @can_say(:all_busy) { :offer } else { :holding }
 }
 
 // Returns false if no suitable agent is free.
 fn Flow.transfer_to_agent(edit self) -> Bool {
   agent = @free_agent(@language) else return false
-  @is_apologizing = false
-  @stage = :transferred(Handover {
-    to: :agent(agent.id),
-    queue: agent.queue,
-    language: @language,
-    answers: @answers,
-  })
-
+  @transfer(:agent(agent.id), agent.queue, @language)
   true
+}
+
+fn Flow.transfer(edit self, to: Destination, queue: QueueId, language: Language?) {
+  @is_apologizing = false
+  @stage = :transferred(Handover { to, queue, language, answers: @answers })
 }
 
 // Finds the first agent in the caller's queue who speaks the language. With none, any will do.

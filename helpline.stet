@@ -47,7 +47,10 @@ pub type Instruction =
 // One caller's progress. It has its own copy of the plan, and shares nothing with other calls.
 pub type Call { flow: Flow, turn: Turn = 0, is_playing: Bool = false }
 
-export fn Call.new(plan: Plan) -> Call { Call { flow: Flow.new(plan) } }
+// Pass false for `can_call_back` if the caller's number is withheld.
+export fn Call.new(plan: Plan, can_call_back: Bool) -> Call {
+  Call { flow: Flow.new(plan, can_call_back) }
+}
 
 // Returns what the server has to do about the event, in order. That may be nothing.
 export fn Call.handle(edit self, event: Event) -> List<Instruction> {

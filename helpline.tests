@@ -14,7 +14,12 @@ fn describe_sound(sound: Sound) -> Text {
 fn describe_handover(handover: Handover) -> Text {
   language = handover.language?.name else "any language"
   answers = handover.answers.map(answer => "{answer.menu}:{Char(answer.key)}")
-  "{handover.to} of {handover.queue} in {language} [{answers.join(" ")}]"
+  to = match handover.to {
+    :agent(id) => "agent({id})"
+    :callback(goodbye) => "callback({describe_sound(:speech(goodbye))})"
+  }
+
+  "{to} of {handover.queue} in {language} [{answers.join(" ")}]"
 }
 
 fn describe(instructions: [Instruction]) -> Text {
@@ -53,21 +58,22 @@ fn Call.dial(edit self, keys: Str) -> Text {
 }
 
 fn answered(missing_in_zulu: [Phrase] = [], has_notices: Bool = false) -> Call {
-  var call = Call.new(sample.plan(missing_in_zulu, has_notices))
+  var call = Call.new(sample.plan(missing_in_zulu, has_notices), true)
   _ = call.handle(:answered)
   call
 }
 
 const all_languages = "zulu xhosa afrikaans english sepedi tswana sotho tsonga swati venda ndebele"
+const offer = "zulu.all_busy zulu.callback_option"
 
 test "a caller chooses a language, answers the menus and holds" {
-  var call = Call.new(sample.plan())
+  var call = Call.new(sample.plan(), true)
   expect call.report(:answered) == "greeting {all_languages}"
   expect call.finish() == ""
   expect call.dial("2") == "xhosa.question(0) xhosa.menu_help"
   expect call.finish() == ""
-  expect call.dial("2") == "xhosa.please_hold music"
-  expect call.finish() == "xhosa.please_hold music"
+  expect call.dial("2") == "xhosa.all_busy xhosa.callback_option"
+  expect call.dial("1") == "stop; xhosa.please_hold music"
   expect call.queue() == health
 }
 
@@ -133,7 +139,7 @@ test "after a failed transfer the next agent is tried, and then the caller waits
   _ = call.dial("12")
   expect call.fail_transfer() == "agent(2) of 13 in zulu [0:2]"
   expect call.report(:transfer_failed(call.turn - 1)) == ""
-  expect call.fail_transfer() == "zulu.please_hold music"
+  expect call.fail_transfer() == offer
   expect call.fail_transfer() == ""
   expect call.queue() == health
 }
@@ -151,7 +157,7 @@ test "0 leads to the person of whichever menu the caller is in" {
   expect call.dial(keys) == "stop; {expected}"
 }
 
-test "0 on hold keeps the queue that the caller chose" {
+test "0 in the offer holds, and keeps the queue that the caller chose" {
   var call = answered()
   expect call.dial("120") == "stop; zulu.please_hold music"
   expect call.queue() == health
@@ -184,6 +190,7 @@ test "a key starts the count of silences again, and makes the old timer stale" {
 test "the silence timer is asked for in a menu, and not on hold" {
   var call = answered()
   expect call.handle(:key('1')) is [_, :play(Prompt { expects_key: true, .. })]
+  expect call.handle(:key('0')) is [_, :play(Prompt { expects_key: true, .. })]
   expect call.handle(:key('0')) is [_, :play(Prompt { expects_key: false, .. })]
   expect call.report(:silence(call.turn)) == ""
 }
@@ -238,7 +245,7 @@ test "a menu is still asked if only its help is missing" {
 }
 
 test "keys pressed before the line is picked up skip their menus" {
-  var call = Call.new(sample.plan())
+  var call = Call.new(sample.plan(), true)
   expect call.dial("41") == ""
   expect call.report(:answered) == "english.question(1) english.menu_help"
 }
@@ -274,7 +281,7 @@ test "a notice is played even if its question is missing" {
 }
 
 test "keys that are left at a transfer don't come back if it fails" {
-  var call = Call.new(sample.plan())
+  var call = Call.new(sample.plan(), true)
   _ = call.staff([(health, :zulu)])
   _ = call.dial("12*")
   expect call.report(:answered) == "agent(1) of 13 in zulu [0:2]"
@@ -316,5 +323,48 @@ test "a free agent doesn't wait for an apology" {
   var call = answered()
   _ = call.dial("127")
   expect call.staff([(health, :zulu)]) == "stop; agent(1) of 13 in zulu [0:2]"
-  expect call.fail_transfer() == "zulu.please_hold music"
+  expect call.fail_transfer() == offer
+}
+
+test "a callback carries the language and the answers, and can be chosen from hold too" {
+  var call = answered()
+  expect call.dial("112") == "stop; {offer}"
+  expect call.dial(each("2", "12"))
+    == "stop; callback(zulu.callback_booked) of 12 in zulu [0:1 1:2]"
+  expect call.queue() is none
+}
+
+test "the offer comes round after the music, and silence goes on waiting" {
+  var call = answered()
+  _ = call.dial("121")
+  expect call.finish() == offer
+  expect call.stay_silent() == offer
+  expect call.stay_silent() == "zulu.please_hold music"
+  expect call.finish() == offer
+  expect call.stay_silent() == "zulu.please_hold music"
+}
+
+test "an agent who comes free interrupts the offer" {
+  var call = answered()
+  _ = call.dial("12")
+  expect call.staff([(health, :zulu)]) == "stop; agent(1) of 13 in zulu [0:2]"
+}
+
+test "a withheld number isn't offered a callback" {
+  var call = Call.new(sample.plan(), false)
+  _ = call.dial("12")
+  expect call.report(:answered) == "zulu.all_busy"
+  expect call.dial("2") == "stop; tone zulu.invalid_choice"
+}
+
+test "a callback that can't be explained can't be chosen" {
+  var call = answered([each(Phrase.all_busy, :callback_option, :callback_booked)])
+  expect not call.dial("12").contains("callback")
+  expect call.dial("2") == "stop; tone zulu.invalid_choice"
+}
+
+test "a callback that couldn't be booked isn't offered again" {
+  var call = answered()
+  _ = call.dial("122")
+  expect call.fail_transfer() == "zulu.all_busy"
 }

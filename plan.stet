@@ -36,6 +36,12 @@ pub type Phrase =
   // "The next question isn't available in isiZulu. For a person, press 0. For another language,
   // press star."
   | not_recorded
+  // "Everyone who speaks isiZulu is busy. To wait, press 1." Without this, nothing is offered.
+  | all_busy
+  // "To be called back, press 2."
+  | callback_option
+  // "We'll call you back. Goodbye."
+  | callback_booked
   // "Please stay on the line."
   | please_hold
 

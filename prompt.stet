@@ -25,6 +25,11 @@ pub fn sounds_for(flow: Flow) -> List<Sound> {
     :notice => say(flow, :notice(flow.menu))
     :question => say(flow, :question(flow.menu)) + say(flow, :menu_help)
     :not_recorded => say(flow, :not_recorded)
+    :offer => {
+      var sounds = say(flow, :all_busy)
+      if flow.offers_callback() { sounds += say(flow, :callback_option) }
+      sounds
+    }
     :holding => say(flow, :please_hold) + [Sound.music]
   }
 }

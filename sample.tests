@@ -36,6 +36,9 @@ pub const phrases: List<Phrase> = [
   :menu_help,
   :invalid_choice,
   :not_recorded,
+  :all_busy,
+  :callback_option,
+  :callback_booked,
   :please_hold,
 ]
 
