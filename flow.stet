@@ -9,6 +9,7 @@ pub const repeat_key: Key = '#'
 
 const wait_key: Key = '1'
 const callback_key: Key = '2'
+const other_language_key: Key = '3'
 
 // The key that a caller chose in a menu. It's the same in every language.
 pub data Answer { menu: MenuId, key: Key }
@@ -42,6 +43,8 @@ pub type Stage =
   | not_recorded
   // No suitable agent is free, and the caller is asked what to do.
   | offer
+  // The caller is choosing another language to speak to an agent in.
+  | other_languages(Page)
   // The offer's keys still work here.
   | holding
   | transferred(Handover)
@@ -52,6 +55,11 @@ pub type Flow {
   pub readonly stage: Stage = :ringing,
   // This is none until the caller has chosen one.
   pub readonly language: Language? = none,
+  // A second language that the caller has agreed to speak to an agent. Prompts never use it.
+  pub readonly accepted: Language? = none,
+  // The other languages of the latest offer. They can be chosen even if their agents have since
+  // been taken, so that a key means what the caller was told.
+  pub readonly offered: List<Language> = [],
   pub readonly menu: MenuId = 0,
   pub readonly answers: List<Answer> = [],
   // This is none until the caller is done with the menus.
@@ -134,11 +142,12 @@ pub fn Flow.fail_transfer(edit self) -> Bool {
 
 // Whether the caller has been asked something, so that silence counts.
 pub fn Flow.expects_key(self) -> Bool {
-  not @is_apologizing and @stage is :languages(_) | :question | :not_recorded | :offer
+  not @is_apologizing
+    and @stage is :languages(_) | :question | :not_recorded | :offer | :other_languages(_)
 }
 
 // Whether the caller should be given an agent as soon as there's one.
-pub fn Flow.is_waiting(self) -> Bool { @stage is :offer | :holding }
+pub fn Flow.is_waiting(self) -> Bool { @stage is :offer | :other_languages(_) | :holding }
 
 // Whether the phrase is recorded in the caller's language.
 pub fn Flow.can_say(self, phrase: Phrase) -> Bool {
@@ -195,6 +204,7 @@ fn Flow.choose_option(edit self, key: Key) -> Bool {
     :languages(page) => @choose_language(page, key)
     :question => @choose_answer(key)
     :offer | :holding => @choose_from_offer(key)
+    :other_languages(page) => @accept_language(page, key)
     :ringing | :notice | :not_recorded | :transferred(_) => false
   }
 }
@@ -206,6 +216,7 @@ fn Flow.choose_language(edit self, page: Page, key: Key) -> Bool {
   }
 
   @language = language_for(page, key) else return false
+  @accepted = none
   if @queue is none { @enter_menu(@menu) } else { @seek_agent() }
   true
 }
@@ -233,15 +244,30 @@ fn Flow.choose_from_offer(edit self, key: Key) -> Bool {
       queue = @queue else return false
       @transfer(:callback(Recording { language, phrase: :callback_booked }), queue, language)
     }
+    flow.other_language_key if not @offered.is_empty() => @stage = :other_languages(:first)
     else => return false
   }
 
   true
 }
 
+fn Flow.accept_language(edit self, page: Page, key: Key) -> Bool {
+  if key == second_page_key and @offered.any(language => language.page is :second) {
+    @stage = :other_languages(:second)
+    return true
+  }
+
+  language = language_for(page, key) else return false
+  if not @offered.has(language) { return false }
+  @accepted = language
+  if not @transfer_to_agent() { @stage = :holding }
+  true
+}
+
 fn Flow.ask_again(edit self) {
   match @stage {
     :languages(_) => @stage = :languages(:first)
+    :other_languages(_) => @stage = :other_languages(:first)
     :offer | :holding => @seek_agent()
     :ringing | :notice | :question | :not_recorded | :transferred(_) => {}
   }
@@ -283,13 +309,25 @@ fn Flow.enter_queue(edit self, queue: QueueId) {
 
 fn Flow.seek_agent(edit self) {
   if @transfer_to_agent() { return }
+  @offered = @languages_to_offer()
   @stage = if @can_say(:all_busy) { :offer } else { :holding }
+}
+
+fn Flow.languages_to_offer(self) -> List<Language> {
+  if not @can_say(:all_busy) or not @can_say(:other_language_option) { return [] }
+  Language.all.filter(language => @free_agent(language) is not none)
 }
 
 // Returns false if no suitable agent is free.
 fn Flow.transfer_to_agent(edit self) -> Bool {
-  agent = @free_agent(@language) else return false
-  @transfer(:agent(agent.id), agent.queue, @language)
+  if @free_agent(@language) is some(agent) {
+    @transfer(:agent(agent.id), agent.queue, @language)
+    return true
+  }
+
+  accepted = @accepted else return false
+  agent = @free_agent(accepted) else return false
+  @transfer(:agent(agent.id), agent.queue, accepted)
   true
 }
 

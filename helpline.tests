@@ -368,3 +368,71 @@ test "a callback that couldn't be booked isn't offered again" {
   _ = call.dial("122")
   expect call.fail_transfer() == "zulu.all_busy"
 }
+
+// A caller in isiZulu who has been offered English and Tshivenda.
+fn short_of_agents() -> Call {
+  var call = answered()
+  _ = call.staff([(health, :venda), (grants, :xhosa), (health, :english), (health, :english)])
+  expect call.dial("12") == "stop; {offer} zulu.other_language_option"
+  call
+}
+
+test "a caller can accept a language that has a free agent in their queue" {
+  var call = short_of_agents()
+  expect call.dial("3") == "stop; english venda zulu.menu_help"
+  if each(true, false) {
+    expect call.dial("4") == "stop; agent(3) of 13 in english [0:2]"
+  } else {
+    expect call.dial("9") == "stop; venda zulu.menu_help"
+    expect call.dial("2") == "stop; agent(1) of 13 in venda [0:2]"
+  }
+}
+
+test "a language that wasn't offered can't be accepted" {
+  var call = short_of_agents()
+  expect call.dial(each("31", "32", "391")) == "stop; tone zulu.invalid_choice"
+  expect call.finish() == "english venda zulu.menu_help"
+}
+
+test "neither silence nor 0 accepts another language" {
+  var call = short_of_agents()
+  _ = call.dial("3")
+  if each(true, false) {
+    expect call.dial("0") == "stop; zulu.please_hold music"
+  } else {
+    _ = call.stay_silent()
+    expect call.stay_silent() == "zulu.please_hold music"
+  }
+
+  expect call.staff([(health, :english)]) == ""
+}
+
+test "if the offered agent is taken, the caller waits for either language, and prefers their own" {
+  var call = short_of_agents()
+  _ = call.staff([])
+  expect call.dial("34") == "stop; zulu.please_hold music"
+  expect call.staff([(health, :venda)]) == ""
+  expect call.staff([(health, :english), (health, :zulu)]) == "stop; agent(2) of 13 in zulu [0:2]"
+  expect call.fail_transfer() == "agent(1) of 13 in english [0:2]"
+}
+
+test "choosing a language with * withdraws the one that was accepted" {
+  var call = short_of_agents()
+  _ = call.staff([])
+  _ = call.dial("34*1")
+  expect call.staff([(health, :english)]) == ""
+}
+
+test "an agent who comes free in another language is in the next offer" {
+  var call = answered()
+  _ = call.dial("121")
+  expect call.staff([(health, :sotho)]) == ""
+  expect call.finish() == "{offer} zulu.other_language_option"
+  expect call.dial("3") == "stop; sotho zulu.menu_help"
+}
+
+test "another language can't be chosen if it can't be offered" {
+  var call = answered([each(Phrase.all_busy, :other_language_option)])
+  _ = call.staff([(health, :english)])
+  expect call.dial("123") == "stop; tone zulu.invalid_choice"
+}

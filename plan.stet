@@ -42,6 +42,8 @@ pub type Phrase =
   | callback_option
   // "We'll call you back. Goodbye."
   | callback_booked
+  // "To speak to someone in another language, press 3."
+  | other_language_option
   // "Please stay on the line."
   | please_hold
 

@@ -1,7 +1,7 @@
 // Chooses what a caller hears at each stage of the call.
 
 import ./flow { Flow }
-import ./language { Language }
+import ./language { Language, Page }
 import ./plan { Phrase, Recording }
 
 pub type Sound =
@@ -19,24 +19,27 @@ pub fn sounds_for(flow: Flow) -> List<Sound> {
 
   match flow.stage {
     :ringing | :transferred(_) => []
-    :languages(:first) if flow.language is none => [Sound.greeting] + announce(Language.all)
-    :languages(:first) => announce(Language.all)
-    :languages(:second) => announce(Language.all.filter(language => language.page is :second))
+    :languages(:first) if flow.language is none => [Sound.greeting] + announce(Language.all, :first)
+    :languages(page) => announce(Language.all, page)
     :notice => say(flow, :notice(flow.menu))
     :question => say(flow, :question(flow.menu)) + say(flow, :menu_help)
     :not_recorded => say(flow, :not_recorded)
     :offer => {
       var sounds = say(flow, :all_busy)
       if flow.offers_callback() { sounds += say(flow, :callback_option) }
+      if not flow.offered.is_empty() { sounds += say(flow, :other_language_option) }
       sounds
     }
+    :other_languages(page) => announce(flow.offered, page) + say(flow, :menu_help)
     :holding => say(flow, :please_hold) + [Sound.music]
   }
 }
 
-// Each language is announced in itself, so that its speakers can find it.
-fn announce(languages: [Language]) -> List<Sound> {
-  languages.map(language => Sound.speech(Recording { language, phrase: :language_option }))
+// Each language is announced in itself, so that its speakers can find it. The first page has them
+// all, and says "9 and then 1" for those of the second.
+fn announce(languages: [Language], page: Page) -> List<Sound> {
+  listed = languages.filter(language => page is :first or language.page is :second)
+  listed.map(language => Sound.speech(Recording { language, phrase: :language_option }))
 }
 
 // A phrase that's missing in the caller's language is left out, and never taken from another.

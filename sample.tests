@@ -39,6 +39,7 @@ pub const phrases: List<Phrase> = [
   :all_busy,
   :callback_option,
   :callback_booked,
+  :other_language_option,
   :please_hold,
 ]
 
