@@ -119,7 +119,9 @@ pub fn Flow.finish_prompt(edit self) -> Bool {
 
 pub fn Flow.hear_silence(edit self) -> Bool {
   if not @expects_key() { return false }
-  if @was_silent { @ask_for_person() } else { @ask_again() }
+
+  // The first silence repeats the very same prompt, so that a slow key still means what it did.
+  if @was_silent { @ask_for_person() }
   @was_silent = true
   true
 }

@@ -436,3 +436,10 @@ test "another language can't be chosen if it can't be offered" {
   _ = call.staff([(health, :english)])
   expect call.dial("123") == "stop; tone zulu.invalid_choice"
 }
+
+test "a long pause between 9 and 2 still chooses Tshivenda" {
+  var call = answered()
+  _ = call.dial("9")
+  expect call.stay_silent() == "swati venda ndebele"
+  expect call.dial("2") == "stop; venda.question(0) venda.menu_help"
+}
