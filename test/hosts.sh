@@ -15,3 +15,6 @@ for transcript in test/transcripts/*.txt; do
   sed -n 's/^> //p' "$transcript" | dist/server > dist/printed.txt
   diff -u "$transcript" dist/printed.txt
 done
+
+compile stress
+dist/stress

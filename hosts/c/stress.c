@@ -1,0 +1,108 @@
+// Runs the library with many threads, a stuck key and a long list of agents.
+#include <pthread.h>
+#include "sample_plan.h"
+
+enum { THREADS = 4, CALLS_PER_THREAD = 20000, STUCK_KEYS = 2000000, AGENTS = 100000 };
+
+static helpline_Plan plan;
+
+static void expect(bool is_true, const char *what) {
+  if (is_true) return;
+  printf("FAILED: %s\n", what);
+  exit(1);
+}
+
+// What the server remembers of a call's instructions.
+typedef struct {
+  helpline_Call call;
+  int64_t turn, agent;
+  size_t instruction_count;
+} Line;
+
+static void report(Line *line, helpline_Event event) {
+  helpline_InstructionList instructions = helpline_Call_handle(&line->call, &event);
+  for (size_t i = 0; i < instructions.size; i++) {
+    helpline_Instruction next = instructions.data[i];
+    if (next.kind == helpline_Instruction_play) line->turn = next.play.turn;
+    if (next.kind == helpline_Instruction_transfer) line->agent = next.transfer.handover.to.agent;
+  }
+  line->instruction_count += instructions.size;
+  helpline_drop_InstructionList(&instructions);
+}
+
+static void press(Line *line, const char *keys) {
+  for (; *keys; keys++) report(line, (helpline_Event){.kind = helpline_Event_key, .key = *keys});
+}
+
+static void finish(Line *line) {
+  report(line, (helpline_Event){.kind = helpline_Event_finished, .finished = line->turn});
+}
+
+static Line pick_up(helpline_Agent *agents, size_t count) {
+  Line line = {.agent = -1};
+  helpline_Call_new(&plan, true, &line.call);
+  report(&line, (helpline_Event){.kind = helpline_Event_agents, .agents = {agents, count, 0}});
+  report(&line, (helpline_Event){.kind = helpline_Event_answered});
+  return line;
+}
+
+// Each thread's callers speak a language of their own, and all threads read one plan.
+static void *make_calls(void *argument) {
+  int language = *(int *)argument;
+  helpline_Agent agents[THREADS];
+  for (int i = 0; i < THREADS; i++) agents[i] = (helpline_Agent){.id = i, .queue = CARDS, .language = i};
+
+  for (int i = 0; i < CALLS_PER_THREAD; i++) {
+    Line line = pick_up(agents, THREADS);
+    press(&line, (char[]){'1' + language, '1', '2', '\0'});
+    finish(&line);
+    expect(line.agent == language, "each thread's callers reach their own agent");
+    helpline_drop_Call(&line.call);
+  }
+  return NULL;
+}
+
+static void call_from_threads(void) {
+  pthread_t threads[THREADS];
+  int languages[THREADS];
+  for (int i = 0; i < THREADS; i++) {
+    languages[i] = i;
+    expect(pthread_create(&threads[i], NULL, make_calls, &languages[i]) == 0, "a thread starts");
+  }
+  for (int i = 0; i < THREADS; i++) pthread_join(threads[i], NULL);
+}
+
+static void hold_a_stuck_key(void) {
+  helpline_Agent agent = {.id = 7, .queue = HEALTH, .language = helpline_Language_zulu};
+  Line line = pick_up(&agent, 1);
+  press(&line, "1");
+  for (int i = 0; i < STUCK_KEYS; i++) press(&line, "#");
+  press(&line, "2");
+
+  line.instruction_count = 0;
+  finish(&line);
+  expect(line.agent == 7 && line.instruction_count == 1, "the key behind a stuck one is still used");
+  helpline_drop_Call(&line.call);
+}
+
+static void search_many_agents(void) {
+  static helpline_Agent agents[AGENTS];
+  for (int i = 0; i < AGENTS; i++) {
+    agents[i] = (helpline_Agent){.id = i, .queue = HEALTH, .language = helpline_Language_english};
+  }
+  agents[AGENTS - 1].language = helpline_Language_sotho;
+
+  Line line = pick_up(agents, AGENTS);
+  press(&line, "1237");
+  finish(&line);
+  expect(line.agent == AGENTS - 1, "the last agent of a long list is found");
+  helpline_drop_Call(&line.call);
+}
+
+int main(void) {
+  plan = sample_plan();
+  call_from_threads();
+  hold_a_stuck_key();
+  search_many_agents();
+  helpline_drop_Plan(&plan);
+}
