@@ -2,6 +2,7 @@
 
 import ./language { Key, Language, Page, language_for, second_page_key }
 import ./plan { MenuId, Phrase, Plan, QueueId, Recording }
+import ./rules { is_consistent }
 
 pub const person_key: Key = '0'
 pub const language_key: Key = '*'
@@ -82,6 +83,8 @@ pub fn Flow.new(plan: Plan, can_call_back: Bool) -> Flow { Flow { plan, can_call
 // a new prompt.
 
 pub fn Flow.answer(edit self) -> Bool {
+  proved require is_consistent(self)
+
   if @stage is not :ringing { return false }
   @stage = :languages(:first)
   _ = @use_held_keys()
@@ -89,6 +92,8 @@ pub fn Flow.answer(edit self) -> Bool {
 }
 
 pub fn Flow.press(edit self, key: Key) -> Bool {
+  proved require is_consistent(self)
+
   // Keys arrive one at a time, so those that come during an apology are the rest of a run that has
   // gone wrong. They were meant for menus that the caller never reached.
   if @is_apologizing and key != person_key { return false }
@@ -99,6 +104,8 @@ pub fn Flow.press(edit self, key: Key) -> Bool {
 }
 
 pub fn Flow.finish_prompt(edit self) -> Bool {
+  proved require is_consistent(self)
+
   if @is_apologizing {
     @is_apologizing = false
     @ask_again()
@@ -169,8 +176,21 @@ fn Flow.takes_keys(self) -> Bool {
 
 // Uses keys until they run out or have to wait. Returns whether it used any.
 fn Flow.use_held_keys(edit self) -> Bool {
+  proved require is_consistent(self)
+  claim is_consistent(self)
+  claim if result {
+    @stage is not :ringing
+  } else {
+    @stage == old @stage and @is_apologizing == old @is_apologizing
+  }
+
+  claim result == old (@takes_keys() and not @held_keys.is_empty())
+
   var used = 0
   while used < @held_keys.size and @takes_keys() {
+    invariant is_consistent(self)
+    invariant if used == 0 { identical(self, old self) } else { @stage is not :ringing }
+
     @use_key(@held_keys[used])
     used += 1
   }
@@ -185,12 +205,18 @@ fn Flow.use_held_keys(edit self) -> Bool {
 }
 
 fn Flow.use_key(edit self, key: Key) {
+  proved require is_consistent(self) and @takes_keys()
+  claim is_consistent(self) and @stage is not :ringing
+  claim @held_keys == old @held_keys
+
   @was_silent = false
   if not @choose(key) { @is_apologizing = true }
 }
 
 // Does what the key stands for. Returns false, and changes nothing, if it stands for nothing here.
 fn Flow.choose(edit self, key: Key) -> Bool {
+  proved require is_consistent(self)
+
   match key {
     flow.person_key => @ask_for_person()
     flow.language_key => @stage = :languages(:first)
@@ -202,6 +228,8 @@ fn Flow.choose(edit self, key: Key) -> Bool {
 }
 
 fn Flow.choose_option(edit self, key: Key) -> Bool {
+  proved require is_consistent(self)
+
   match @stage {
     :languages(page) => @choose_language(page, key)
     :question => @choose_answer(key)
@@ -239,11 +267,13 @@ fn Flow.choose_answer(edit self, key: Key) -> Bool {
 }
 
 fn Flow.choose_from_offer(edit self, key: Key) -> Bool {
+  proved require @queue is not none
+
   match key {
     flow.wait_key => @stage = :holding
     flow.callback_key if @offers_callback() => {
-      language = @language else return false
-      queue = @queue else return false
+      language = @language else never
+      queue = @queue else never
       @transfer(:callback(Recording { language, phrase: :callback_booked }), queue, language)
     }
     flow.other_language_key if not @offered.is_empty() => @stage = :other_languages(:first)

@@ -8,6 +8,7 @@ import ./flow { Agent, Flow, Handover }
 import ./language { Key }
 import ./plan { Plan, QueueId }
 import ./prompt { Sound, sounds_for }
+import ./rules { is_consistent, is_in_menu, is_playable }
 
 // Numbers a call's prompts and transfers, so that a late report about an earlier one can be
 // ignored.
@@ -46,6 +47,9 @@ pub type Instruction =
 
 // One caller's progress. It has its own copy of the plan, and shares nothing with other calls.
 pub type Call { flow: Flow, turn: Turn = 0, is_playing: Bool = false }
+  claim is_consistent(@flow)
+  // **No dead line.** Until the transfer, a prompt is playing or a silence timer is running.
+  claim @flow.stage is :ringing | :transferred(_) or @is_playing or is_in_menu(@flow)
 
 // Pass false for `can_call_back` if the caller's number is withheld.
 export fn Call.new(plan: Plan, can_call_back: Bool) -> Call {
@@ -54,6 +58,13 @@ export fn Call.new(plan: Plan, can_call_back: Bool) -> Call {
 
 // Returns what the server has to do about the event, in order. That may be nothing.
 export fn Call.handle(edit self, event: Event) -> List<Instruction> {
+  // **No dead line.** Each prompt can be played, and has a silence timer if it's a menu.
+  claim every instruction in result {
+    if instruction is :play(prompt) {
+      is_playable(@flow, prompt.sounds) and prompt.expects_key == is_in_menu(@flow)
+    }
+  }
+
   has_moved = match event {
     :answered => @flow.answer()
     :key(key) => @flow.press(key)
@@ -67,7 +78,14 @@ export fn Call.handle(edit self, event: Event) -> List<Instruction> {
     :transfer_failed(turn) => turn == @turn and @flow.fail_transfer()
   }
 
-  if has_moved { @next_turn() } else { [] }
+  if not has_moved { return [] }
+
+  var instructions = List<Instruction>()
+  if @is_playing { instructions.push(:stop(@turn)) }
+  @turn += 1
+  @is_playing = @flow.stage is not :transferred(_)
+  instructions.push(instruction_for(@flow, @turn))
+  instructions
 }
 
 // Returns the queue that the caller is in, from when they finish the menus until they're
@@ -76,19 +94,7 @@ export fn Call.queue(self) -> QueueId? {
   if @flow.stage is :transferred(_) { none } else { @flow.queue }
 }
 
-fn Call.next_turn(edit self) -> List<Instruction> {
-  var instructions = List<Instruction>()
-  if @is_playing { instructions.push(:stop(@turn)) }
-
-  @turn += 1
-  @is_playing = @flow.stage is not :transferred(_)
-  instructions.push(
-    if @flow.stage is :transferred(handover) {
-      :transfer(Transfer { turn: @turn, handover })
-    } else {
-      :play(Prompt { turn: @turn, sounds: sounds_for(@flow), expects_key: @flow.expects_key() })
-    }
-  )
-
-  instructions
+fn instruction_for(flow: Flow, turn: Turn) -> Instruction {
+  if flow.stage is :transferred(handover) { return :transfer(Transfer { turn, handover }) }
+  :play(Prompt { turn, sounds: sounds_for(flow), expects_key: flow.expects_key() })
 }

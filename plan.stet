@@ -64,6 +64,9 @@ pub type BadPlan =
 pub type Plan { pub readonly menus: List<Menu>, recordings: Set<Recording> }
   claim @menus.size > 0
   claim every menu in @menus { menu.links_within(@menus.size) }
+  claim every language: Language {
+    @recordings.has(Recording { language, phrase: :language_option })
+  }
 
 export fn Plan.new(menus: [Menu], recordings: [Recording]) -> Plan fails BadPlan {
   if menus.is_empty() { fail :no_menus }
@@ -73,12 +76,14 @@ export fn Plan.new(menus: [Menu], recordings: [Recording]) -> Plan fails BadPlan
     fail :broken_link(id)
   }
 
-  plan = Plan { menus, recordings: Set.of(recordings) }
+  recorded = Set.of(recordings)
   for language in Language.all {
-    if not plan.has(language, :language_option) { fail :unannounced(language) }
+    if not recorded.has(Recording { language, phrase: :language_option }) {
+      fail :unannounced(language)
+    }
   }
 
-  plan
+  Plan { menus, recordings: recorded }
 }
 
 pub fn Plan.has(self, language: Language, phrase: Phrase) -> Bool {

@@ -3,6 +3,7 @@
 import ./flow { Flow }
 import ./language { Language, Page }
 import ./plan { Phrase, Recording }
+import ./rules { is_consistent, is_playable }
 
 pub type Sound =
   // One of the plan's recordings.
@@ -15,6 +16,10 @@ pub type Sound =
   | music
 
 pub fn sounds_for(flow: Flow) -> List<Sound> {
+  claim if is_consistent(flow) and flow.stage is not :ringing | :transferred(_) {
+    is_playable(flow, result)
+  }
+
   if flow.is_apologizing { return [Sound.tone] + say(flow, :invalid_choice) }
 
   match flow.stage {
