@@ -2,7 +2,7 @@
 
 import ./language { Key, Language, Page, language_for, second_page_key }
 import ./plan { MenuId, Phrase, Plan, QueueId, Recording }
-import ./rules { is_consistent }
+import ./rules { Press, holds_no_key_back, is_consistent, is_listening, used_keys, uses_in_order }
 
 pub const person_key: Key = '0'
 pub const language_key: Key = '*'
@@ -74,6 +74,8 @@ pub type Flow {
   // Keys that were pressed ahead and are still to be used, oldest first.
   pub readonly held_keys: List<Key> = [],
   heard_notices: Set<Recording> = Set(),
+  // Every key that has been used. It takes no memory.
+  pub readonly presses: ProofOnly<List<Press>> = proof_only([]),
 }
   claim @menu < @plan.menus.size
 
@@ -178,17 +180,21 @@ fn Flow.takes_keys(self) -> Bool {
 fn Flow.use_held_keys(edit self) -> Bool {
   proved require is_consistent(self)
   claim is_consistent(self)
+  claim uses_in_order(old self, old @held_keys, self) and holds_no_key_back(self)
+  claim result == (is_listening(old self) and not (old @held_keys).is_empty())
+  claim result == (@presses.size > old @presses.size)
   claim if result {
     @stage is not :ringing
   } else {
-    @stage == old @stage and @is_apologizing == old @is_apologizing
+    identical(self, Flow { ..old self, held_keys: @held_keys })
   }
-
-  claim result == old (@takes_keys() and not @held_keys.is_empty())
 
   var used = 0
   while used < @held_keys.size and @takes_keys() {
-    invariant is_consistent(self)
+    invariant is_consistent(self) and @held_keys == old @held_keys and used <= @held_keys.size
+    invariant @presses.size == old @presses.size + used
+    invariant used_keys(self) == used_keys(old self) + @held_keys[..used]
+    invariant used == 0 or is_listening(old self)
     invariant if used == 0 { identical(self, old self) } else { @stage is not :ringing }
 
     @use_key(@held_keys[used])
@@ -205,10 +211,17 @@ fn Flow.use_held_keys(edit self) -> Bool {
 }
 
 fn Flow.use_key(edit self, key: Key) {
-  proved require is_consistent(self) and @takes_keys()
+  proved require is_consistent(self) and is_listening(self)
   claim is_consistent(self) and @stage is not :ringing
   claim @held_keys == old @held_keys
+  claim @presses == old @presses + [Press { stage: old @stage, key }]
 
+  // **Keys ahead.** A digit is an invalid answer exactly when the menu has no such choice.
+  claim if old @stage is :question and key is '1'..='9' {
+    @is_apologizing == old @plan.menus[@menu].choices.all(choice => choice.key != key)
+  }
+
+  @presses = proof_only(@presses + [Press { stage: @stage, key }])
   @was_silent = false
   if not @choose(key) { @is_apologizing = true }
 }

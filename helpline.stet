@@ -8,7 +8,9 @@ import ./flow { Agent, Flow, Handover }
 import ./language { Key }
 import ./plan { Plan, QueueId }
 import ./prompt { Sound, sounds_for }
-import ./rules { is_consistent, is_in_menu, is_playable }
+import ./rules {
+  holds_no_key_back, is_consistent, is_in_menu, is_listening, is_playable, used_keys, uses_in_order,
+}
 
 // Numbers a call's prompts and transfers, so that a late report about an earlier one can be
 // ignored.
@@ -47,7 +49,7 @@ pub type Instruction =
 
 // One caller's progress. It has its own copy of the plan, and shares nothing with other calls.
 pub type Call { flow: Flow, turn: Turn = 0, is_playing: Bool = false }
-  claim is_consistent(@flow)
+  claim is_consistent(@flow) and holds_no_key_back(@flow)
   // **No dead line.** Until the transfer, a prompt is playing or a silence timer is running.
   claim @flow.stage is :ringing | :transferred(_) or @is_playing or is_in_menu(@flow)
 
@@ -58,6 +60,20 @@ export fn Call.new(plan: Plan, can_call_back: Bool) -> Call {
 
 // Returns what the server has to do about the event, in order. That may be nothing.
 export fn Call.handle(edit self, event: Event) -> List<Instruction> {
+  spec before = old @flow
+
+  // **Keys ahead.** A new key goes behind those that are held, and is used at once in a menu or on
+  // hold. During an apology, only 0 counts.
+  claim if event is :key(key) and (key == '0' or not before.is_apologizing) {
+    uses_in_order(before, before.held_keys + [key], @flow)
+  } else {
+    uses_in_order(before, before.held_keys, @flow)
+  }
+
+  claim if event is :key(key) and is_listening(before) {
+    used_keys(@flow) == used_keys(before) + [key]
+  }
+
   // **No dead line.** Each prompt can be played, and has a silence timer if it's a menu.
   claim every instruction in result {
     if instruction is :play(prompt) {

@@ -1,9 +1,13 @@
 // The terms that the claims use. Nothing here runs, and none of it calls the flow's own helpers, so
 // that a slip in one of those can't change the rule too.
 
-import ./flow { Flow }
+import ./flow { Flow, Stage }
+import ./language { Key }
 import ./plan { Phrase }
 import ./prompt { Sound }
+
+// A key that was used, and where the caller was at the time.
+pub data Press { stage: Stage, key: Key }
 
 pub spec fn is_recorded(flow: Flow, phrase: Phrase) -> Bool {
   flow.language is some(language) and flow.plan.has(language, phrase)
@@ -36,4 +40,29 @@ pub spec fn is_playable(flow: Flow, sounds: [Sound]) -> Bool {
   sounds.size > 0 and every sound in sounds {
     if sound is :speech(recording) { flow.plan.has(recording.language, recording.phrase) }
   }
+}
+
+// Whether a key would be used at once.
+pub spec fn is_listening(flow: Flow) -> Bool {
+  is_in_menu(flow) or (flow.stage is :holding and not flow.is_apologizing)
+}
+
+// A key is only held while the line rings or a notice plays.
+pub spec fn holds_no_key_back(flow: Flow) -> Bool {
+  flow.held_keys.is_empty() or flow.stage is :ringing | :notice
+}
+
+pub spec fn used_keys(flow: Flow) -> [Key] { flow.presses.map(press => press.key) }
+
+// The first few of `keys` were used, once each and in order. The rest are still held, unless an
+// invalid choice or a transfer has cleared them.
+pub spec fn uses_in_order(before: Flow, keys: [Key], after: Flow) -> Bool {
+  count = after.presses.size - before.presses.size
+  0 <= count <= keys.size
+    and used_keys(after) == used_keys(before) + keys[..count]
+    and if after.is_apologizing or after.stage is :transferred(_) {
+      after.held_keys.is_empty()
+    } else {
+      after.held_keys == keys[count..]
+    }
 }
