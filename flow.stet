@@ -2,7 +2,10 @@
 
 import ./language { Key, Language, Page, language_for, second_page_key }
 import ./plan { MenuId, Phrase, Plan, QueueId, Recording }
-import ./rules { Press, holds_no_key_back, is_consistent, is_listening, used_keys, uses_in_order }
+import ./rules {
+  Press, follows_choices, has_suitable_transfer, holds_no_key_back, is_consistent, is_listening,
+  used_keys, uses_in_order,
+}
 
 pub const person_key: Key = '0'
 pub const language_key: Key = '*'
@@ -181,6 +184,8 @@ fn Flow.use_held_keys(edit self) -> Bool {
   proved require is_consistent(self)
   claim is_consistent(self)
   claim uses_in_order(old self, old @held_keys, self) and holds_no_key_back(self)
+  claim if follows_choices(old self) { follows_choices(self) }
+  claim if result { has_suitable_transfer(self) }
   claim result == (is_listening(old self) and not (old @held_keys).is_empty())
   claim result == (@presses.size > old @presses.size)
   claim if result {
@@ -194,7 +199,8 @@ fn Flow.use_held_keys(edit self) -> Bool {
     invariant is_consistent(self) and @held_keys == old @held_keys and used <= @held_keys.size
     invariant @presses.size == old @presses.size + used
     invariant used_keys(self) == used_keys(old self) + @held_keys[..used]
-    invariant used == 0 or is_listening(old self)
+    invariant used == 0 or (is_listening(old self) and has_suitable_transfer(self))
+    invariant if follows_choices(old self) { follows_choices(self) }
     invariant if used == 0 { identical(self, old self) } else { @stage is not :ringing }
 
     @use_key(@held_keys[used])
@@ -214,14 +220,16 @@ fn Flow.use_key(edit self, key: Key) {
   proved require is_consistent(self) and is_listening(self)
   claim is_consistent(self) and @stage is not :ringing
   claim @held_keys == old @held_keys
-  claim @presses == old @presses + [Press { stage: old @stage, key }]
+  claim @presses == old @presses + [Press { stage: old @stage, offered: old @offered, key }]
+  claim if follows_choices(old self) { follows_choices(self) }
+  claim has_suitable_transfer(self)
 
   // **Keys ahead.** A digit is an invalid answer exactly when the menu has no such choice.
   claim if old @stage is :question and key is '1'..='9' {
     @is_apologizing == old @plan.menus[@menu].choices.all(choice => choice.key != key)
   }
 
-  @presses = proof_only(@presses + [Press { stage: @stage, key }])
+  @presses = proof_only(@presses + [Press { stage: @stage, offered: @offered, key }])
   @was_silent = false
   if not @choose(key) { @is_apologizing = true }
 }

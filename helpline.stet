@@ -9,7 +9,8 @@ import ./language { Key }
 import ./plan { Plan, QueueId }
 import ./prompt { Sound, sounds_for }
 import ./rules {
-  holds_no_key_back, is_consistent, is_in_menu, is_listening, is_playable, used_keys, uses_in_order,
+  follows_choices, is_in_own_language, suits_caller, holds_no_key_back, is_consistent, is_in_menu,
+  is_listening, is_playable, used_keys, uses_in_order,
 }
 
 // Numbers a call's prompts and transfers, so that a late report about an earlier one can be
@@ -50,6 +51,8 @@ pub type Instruction =
 // One caller's progress. It has its own copy of the plan, and shares nothing with other calls.
 pub type Call { flow: Flow, turn: Turn = 0, is_playing: Bool = false }
   claim is_consistent(@flow) and holds_no_key_back(@flow)
+  // **Language.** Nothing but the caller's own keys decides it.
+  claim follows_choices(@flow)
   // **No dead line.** Until the transfer, a prompt is playing or a silence timer is running.
   claim @flow.stage is :ringing | :transferred(_) or @is_playing or is_in_menu(@flow)
 
@@ -61,6 +64,15 @@ export fn Call.new(plan: Plan, can_call_back: Bool) -> Call {
 // Returns what the server has to do about the event, in order. That may be nothing.
 export fn Call.handle(edit self, event: Event) -> List<Instruction> {
   spec before = old @flow
+
+  // **Language.** What the caller hears, and whom they reach, follow from what they chose.
+  claim every instruction in result {
+    match instruction {
+      :play(prompt) => is_in_own_language(@flow, prompt.sounds)
+      :transfer(transfer) => suits_caller(@flow, transfer.handover)
+      :stop(_) => true
+    }
+  }
 
   // **Keys ahead.** A new key goes behind those that are held, and is used at once in a menu or on
   // hold. During an apology, only 0 counts.

@@ -3,7 +3,7 @@
 import ./flow { Flow }
 import ./language { Language, Page }
 import ./plan { Phrase, Recording }
-import ./rules { is_consistent, is_playable }
+import ./rules { is_consistent, is_in_own_language, is_playable }
 
 pub type Sound =
   // One of the plan's recordings.
@@ -16,6 +16,7 @@ pub type Sound =
   | music
 
 pub fn sounds_for(flow: Flow) -> List<Sound> {
+  claim is_in_own_language(flow, result)
   claim if is_consistent(flow) and flow.stage is not :ringing | :transferred(_) {
     is_playable(flow, result)
   }

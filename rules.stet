@@ -1,13 +1,13 @@
 // The terms that the claims use. Nothing here runs, and none of it calls the flow's own helpers, so
 // that a slip in one of those can't change the rule too.
 
-import ./flow { Flow, Stage }
-import ./language { Key }
+import ./flow { Flow, Handover, Stage }
+import ./language { Key, Language, language_for }
 import ./plan { Phrase }
 import ./prompt { Sound }
 
-// A key that was used, and where the caller was at the time.
-pub data Press { stage: Stage, key: Key }
+// A key that was used, and what the caller was choosing from at the time.
+pub data Press { stage: Stage, offered: List<Language>, key: Key }
 
 pub spec fn is_recorded(flow: Flow, phrase: Phrase) -> Bool {
   flow.language is some(language) and flow.plan.has(language, phrase)
@@ -65,4 +65,66 @@ pub spec fn uses_in_order(before: Flow, keys: [Key], after: Flow) -> Bool {
     } else {
       after.held_keys == keys[count..]
     }
+}
+
+// The language whose key the caller last pressed in the list of all languages.
+pub spec fn chosen_language(presses: [Press]) -> Language? {
+  press = presses.last() else return none
+  if press.stage is :languages(page) and language_for(page, press.key) is some(language) {
+    return language
+  }
+
+  chosen_language(presses[..presses.size - 1])
+}
+
+// The language whose key they last pressed in the list of other languages, if they haven't chosen a
+// language since. A key that was refused doesn't count.
+pub spec fn accepted_language(presses: [Press]) -> Language? {
+  press = presses.last() else return none
+  if press.stage is :languages(page) and language_for(page, press.key) is not none { return none }
+  if press.stage is :other_languages(page)
+      and language_for(page, press.key) is some(language)
+      and press.offered.has(language) {
+    return language
+  }
+
+  accepted_language(presses[..presses.size - 1])
+}
+
+pub spec fn follows_choices(flow: Flow) -> Bool {
+  flow.language == chosen_language(flow.presses)
+    and flow.accepted == accepted_language(flow.presses)
+}
+
+// All speech is in the caller's language, apart from a list of languages.
+pub spec fn is_in_own_language(flow: Flow, sounds: [Sound]) -> Bool {
+  every sound in sounds {
+    if sound is :speech(recording) {
+      flow.language == recording.language
+        or (recording.phrase is :language_option
+          and flow.stage is :languages(_) | :other_languages(_))
+    }
+  }
+}
+
+// The handover has the caller's queue and answers, and is in a language that they chose or
+// accepted. Its agent is free, and speaks that language.
+pub spec fn suits_caller(flow: Flow, handover: Handover) -> Bool {
+  flow.queue == handover.queue and handover.answers == flow.answers and match handover.to {
+    :agent(id) => (handover.language == flow.language
+        or (handover.language is not none and handover.language == flow.accepted))
+      and any agent in flow.free_agents {
+        agent.id == id
+          and agent.queue == handover.queue
+          and (handover.language is none or handover.language == agent.language)
+      }
+    :callback(goodbye) => flow.can_call_back
+      and handover.language == flow.language
+      and flow.language == goodbye.language
+      and is_recorded(flow, goodbye.phrase)
+  }
+}
+
+pub spec fn has_suitable_transfer(flow: Flow) -> Bool {
+  if flow.stage is :transferred(handover) { suits_caller(flow, handover) } else { true }
 }
