@@ -9,8 +9,9 @@ import ./language { Key }
 import ./plan { Plan, QueueId }
 import ./prompt { Sound, sounds_for }
 import ./rules {
-  follows_choices, is_in_own_language, suits_caller, holds_no_key_back, is_consistent, is_in_menu,
-  is_listening, is_playable, used_keys, uses_in_order,
+  is_getting_person, keeps_progress, overlooks_no_agent, follows_choices, is_in_own_language,
+  suits_caller, holds_no_key_back, is_consistent, is_in_menu, is_listening, is_playable, used_keys,
+  uses_in_order,
 }
 
 // Numbers a call's prompts and transfers, so that a late report about an earlier one can be
@@ -53,6 +54,8 @@ pub type Call { flow: Flow, turn: Turn = 0, is_playing: Bool = false }
   claim is_consistent(@flow) and holds_no_key_back(@flow)
   // **Language.** Nothing but the caller's own keys decides it.
   claim follows_choices(@flow)
+  // **No needless wait.**
+  claim overlooks_no_agent(@flow)
   // **No dead line.** Until the transfer, a prompt is playing or a silence timer is running.
   claim @flow.stage is :ringing | :transferred(_) or @is_playing or is_in_menu(@flow)
 
@@ -84,6 +87,44 @@ export fn Call.handle(edit self, event: Event) -> List<Instruction> {
 
   claim if event is :key(key) and is_listening(before) {
     used_keys(@flow) == used_keys(before) + [key]
+  }
+
+  // **A person.** 0 works in every menu, on hold, and during an apology.
+  claim if event is :key('0') and before.stage is not :ringing | :notice | :transferred(_) {
+    is_getting_person(@flow)
+  }
+
+  // **Answers.** Neither asking for the languages nor choosing one loses anything.
+  claim if event is :key(key) and (key == '*' or before.stage is :languages(_)) {
+    keeps_progress(before, @flow)
+  }
+
+  // **No needless wait.** The free agents are those of the server's latest report, until a transfer
+  // fails.
+  claim match event {
+    :agents(agents) => @flow.free_agents == agents
+    :transfer_failed(_) => true
+    else => @flow.free_agents == before.free_agents
+  }
+
+  // The server is told of every move. It never has two prompts playing, or one during a transfer.
+  spec was_playing = old @is_playing and event != :finished(old @turn)
+  claim if result.last() is some(last) {
+    @turn == old @turn + 1
+      and result[..result.size - 1]
+        == (if was_playing { [Instruction.stop(old @turn)] } else { [] })
+      and match last {
+        :play(prompt) => prompt.turn == @turn and @is_playing and @flow.stage is not :transferred(_)
+        :transfer(transfer) => transfer.turn == @turn
+          and not @is_playing
+          and @flow.stage == :transferred(transfer.handover)
+        :stop(_) => false
+      }
+  } else {
+    @turn == old @turn
+      and @is_playing == was_playing
+      and @flow.stage == before.stage
+      and @flow.is_apologizing == before.is_apologizing
   }
 
   // **No dead line.** Each prompt can be played, and has a silence timer if it's a menu.
@@ -125,4 +166,20 @@ export fn Call.queue(self) -> QueueId? {
 fn instruction_for(flow: Flow, turn: Turn) -> Instruction {
   if flow.stage is :transferred(handover) { return :transfer(Transfer { turn, handover }) }
   :play(Prompt { turn, sounds: sounds_for(flow), expects_key: flow.expects_key() })
+}
+
+// **Silence.** From any menu, a caller who is silent twice running gets a person, whatever the
+// server reports about agents in between.
+pub fn silence_leads_to_person(take call: Call, agents: List<Agent>) -> ProofOnly<Bool> {
+  claim result
+
+  if not call.flow.expects_key() { return proof_only(not is_in_menu(call.flow)) }
+  _ = call.handle(:silence(call.turn))
+  _ = call.handle(:agents(agents))
+  if call.flow.expects_key() {
+    _ = call.handle(:finished(call.turn))
+    _ = call.handle(:silence(call.turn))
+  }
+
+  proof_only(is_getting_person(call.flow))
 }

@@ -128,3 +128,29 @@ pub spec fn suits_caller(flow: Flow, handover: Handover) -> Bool {
 pub spec fn has_suitable_transfer(flow: Flow) -> Bool {
   if flow.stage is :transferred(handover) { suits_caller(flow, handover) } else { true }
 }
+
+// The caller is being put through to an agent, or is waiting for one.
+pub spec fn is_getting_person(flow: Flow) -> Bool {
+  not flow.is_apologizing and match flow.stage {
+    :offer | :holding => true
+    :transferred(handover) => handover.to is :agent(_)
+    else => false
+  }
+}
+
+// If the caller is waiting, no free agent in their queue could talk to them.
+pub spec fn overlooks_no_agent(flow: Flow) -> Bool {
+  flow.stage is not :offer | :other_languages(_) | :holding or every agent in flow.free_agents {
+    flow.queue != agent.queue
+      or (flow.language is not none
+        and flow.language != agent.language
+        and flow.accepted != agent.language)
+  }
+}
+
+// The caller has the same answers and the same menu, and hasn't lost their queue.
+pub spec fn keeps_progress(before: Flow, after: Flow) -> Bool {
+  after.answers == before.answers
+    and after.menu == before.menu
+    and (before.queue is none or after.queue == before.queue)
+}
