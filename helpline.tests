@@ -319,6 +319,13 @@ test "an invalid language gets a tone, and then the whole list" {
   expect call.finish() == "greeting {all_languages}"
 }
 
+test "an invalid language leaves the caller in the one that they had" {
+  var call = answered()
+  expect call.dial("1*94") == "stop; tone zulu.invalid_choice"
+  expect call.finish() == all_languages
+  expect call.dial("0") == "stop; {offer}"
+}
+
 test "a free agent doesn't wait for an apology" {
   var call = answered()
   _ = call.dial("127")
