@@ -3,8 +3,8 @@
 import ./language { Key, Language, Page, language_for, second_page_key }
 import ./plan { MenuId, Phrase, Plan, QueueId, Recording }
 import ./rules {
-  is_getting_person, keeps_progress, overlooks_no_agent, Press, follows_choices,
-  has_suitable_transfer, holds_no_key_back, is_consistent, is_listening, used_keys, uses_in_order,
+  Press, follows_choices, has_suitable_transfer, holds_no_key_back, is_consistent,
+  is_getting_person, is_listening, keeps_progress, overlooks_no_agent, used_keys, uses_in_order,
 }
 
 pub const person_key: Key = '0'
@@ -186,7 +186,7 @@ fn Flow.use_held_keys(edit self) -> Bool {
   claim uses_in_order(old self, old @held_keys, self) and holds_no_key_back(self)
   claim if follows_choices(old self) { follows_choices(self) }
   claim if result { has_suitable_transfer(self) }
-  claim @free_agents == old @free_agents
+  claim @free_agents == old @free_agents and identical(@plan, old @plan)
   claim if overlooks_no_agent(old self) { overlooks_no_agent(self) }
   claim if is_listening(old self) and old @held_keys is [key] {
     (key != '0' or is_getting_person(self))
@@ -207,7 +207,7 @@ fn Flow.use_held_keys(edit self) -> Bool {
     invariant @presses.size == old @presses.size + used
     invariant used_keys(self) == used_keys(old self) + @held_keys[..used]
     invariant used == 0 or (is_listening(old self) and has_suitable_transfer(self))
-    invariant @free_agents == old @free_agents
+    invariant @free_agents == old @free_agents and identical(@plan, old @plan)
     invariant if overlooks_no_agent(old self) { overlooks_no_agent(self) }
     invariant if used == 1 {
       (@held_keys[0] != '0' or is_getting_person(self))
@@ -237,7 +237,7 @@ fn Flow.use_key(edit self, key: Key) {
   claim @presses == old @presses + [Press { stage: old @stage, offered: old @offered, key }]
   claim if follows_choices(old self) { follows_choices(self) }
   claim has_suitable_transfer(self)
-  claim @free_agents == old @free_agents
+  claim @free_agents == old @free_agents and identical(@plan, old @plan)
   claim if overlooks_no_agent(old self) { overlooks_no_agent(self) }
 
   // **A person.** This covers a 0 that was held, too.

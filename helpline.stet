@@ -9,9 +9,9 @@ import ./language { Key }
 import ./plan { Plan, QueueId }
 import ./prompt { Sound, sounds_for }
 import ./rules {
-  is_getting_person, keeps_progress, overlooks_no_agent, follows_choices, is_in_own_language,
-  suits_caller, holds_no_key_back, is_consistent, is_in_menu, is_listening, is_playable, used_keys,
-  uses_in_order,
+  follows_choices, holds_no_key_back, is_consistent, is_getting_person, is_in_menu,
+  is_in_own_language, is_listening, is_playable, keeps_progress, overlooks_no_agent, suits_caller,
+  used_keys, uses_in_order,
 }
 
 // Numbers a call's prompts and transfers, so that a late report about an earlier one can be
@@ -61,12 +61,16 @@ pub type Call { flow: Flow, turn: Turn = 0, is_playing: Bool = false }
 
 // Pass false for `can_call_back` if the caller's number is withheld.
 export fn Call.new(plan: Plan, can_call_back: Bool) -> Call {
+  claim identical(result.flow.plan, plan) and result.flow.presses.is_empty()
+
   Call { flow: Flow.new(plan, can_call_back) }
 }
 
 // Returns what the server has to do about the event, in order. That may be nothing.
 export fn Call.handle(edit self, event: Event) -> List<Instruction> {
   spec before = old @flow
+
+  claim identical(@flow.plan, before.plan)
 
   // **Language.** What the caller hears, and whom they reach, follow from what they chose.
   claim every instruction in result {

@@ -69,6 +69,12 @@ pub type Plan { pub readonly menus: List<Menu>, recordings: Set<Recording> }
   }
 
 export fn Plan.new(menus: [Menu], recordings: [Recording]) -> Plan fails BadPlan {
+  claim if succeeds {
+    result.menus == menus and every recording: Recording {
+      result.has(recording.language, recording.phrase) == recordings.has(recording)
+    }
+  }
+
   if menus.is_empty() { fail :no_menus }
   if menus.find_where(menu => menu.has_reserved_key()) is some(id) { fail :reserved_key(id) }
   if menus.find_where(menu => menu.has_repeated_key()) is some(id) { fail :repeated_key(id) }
