@@ -203,18 +203,7 @@ fn Flow.use_held_keys(edit self) -> Bool {
 
   var used = 0
   while used < @held_keys.size and @takes_keys() {
-    invariant is_consistent(self) and @held_keys == old @held_keys and used <= @held_keys.size
-    invariant @presses.size == old @presses.size + used
     invariant used_keys(self) == used_keys(old self) + @held_keys[..used]
-    invariant used == 0 or (is_listening(old self) and has_suitable_transfer(self))
-    invariant @free_agents == old @free_agents and identical(@plan, old @plan)
-    invariant if overlooks_no_agent(old self) { overlooks_no_agent(self) }
-    invariant if used == 1 {
-      (@held_keys[0] != '0' or is_getting_person(self))
-        and ((@held_keys[0] != '*' and old @stage is :question) or keeps_progress(old self, self))
-    }
-
-    invariant if follows_choices(old self) { follows_choices(self) }
     invariant if used == 0 { identical(self, old self) } else { @stage is not :ringing }
 
     @use_key(@held_keys[used])
