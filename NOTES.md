@@ -8,8 +8,23 @@
 ## Rules that always hold
 1. I'm never moved to another language without choosing it, by a recording or by an agent.
 2. The keys that I press ahead are used once and in order, and are cleared after an invalid choice.
-3. 0 gets me a person from every menu.
+3. Pressing 0 gets me a person from every menu.
 4. If I stay silent, I get a person too.
 5. Changing my language doesn't lose my answers.
 6. I never wait while an agent in my queue who speaks my language is free.
 7. I'm never left on a dead line because a recording is missing.
+
+## Other rules
+- The languages are the eleven spoken official ones. Their keys are fixed, whatever is recorded or staffed.
+- Any key that a menu doesn't list is an invalid choice, including A to D. The apology is a tone and a message, and then the menu begins again. Invalid choices alone never lead to a person.
+- A 0 that's pressed during a notice waits its turn, like any other key.
+- A menu's notice is heard once in each language. If it's missing in a language, the menu counts as not recorded there.
+- Each menu names the queue for its 0 and its silence. Before the first menu, that's menu 0's queue.
+- A choice that leads back to an earlier menu withdraws that menu's answer, and all the later ones.
+- An option whose recording is missing isn't offered, and its key is invalid. Without `all_busy`, the caller goes straight to hold.
+- A caller stays in the queue during the offer, and an agent who comes free interrupts it. While they're changing language with `*`, they aren't transferred.
+- 0 or a second silence in the offer means "wait". The offer comes round again after each stretch of music, and its keys work on hold too.
+- An offered language can be accepted even if its agent has just been taken. The caller then waits for either language, and their own is preferred.
+- Accepting a language changes only which agents may answer. Prompts and a callback stay in the caller's own. Accepting another replaces it, and choosing a language with `*` withdraws it.
+- No callback is offered for a withheld number, or after one couldn't be booked.
+- After a failed transfer, that agent is passed over until the server reports them free again.

@@ -172,8 +172,8 @@ fn instruction_for(flow: Flow, turn: Turn) -> Instruction {
   :play(Prompt { turn, sounds: sounds_for(flow), expects_key: flow.expects_key() })
 }
 
-// **Silence.** From any menu, a caller who is silent twice running gets a person, whatever the
-// server reports about agents in between.
+// **Silence.** From any menu, a caller who is silent twice running gets a person, even if the
+// server reports agents in between.
 pub fn silence_leads_to_person(take call: Call, agents: List<Agent>) -> ProofOnly<Bool> {
   claim result
 
