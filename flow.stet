@@ -187,6 +187,7 @@ fn Flow.use_held_keys(edit self) -> Bool {
   claim if follows_choices(old self) { follows_choices(self) }
   claim if result { has_suitable_transfer(self) }
   claim @free_agents == old @free_agents and identical(@plan, old @plan)
+  claim @can_call_back == old @can_call_back
   claim if overlooks_no_agent(old self) { overlooks_no_agent(self) }
   claim if is_listening(old self) and old @held_keys is [key] {
     (key != '0' or is_getting_person(self))
@@ -227,6 +228,7 @@ fn Flow.use_key(edit self, key: Key) {
   claim if follows_choices(old self) { follows_choices(self) }
   claim has_suitable_transfer(self)
   claim @free_agents == old @free_agents and identical(@plan, old @plan)
+  claim @can_call_back == old @can_call_back
   claim if overlooks_no_agent(old self) { overlooks_no_agent(self) }
 
   // **A person.** This covers a 0 that was held, too.

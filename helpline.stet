@@ -9,7 +9,7 @@ import ./language { Key }
 import ./plan { Plan, QueueId }
 import ./prompt { Sound, sounds_for }
 import ./rules {
-  follows_choices, holds_no_key_back, is_consistent, is_getting_person, is_in_menu,
+  destination, follows_choices, holds_no_key_back, is_consistent, is_getting_person, is_in_menu,
   is_in_own_language, is_listening, is_playable, keeps_progress, overlooks_no_agent, suits_caller,
   used_keys, uses_in_order,
 }
@@ -62,6 +62,7 @@ pub type Call { flow: Flow, turn: Turn = 0, is_playing: Bool = false }
 // Pass false for `can_call_back` if the caller's number is withheld.
 export fn Call.new(plan: Plan, can_call_back: Bool) -> Call {
   claim identical(result.flow.plan, plan) and result.flow.presses.is_empty()
+  claim result.flow.can_call_back == can_call_back and result.flow.free_agents.is_empty()
 
   Call { flow: Flow.new(plan, can_call_back) }
 }
@@ -103,13 +104,22 @@ export fn Call.handle(edit self, event: Event) -> List<Instruction> {
     keeps_progress(before, @flow)
   }
 
-  // **No needless wait.** The free agents are those of the server's latest report, until a transfer
-  // fails.
-  claim match event {
-    :agents(agents) => @flow.free_agents == agents
-    :transfer_failed(_) => true
-    else => @flow.free_agents == before.free_agents
+  // **No needless wait.** The free agents are those of the server's latest report, less every entry
+  // of an agent to whom a transfer has failed since.
+  spec failed = if event == :transfer_failed(old @turn) { destination(before) } else { none }
+  claim if event is :agents(agents) {
+    @flow.free_agents == agents
+  } else if failed is some(:agent(id)) {
+    @flow.free_agents == before.free_agents.filter(agent => agent.id != id)
+  } else {
+    @flow.free_agents == before.free_agents
   }
+
+  // A caller is never sent straight back to what has just failed.
+  claim if failed is not none { destination(@flow) != failed }
+
+  // **Callbacks.** Only a failed booking takes the callback away, and nothing brings it back.
+  claim @flow.can_call_back == (before.can_call_back and failed is not some(:callback(_)))
 
   // The server is told of every move. It never has two prompts playing, or one during a transfer.
   spec was_playing = old @is_playing and event != :finished(old @turn)

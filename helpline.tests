@@ -144,6 +144,20 @@ test "after a failed transfer the next agent is tried, and then the caller waits
   expect call.queue() == health
 }
 
+test "an agent whose transfer failed is passed over in every language, until reported again" {
+  var call = answered()
+  bilingual: List<Agent> = [
+    Agent { id: 7, queue: general, language: :zulu },
+    Agent { id: 7, queue: general, language: :english },
+  ]
+  (keys, language, waiting) = each(("10", "zulu", offer), ("0", "any language", "music"))
+
+  _ = call.report(:agents(bilingual))
+  expect call.dial(keys) == "stop; agent(7) of 10 in {language} []"
+  expect call.fail_transfer() == waiting
+  expect call.report(:agents(bilingual)) == "stop; agent(7) of 10 in {language} []"
+}
+
 test "0 leads to the person of whichever menu the caller is in" {
   var call = answered()
   _ = call.staff([(general, :english), (general, :zulu), (grants, :zulu)])

@@ -1,7 +1,7 @@
 // The terms that the claims use. Nothing here runs, and none of it calls the flow's own helpers, so
 // that a slip in one of those can't change the rule too.
 
-import ./flow { Flow, Handover, Stage }
+import ./flow { Destination, Flow, Handover, Stage }
 import ./language { Key, Language, language_for }
 import ./plan { Phrase }
 import ./prompt { Sound }
@@ -123,6 +123,11 @@ pub spec fn suits_caller(flow: Flow, handover: Handover) -> Bool {
       and flow.language == goodbye.language
       and is_recorded(flow, goodbye.phrase)
   }
+}
+
+// Where the caller is being transferred to, if anywhere.
+pub spec fn destination(flow: Flow) -> Destination? {
+  if flow.stage is :transferred(handover) { handover.to } else { none }
 }
 
 pub spec fn has_suitable_transfer(flow: Flow) -> Bool {
