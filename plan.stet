@@ -60,15 +60,28 @@ pub type BadPlan =
   // This language has no `language_option`, so its speakers couldn't find it.
   | unannounced(Language)
 
+// There's a menu to begin at. Each choice has a digit of its own, and leads somewhere.
+spec fn are_usable(menus: [Menu]) -> Bool {
+  menus.size > 0 and every menu in menus {
+    menu.choices.all_distinct(choice => choice.key) and every choice in menu.choices {
+      '1' <= choice.key <= '9' and (choice.target is not :menu(id) or id < menus.size)
+    }
+  }
+}
+
 // Menus and recordings that have been checked.
 pub type Plan { pub readonly menus: List<Menu>, recordings: Set<Recording> }
-  claim @menus.size > 0
-  claim every menu in @menus { menu.links_within(@menus.size) }
+  claim are_usable(@menus)
   claim every language: Language {
     @recordings.has(Recording { language, phrase: :language_option })
   }
 
 export fn Plan.new(menus: [Menu], recordings: [Recording]) -> Plan fails BadPlan {
+  claim succeeds
+    == (are_usable(menus) and every language: Language {
+      recordings.has(Recording { language, phrase: :language_option })
+    })
+
   claim if succeeds {
     result.menus == menus and every recording: Recording {
       result.has(recording.language, recording.phrase) == recordings.has(recording)
@@ -97,6 +110,11 @@ pub fn Plan.has(self, language: Language, phrase: Phrase) -> Bool {
 }
 
 pub fn Menu.target_for(self, key: Key) -> Target? {
+  claim match result {
+    some(target) => @choices.has(Choice { key, target })
+    none => every choice in @choices { choice.key != key }
+  }
+
   @choices.first_where(choice => choice.key == key)?.target
 }
 
