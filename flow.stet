@@ -3,8 +3,9 @@
 import ./language { Key, Language, Page, language_for, second_page_key }
 import ./plan { MenuId, Phrase, Plan, QueueId, Recording }
 import ./rules {
-  Press, follows_choices, has_suitable_transfer, holds_no_key_back, is_consistent,
-  is_getting_person, is_listening, keeps_progress, overlooks_no_agent, used_keys, uses_in_order,
+  Press, answers_after, follows_choices, has_suitable_transfer, holds_no_key_back, is_consistent,
+  is_getting_person, is_listening, keeps_answers, keeps_progress, overlooks_no_agent, press_in,
+  used_keys, uses_in_order,
 }
 
 pub const person_key: Key = '0'
@@ -185,6 +186,7 @@ fn Flow.use_held_keys(edit self) -> Bool {
   claim is_consistent(self)
   claim uses_in_order(old self, old @held_keys, self) and holds_no_key_back(self)
   claim if follows_choices(old self) { follows_choices(self) }
+  claim if keeps_answers(old self) { keeps_answers(self) }
   claim if result { has_suitable_transfer(self) }
   claim @free_agents == old @free_agents and identical(@plan, old @plan)
   claim @can_call_back == old @can_call_back
@@ -224,7 +226,7 @@ fn Flow.use_key(edit self, key: Key) {
   proved require is_consistent(self) and is_listening(self)
   claim is_consistent(self) and @stage is not :ringing
   claim @held_keys == old @held_keys
-  claim @presses == old @presses + [Press { stage: old @stage, offered: old @offered, key }]
+  claim @presses == old @presses + [press_in(old self, key)]
   claim if follows_choices(old self) { follows_choices(self) }
   claim has_suitable_transfer(self)
   claim @free_agents == old @free_agents and identical(@plan, old @plan)
@@ -235,6 +237,7 @@ fn Flow.use_key(edit self, key: Key) {
   claim if key == '0' { is_getting_person(self) }
 
   // **Answers.**
+  claim @answers == answers_after(@plan, old @answers, press_in(old self, key))
   claim if key == '*' or old @stage is not :question { keeps_progress(old self, self) }
 
   // **Keys ahead.** A digit is an invalid answer exactly when the menu has no such choice.
@@ -242,7 +245,7 @@ fn Flow.use_key(edit self, key: Key) {
     @is_apologizing == old @plan.menus[@menu].choices.all(choice => choice.key != key)
   }
 
-  @presses = proof_only(@presses + [Press { stage: @stage, offered: @offered, key }])
+  @presses = proof_only(@presses + [press_in(self, key)])
   @was_silent = false
   if not @choose(key) { @is_apologizing = true }
 }

@@ -10,8 +10,8 @@ import ./plan { Plan, QueueId }
 import ./prompt { Sound, sounds_for }
 import ./rules {
   destination, follows_choices, holds_no_key_back, is_consistent, is_getting_person, is_in_menu,
-  is_in_own_language, is_listening, is_playable, keeps_progress, overlooks_no_agent, suits_caller,
-  used_keys, uses_in_order,
+  is_in_own_language, is_listening, is_playable, keeps_answers, keeps_progress, overlooks_no_agent,
+  suits_caller, used_keys, uses_in_order,
 }
 
 // Numbers a call's prompts and transfers, so that a late report about an earlier one can be
@@ -54,6 +54,8 @@ pub type Call { flow: Flow, turn: Turn = 0, is_playing: Bool = false }
   claim is_consistent(@flow) and holds_no_key_back(@flow)
   // **Language.** Nothing but the caller's own keys decides it.
   claim follows_choices(@flow)
+  // **Answers.** Nothing but the caller's own keys adds one or takes one away.
+  claim keeps_answers(@flow)
   // **No needless wait.**
   claim overlooks_no_agent(@flow)
   // **No dead line.** Until the transfer, a prompt is playing or a silence timer is running.
@@ -103,6 +105,9 @@ export fn Call.handle(edit self, event: Event) -> List<Instruction> {
   claim if event is :key(key) and (key == '*' or before.stage is :languages(_)) {
     keeps_progress(before, @flow)
   }
+
+  // Nor does an event that uses no key.
+  claim if @flow.presses.size == before.presses.size { keeps_progress(before, @flow) }
 
   // **No needless wait.** The free agents are those of the server's latest report, less every entry
   // of an agent to whom a transfer has failed since.

@@ -101,6 +101,23 @@ test "going back to a menu withdraws the answers from there on" {
   expect call.flow.answers == [Answer { menu: 0, key: '2' }]
 }
 
+test "going back to a later menu keeps the answers from before it" {
+  var call = Call.new(sample.deep_plan(), true)
+  _ = call.report(:answered)
+  _ = call.staff([(general, :zulu)])
+  (keys, answers) = each(
+    ("1117", "0:1 1:1 2:1"),
+    ("1119", "0:1 1:1"),
+    ("1118", "0:1"),
+    ("11189", "0:1 1:9"),
+    // Menu 1 was skipped, so going to it withdraws nothing.
+    ("918", "0:9 2:1 3:8"),
+    ("9181", "0:9"),
+  )
+
+  expect call.dial("1{keys}0") == "stop; agent(1) of 10 in zulu [{answers}]"
+}
+
 test "a late or repeated report changes nothing" {
   var call = answered()
   _ = call.dial("12")
@@ -388,6 +405,16 @@ test "a callback that couldn't be booked isn't offered again" {
   var call = answered()
   _ = call.dial("122")
   expect call.fail_transfer() == "zulu.all_busy"
+}
+
+test "the answers outlast a callback that couldn't be booked, silence and music" {
+  var call = answered()
+  _ = call.dial("1122")
+  _ = call.fail_transfer()
+  _ = call.stay_silent()
+  expect call.stay_silent() == "zulu.please_hold music"
+  _ = call.finish()
+  expect call.staff([(lost_cards, :zulu)]) == "stop; agent(1) of 12 in zulu [0:1 1:2]"
 }
 
 // A caller in isiZulu who has been offered English and Tshivenda.

@@ -1,13 +1,17 @@
 // The terms that the claims use. Nothing here runs, and none of it calls the flow's own helpers, so
 // that a slip in one of those can't change the rule too.
 
-import ./flow { Destination, Flow, Handover, Stage }
+import ./flow { Answer, Destination, Flow, Handover, Stage }
 import ./language { Key, Language, language_for }
-import ./plan { Phrase }
+import ./plan { MenuId, Phrase, Plan, Target }
 import ./prompt { Sound }
 
 // A key that was used, and what the caller was choosing from at the time.
-pub data Press { stage: Stage, offered: List<Language>, key: Key }
+pub data Press { stage: Stage, menu: MenuId, offered: List<Language>, key: Key }
+
+pub spec fn press_in(flow: Flow, key: Key) -> Press {
+  Press { stage: flow.stage, menu: flow.menu, offered: flow.offered, key }
+}
 
 pub spec fn is_recorded(flow: Flow, phrase: Phrase) -> Bool {
   flow.language is some(language) and flow.plan.has(language, phrase)
@@ -94,6 +98,35 @@ pub spec fn accepted_language(presses: [Press]) -> Language? {
 pub spec fn follows_choices(flow: Flow) -> Bool {
   flow.language == chosen_language(flow.presses)
     and flow.accepted == accepted_language(flow.presses)
+}
+
+// Where an answer leads. It's none if the menu has no such choice.
+pub spec fn target_of(plan: Plan, answer: Answer) -> Target? {
+  if answer.menu < plan.menus.size { plan.menus[answer.menu].target_for(answer.key) } else { none }
+}
+
+// A choice in one of the plan's menus adds an answer. Going back to a menu withdraws its answer and
+// the later ones, and keeps those from before it.
+pub spec fn answers_after(plan: Plan, earlier: [Answer], press: Press) -> [Answer] {
+  if press.stage is not :question { return earlier }
+
+  latest = Answer { menu: press.menu, key: press.key }
+  target = target_of(plan, latest) else return earlier
+  answers = earlier + [latest]
+  if target is :menu(next) and answers.find_where(answer => answer.menu == next) is some(at) {
+    return answers[..at]
+  }
+
+  answers
+}
+
+pub spec fn given_answers(plan: Plan, presses: [Press]) -> [Answer] {
+  press = presses.last() else return []
+  answers_after(plan, given_answers(plan, presses[..presses.size - 1]), press)
+}
+
+pub spec fn keeps_answers(flow: Flow) -> Bool {
+  flow.answers == given_answers(flow.plan, flow.presses)
 }
 
 // All speech is in the caller's language, apart from a list of languages.

@@ -43,6 +43,25 @@ pub const phrases: List<Phrase> = [
   :please_hold,
 ]
 
+// Four menus in a row. In each, 1 goes on, 7 asks again, and 8 and 9 go to menus 1 and 2.
+pub fn deep_plan() -> Plan {
+  var chain = List<Menu>(), spoken = copy phrases
+  for id in 0..4 {
+    choices: List<Choice> = [
+      Choice { key: '1', target: if id < 3 { :menu(id + 1) } else { :queue(general) } },
+      Choice { key: '7', target: :menu(id) },
+      Choice { key: '8', target: :menu(1) },
+      Choice { key: '9', target: :menu(2) },
+    ]
+    chain.push(Menu { choices, person_queue: general })
+    spoken.push_unique(:question(id))
+  }
+
+  recordings =
+    Language.all.flat_map(language => spoken.map(phrase => Recording { language, phrase }))
+  Plan.new(chain, recordings) catch e { panic("the deep plan is bad: {e}") }
+}
+
 // Every phrase is recorded in every language, except that isiZulu lacks these.
 pub fn plan(missing_in_zulu: [Phrase] = [], has_notices: Bool = false) -> Plan {
   var recordings = List<Recording>()
