@@ -4,8 +4,8 @@ import ./language { Key, Language, Page, language_for, second_page_key }
 import ./plan { MenuId, Phrase, Plan, QueueId, Recording }
 import ./rules {
   Press, answers_after, follows_choices, has_suitable_transfer, holds_no_key_back, is_consistent,
-  is_getting_person, is_listening, keeps_answers, keeps_progress, overlooks_no_agent, press_in,
-  used_keys, uses_in_order,
+  is_getting_person, is_listening, is_where_answers_lead, keeps_answers, keeps_progress,
+  overlooks_no_agent, press_in, used_keys, uses_in_order,
 }
 
 pub const person_key: Key = '0'
@@ -187,6 +187,7 @@ fn Flow.use_held_keys(edit self) -> Bool {
   claim uses_in_order(old self, old @held_keys, self) and holds_no_key_back(self)
   claim if follows_choices(old self) { follows_choices(self) }
   claim if keeps_answers(old self) { keeps_answers(self) }
+  claim if is_where_answers_lead(old self) { is_where_answers_lead(self) }
   claim if result { has_suitable_transfer(self) }
   claim @free_agents == old @free_agents and identical(@plan, old @plan)
   claim @can_call_back == old @can_call_back
@@ -238,6 +239,7 @@ fn Flow.use_key(edit self, key: Key) {
 
   // **Answers.**
   claim @answers == answers_after(@plan, old @answers, press_in(old self, key))
+  claim if is_where_answers_lead(old self) { is_where_answers_lead(self) }
   claim if key == '*' or old @stage is not :question { keeps_progress(old self, self) }
 
   // **Keys ahead.** A digit is an invalid answer exactly when the menu has no such choice.

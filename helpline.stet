@@ -10,8 +10,8 @@ import ./plan { Plan, QueueId }
 import ./prompt { Sound, sounds_for }
 import ./rules {
   destination, follows_choices, holds_no_key_back, is_consistent, is_getting_person, is_in_menu,
-  is_in_own_language, is_listening, is_playable, keeps_answers, keeps_progress, overlooks_no_agent,
-  suits_caller, used_keys, uses_in_order,
+  is_in_own_language, is_listening, is_playable, is_where_answers_lead, keeps_answers,
+  keeps_progress, overlooks_no_agent, suits_caller, used_keys, uses_in_order,
 }
 
 // Numbers a call's prompts and transfers, so that a late report about an earlier one can be
@@ -56,6 +56,8 @@ pub type Call { flow: Flow, turn: Turn = 0, is_playing: Bool = false }
   claim follows_choices(@flow)
   // **Answers.** Nothing but the caller's own keys adds one or takes one away.
   claim keeps_answers(@flow)
+  // They have no gap, and the caller is never in a menu or a queue that they don't lead to.
+  claim is_where_answers_lead(@flow)
   // **No needless wait.**
   claim overlooks_no_agent(@flow)
   // **No dead line.** Until the transfer, a prompt is playing or a silence timer is running.

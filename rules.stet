@@ -129,6 +129,29 @@ pub spec fn keeps_answers(flow: Flow) -> Bool {
   flow.answers == given_answers(flow.plan, flow.presses)
 }
 
+// Where the first `count` answers lead.
+spec fn reached(plan: Plan, answers: [Answer], count: Int) -> Target? {
+  if 0 < count <= answers.size { target_of(plan, answers[count - 1]) } else { Target.menu(0) }
+}
+
+// An agent can follow the answers from menu 0, with no menu left out or answered twice.
+spec fn is_route(plan: Plan, answers: [Answer]) -> Bool {
+  answers.all_distinct(answer => answer.menu)
+    and every at in 0..answers.size { reached(plan, answers, at) == Target.menu(answers[at].menu) }
+}
+
+// The caller is where their answers lead: in that queue, or else at a menu that they haven't
+// answered, or in its queue for a person.
+pub spec fn is_where_answers_lead(flow: Flow) -> Bool {
+  is_route(flow.plan, flow.answers) and match reached(flow.plan, flow.answers, flow.answers.size) {
+    some(:queue(queue)) => flow.queue == queue
+    some(:menu(menu)) => flow.menu == menu
+      and flow.answers.all(answer => answer.menu != menu)
+      and (flow.queue is none or flow.queue == flow.plan.menus[flow.menu].person_queue)
+    none => false
+  }
+}
+
 // All speech is in the caller's language, apart from a list of languages.
 pub spec fn is_in_own_language(flow: Flow, sounds: [Sound]) -> Bool {
   every sound in sounds {
