@@ -3,9 +3,10 @@
 import ./language { Key, Language, Page, language_for, second_page_key }
 import ./plan { MenuId, Phrase, Plan, QueueId, Recording }
 import ./rules {
-  Press, answers_after, follows_choices, has_suitable_transfer, holds_no_key_back, is_consistent,
-  is_getting_person, is_listening, is_where_answers_lead, keeps_answers, keeps_progress,
-  overlooks_no_agent, press_in, used_keys, uses_in_order,
+  Press, answers_after, follows_choices, free_languages, has_fresh_offer, has_suitable_transfer,
+  holds_no_key_back, is_consistent, is_getting_person, is_hearing_offer, is_listening,
+  is_where_answers_lead, keeps_answers, keeps_progress, overlooks_no_agent, press_in, tracks_offer,
+  used_keys, uses_in_order,
 }
 
 pub const person_key: Key = '0'
@@ -192,8 +193,14 @@ fn Flow.use_held_keys(edit self) -> Bool {
   claim @free_agents == old @free_agents and identical(@plan, old @plan)
   claim @can_call_back == old @can_call_back
   claim if overlooks_no_agent(old self) { overlooks_no_agent(self) }
+  claim if has_fresh_offer(old self) { has_fresh_offer(self) }
+  claim if old @held_keys.size == 1 {
+    tracks_offer(old self, self, result and is_hearing_offer(self))
+  }
+
   claim if is_listening(old self) and old @held_keys is [key] {
-    (key != '0' or is_getting_person(self))
+    @presses == old @presses + [press_in(old self, key)]
+      and (key != '0' or is_getting_person(self))
       and ((key != '*' and old @stage is :question) or keeps_progress(old self, self))
   }
 
@@ -233,6 +240,8 @@ fn Flow.use_key(edit self, key: Key) {
   claim @free_agents == old @free_agents and identical(@plan, old @plan)
   claim @can_call_back == old @can_call_back
   claim if overlooks_no_agent(old self) { overlooks_no_agent(self) }
+  claim tracks_offer(old self, self, is_hearing_offer(self))
+  claim if has_fresh_offer(old self) { has_fresh_offer(self) }
 
   // **A person.** This covers a 0 that was held, too.
   claim if key == '0' { is_getting_person(self) }
@@ -385,6 +394,8 @@ fn Flow.seek_agent(edit self) {
 }
 
 fn Flow.languages_to_offer(self) -> List<Language> {
+  claim result == free_languages(self)
+
   if not @can_say(:all_busy) or not @can_say(:other_language_option) { return [] }
   Language.all.filter(language => @free_agent(language) is not none)
 }

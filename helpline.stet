@@ -9,9 +9,10 @@ import ./language { Key }
 import ./plan { Plan, QueueId }
 import ./prompt { Sound, sounds_for }
 import ./rules {
-  destination, follows_choices, holds_no_key_back, is_consistent, is_getting_person, is_in_menu,
-  is_in_own_language, is_listening, is_playable, is_where_answers_lead, keeps_answers,
-  keeps_progress, overlooks_no_agent, suits_caller, used_keys, uses_in_order,
+  destination, follows_choices, holds_no_key_back, is_consistent, is_getting_person,
+  is_hearing_offer, is_in_menu, is_in_own_language, is_listening, is_playable,
+  is_where_answers_lead, keeps_answers, keeps_progress, overlooks_no_agent, press_in, suits_caller,
+  tracks_offer, uses_in_order,
 }
 
 // Numbers a call's prompts and transfers, so that a late report about an earlier one can be
@@ -95,7 +96,7 @@ export fn Call.handle(edit self, event: Event) -> List<Instruction> {
   }
 
   claim if event is :key(key) and is_listening(before) {
-    used_keys(@flow) == used_keys(before) + [key]
+    @flow.presses == before.presses + [press_in(before, key)]
   }
 
   // **A person.** 0 works in every menu, on hold, and during an apology.
@@ -124,6 +125,14 @@ export fn Call.handle(edit self, event: Event) -> List<Instruction> {
 
   // A caller is never sent straight back to what has just failed.
   claim if failed is not none { destination(@flow) != failed }
+
+  // **The offer.** Its languages are those that had a free agent when it was made. A silence
+  // repeats the same offer.
+  claim tracks_offer(
+    before,
+    @flow,
+    is_made_again: not result.is_empty() and is_hearing_offer(@flow) and event is not :silence(_),
+  )
 
   // **Callbacks.** Only a failed booking takes the callback away, and nothing brings it back.
   claim @flow.can_call_back == (before.can_call_back and failed is not some(:callback(_)))

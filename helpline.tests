@@ -479,6 +479,19 @@ test "an agent who comes free in another language is in the next offer" {
   expect call.dial("3") == "stop; sotho zulu.menu_help"
 }
 
+test "a silence repeats the offer as it was, and # makes it again" {
+  var call = short_of_agents()
+  _ = call.staff([(health, :sotho)])
+  if each(true, false) {
+    _ = call.stay_silent()
+    expect call.dial("3") == "stop; english venda zulu.menu_help"
+    expect call.dial("7") == "stop; tone zulu.invalid_choice"
+  } else {
+    expect call.dial("#3") == "stop; sotho zulu.menu_help"
+    expect call.dial("4") == "stop; tone zulu.invalid_choice"
+  }
+}
+
 test "another language can't be chosen if it can't be offered" {
   var call = answered([each(Phrase.all_busy, :other_language_option)])
   _ = call.staff([(health, :english)])

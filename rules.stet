@@ -1,9 +1,9 @@
 // The terms that the claims use. Nothing here runs, and none of it calls the flow's own helpers, so
 // that a slip in one of those can't change the rule too.
 
-import ./flow { Answer, Destination, Flow, Handover, Stage }
+import ./flow { Agent, Answer, Destination, Flow, Handover, Stage }
 import ./language { Key, Language, language_for }
-import ./plan { MenuId, Phrase, Plan, Target }
+import ./plan { MenuId, Phrase, Plan, QueueId, Target }
 import ./prompt { Sound }
 
 // A key that was used, and what the caller was choosing from at the time.
@@ -19,6 +19,7 @@ pub spec fn is_recorded(flow: Flow, phrase: Phrase) -> Bool {
 
 // The caller is only ever at a stage that can be spoken to them.
 pub spec fn is_consistent(flow: Flow) -> Bool {
+  can_explain_offered = flow.offered.is_empty() or can_explain_other_languages(flow)
   match flow.stage {
     :ringing => flow.queue is none and not flow.is_apologizing
     :languages(_) => true
@@ -26,10 +27,11 @@ pub spec fn is_consistent(flow: Flow) -> Bool {
       flow.queue is none and is_recorded(flow, :notice(flow.menu)) and not flow.is_apologizing
     :question => flow.queue is none and is_recorded(flow, :question(flow.menu))
     :not_recorded => flow.queue is none and is_recorded(flow, :not_recorded)
-    :offer => flow.queue is not none and is_recorded(flow, :all_busy)
+    :offer => flow.queue is not none and is_recorded(flow, :all_busy) and can_explain_offered
     :other_languages(page) => flow.queue is not none
+      and can_explain_other_languages(flow)
       and any language in flow.offered { page is :first or language.page is :second }
-    :holding => flow.queue is not none
+    :holding => flow.queue is not none and can_explain_offered
     :transferred(_) => flow.queue is not none and not flow.is_apologizing
   }
 }
@@ -199,9 +201,51 @@ pub spec fn is_getting_person(flow: Flow) -> Bool {
   }
 }
 
+// Whether the caller is in the offer or on hold.
+pub spec fn awaits_agent(flow: Flow) -> Bool {
+  flow.stage is :offer | :other_languages(_) | :holding
+}
+
+// The languages that these agents speak in this queue.
+spec fn staffed_languages(agents: [Agent], queue: QueueId?) -> [Language] {
+  opaque
+  Language.all.filter(language => any agent in agents {
+    queue == agent.queue and agent.language == language
+  })
+}
+
+spec fn can_explain_other_languages(flow: Flow) -> Bool {
+  is_recorded(flow, :all_busy) and is_recorded(flow, :other_language_option)
+}
+
+// The offer has just the languages of the free agents in the caller's queue, or none if that option
+// can't be explained to them.
+pub spec fn free_languages(flow: Flow) -> [Language] {
+  if can_explain_other_languages(flow) {
+    staffed_languages(flow.free_agents, flow.queue)
+  } else {
+    []
+  }
+}
+
+pub spec fn has_fresh_offer(flow: Flow) -> Bool {
+  not awaits_agent(flow) or flow.offered == free_languages(flow)
+}
+
+// The languages are worked out when the caller begins to wait, and whenever the offer is made
+// again. In between they stay as the caller was told.
+pub spec fn tracks_offer(before: Flow, after: Flow, is_made_again: Bool) -> Bool {
+  if is_made_again or not awaits_agent(before) { return has_fresh_offer(after) }
+  not awaits_agent(after) or after.offered == before.offered
+}
+
+pub spec fn is_hearing_offer(flow: Flow) -> Bool {
+  flow.stage is :offer and not flow.is_apologizing
+}
+
 // If the caller is waiting, no free agent in their queue could talk to them.
 pub spec fn overlooks_no_agent(flow: Flow) -> Bool {
-  flow.stage is not :offer | :other_languages(_) | :holding or every agent in flow.free_agents {
+  not awaits_agent(flow) or every agent in flow.free_agents {
     flow.queue != agent.queue
       or (flow.language is not none
         and flow.language != agent.language
