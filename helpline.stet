@@ -9,10 +9,10 @@ import ./language { Key }
 import ./plan { Plan, QueueId }
 import ./prompt { Sound, sounds_for }
 import ./rules {
-  destination, follows_choices, holds_no_key_back, is_consistent, is_getting_person,
-  is_hearing_offer, is_in_menu, is_in_own_language, is_listening, is_playable,
-  is_where_answers_lead, keeps_answers, keeps_progress, overlooks_no_agent, press_in, suits_caller,
-  tracks_offer, uses_in_order,
+  announces_listed_languages, destination, explains_stage, follows_choices, holds_no_key_back,
+  is_consistent, is_getting_person, is_hearing_offer, is_in_menu, is_in_own_language, is_listening,
+  is_playable, is_where_answers_lead, keeps_answers, keeps_progress, overlooks_no_agent, press_in,
+  suits_caller, tracks_offer, uses_in_order,
 }
 
 // Numbers a call's prompts and transfers, so that a late report about an earlier one can be
@@ -161,6 +161,13 @@ export fn Call.handle(edit self, event: Event) -> List<Instruction> {
   claim every instruction in result {
     if instruction is :play(prompt) {
       is_playable(@flow, prompt.sounds) and prompt.expects_key == is_in_menu(@flow)
+    }
+  }
+
+  // **Prompts.** The languages and options that are announced are those that can be chosen.
+  claim every instruction in result {
+    if instruction is :play(prompt) {
+      announces_listed_languages(@flow, prompt.sounds) and explains_stage(@flow, prompt.sounds)
     }
   }
 

@@ -3,7 +3,10 @@
 import ./flow { Flow }
 import ./language { Language, Page }
 import ./plan { Phrase, Recording }
-import ./rules { is_consistent, is_in_own_language, is_playable }
+import ./rules {
+  announces_listed_languages, explains_stage, is_consistent, is_in_own_language, is_on_page,
+  is_playable,
+}
 
 pub type Sound =
   // One of the plan's recordings.
@@ -17,6 +20,8 @@ pub type Sound =
 
 pub fn sounds_for(flow: Flow) -> List<Sound> {
   claim is_in_own_language(flow, result)
+  claim announces_listed_languages(flow, result)
+  claim if is_consistent(flow) { explains_stage(flow, result) }
   claim if is_consistent(flow) and flow.stage is not :ringing | :transferred(_) {
     is_playable(flow, result)
   }
@@ -44,6 +49,15 @@ pub fn sounds_for(flow: Flow) -> List<Sound> {
 // Each language is announced in itself, so that its speakers can find it. The first page has them
 // all, and says "9 and then 1" for those of the second.
 fn announce(languages: [Language], page: Page) -> List<Sound> {
+  claim every sound in result {
+    sound is :speech(recording) and recording.phrase is :language_option
+  }
+
+  claim every language: Language {
+    result.has(:speech(Recording { language, phrase: :language_option }))
+      == (languages.has(language) and is_on_page(language, page))
+  }
+
   listed = languages.filter(language => page is :first or language.page is :second)
   listed.map(language => Sound.speech(Recording { language, phrase: :language_option }))
 }

@@ -2,8 +2,8 @@
 // that a slip in one of those can't change the rule too.
 
 import ./flow { Agent, Answer, Destination, Flow, Handover, Stage }
-import ./language { Key, Language, language_for }
-import ./plan { MenuId, Phrase, Plan, QueueId, Target }
+import ./language { Key, Language, Page, language_for }
+import ./plan { MenuId, Phrase, Plan, QueueId, Recording, Target }
 import ./prompt { Sound }
 
 // A key that was used, and what the caller was choosing from at the time.
@@ -30,7 +30,7 @@ pub spec fn is_consistent(flow: Flow) -> Bool {
     :offer => flow.queue is not none and is_recorded(flow, :all_busy) and can_explain_offered
     :other_languages(page) => flow.queue is not none
       and can_explain_other_languages(flow)
-      and any language in flow.offered { page is :first or language.page is :second }
+      and any language in flow.offered { is_on_page(language, page) }
     :holding => flow.queue is not none and can_explain_offered
     :transferred(_) => flow.queue is not none and not flow.is_apologizing
   }
@@ -258,4 +258,53 @@ pub spec fn keeps_progress(before: Flow, after: Flow) -> Bool {
   after.answers == before.answers
     and after.menu == before.menu
     and (before.queue is none or after.queue == before.queue)
+}
+
+pub spec fn can_have_callback(flow: Flow) -> Bool {
+  flow.can_call_back
+    and is_recorded(flow, :all_busy)
+    and is_recorded(flow, :callback_option)
+    and is_recorded(flow, :callback_booked)
+}
+
+// The first page announces every language, and the second just those that take a 9 first.
+pub spec fn is_on_page(language: Language, page: Page) -> Bool {
+  page is :first or language.page is :second
+}
+
+// Whether the language is in the list that the caller is choosing from.
+spec fn is_listed(flow: Flow, language: Language) -> Bool {
+  not flow.is_apologizing and match flow.stage {
+    :languages(page) => is_on_page(language, page)
+    :other_languages(page) => flow.offered.has(language) and is_on_page(language, page)
+    else => false
+  }
+}
+
+pub spec fn announces_listed_languages(flow: Flow, sounds: [Sound]) -> Bool {
+  every language: Language {
+    sounds.has(:speech(Recording { language, phrase: :language_option }))
+      == is_listed(flow, language)
+  }
+}
+
+spec fn says(flow: Flow, sounds: [Sound], phrase: Phrase) -> Bool {
+  flow.language is some(language) and sounds.has(:speech(Recording { language, phrase }))
+}
+
+// The caller is told what their next key will answer, and the offer names just the options they
+// have.
+pub spec fn explains_stage(flow: Flow, sounds: [Sound]) -> Bool {
+  if flow.is_apologizing { return sounds.has(:tone) }
+
+  match flow.stage {
+    :notice => says(flow, sounds, :notice(flow.menu))
+    :question => says(flow, sounds, :question(flow.menu))
+    :not_recorded => says(flow, sounds, :not_recorded)
+    :offer => says(flow, sounds, :all_busy)
+      and says(flow, sounds, :callback_option) == can_have_callback(flow)
+      and says(flow, sounds, :other_language_option) != flow.offered.is_empty()
+    :holding => sounds.has(:music)
+    :ringing | :languages(_) | :other_languages(_) | :transferred(_) => true
+  }
 }
