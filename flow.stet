@@ -3,10 +3,11 @@
 import ./language { Key, Language, Page, language_for, second_page_key }
 import ./plan { MenuId, Phrase, Plan, QueueId, Recording }
 import ./rules {
-  Press, answers_after, follows_choices, free_languages, has_fresh_offer, has_suitable_transfer,
-  holds_no_key_back, is_consistent, is_getting_person, is_hearing_offer, is_listening,
-  is_where_answers_lead, keeps_answers, keeps_progress, overlooks_no_agent, press_in, tracks_offer,
-  used_keys, uses_in_order,
+  Press, answers_after, asked_for_any_callback, can_have_callback, destination, follows_choices,
+  free_languages, has_fresh_offer, has_suitable_transfer, holds_no_key_back, is_consistent,
+  is_getting_person, is_hearing_offer, is_listening, is_valid_key, is_where_answers_lead,
+  keeps_answers, keeps_progress, overlooks_no_agent, press_in, tracks_offer, used_keys,
+  uses_in_order,
 }
 
 pub const person_key: Key = '0'
@@ -189,7 +190,7 @@ fn Flow.use_held_keys(edit self) -> Bool {
   claim if follows_choices(old self) { follows_choices(self) }
   claim if keeps_answers(old self) { keeps_answers(self) }
   claim if is_where_answers_lead(old self) { is_where_answers_lead(self) }
-  claim if result { has_suitable_transfer(self) }
+  claim if result { has_suitable_transfer(self) and asked_for_any_callback(self) }
   claim @free_agents == old @free_agents and identical(@plan, old @plan)
   claim @can_call_back == old @can_call_back
   claim if overlooks_no_agent(old self) { overlooks_no_agent(self) }
@@ -200,6 +201,7 @@ fn Flow.use_held_keys(edit self) -> Bool {
 
   claim if is_listening(old self) and old @held_keys is [key] {
     @presses == old @presses + [press_in(old self, key)]
+      and @is_apologizing != is_valid_key(old self, key)
       and (key != '0' or is_getting_person(self))
       and ((key != '*' and old @stage is :question) or keeps_progress(old self, self))
   }
@@ -251,9 +253,23 @@ fn Flow.use_key(edit self, key: Key) {
   claim if is_where_answers_lead(old self) { is_where_answers_lead(self) }
   claim if key == '*' or old @stage is not :question { keeps_progress(old self, self) }
 
-  // **Keys ahead.** A digit is an invalid answer exactly when the menu has no such choice.
-  claim if old @stage is :question and key is '1'..='9' {
-    @is_apologizing == old @plan.menus[@menu].choices.all(choice => choice.key != key)
+  // **Invalid choices.** One is apologized for, and moves the caller nowhere.
+  claim @is_apologizing != is_valid_key(old self, key)
+  claim if @is_apologizing { @stage == old @stage }
+
+  // **Callbacks.**
+  claim (destination(self) is some(:callback(_)))
+    == (old @stage is :offer | :holding and key == '2' and can_have_callback(old self))
+
+  // **Language.** A list of languages is only reached by the key that asks for it.
+  claim if key == '*' {
+    @stage is :languages(:first)
+  } else if @stage is :languages(_) {
+    old @stage is :languages(_)
+  }
+
+  claim if @stage is :other_languages(_) and old @stage is not :other_languages(_) {
+    key == '3' and old @stage is :offer | :holding and @stage is :other_languages(:first)
   }
 
   @presses = proof_only(@presses + [press_in(self, key)])

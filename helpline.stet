@@ -9,10 +9,10 @@ import ./language { Key }
 import ./plan { Plan, QueueId }
 import ./prompt { Sound, sounds_for }
 import ./rules {
-  announces_listed_languages, destination, explains_stage, follows_choices, holds_no_key_back,
-  is_consistent, is_getting_person, is_hearing_offer, is_in_menu, is_in_own_language, is_listening,
-  is_playable, is_where_answers_lead, keeps_answers, keeps_progress, overlooks_no_agent, press_in,
-  suits_caller, tracks_offer, uses_in_order,
+  announces_listed_languages, asked_for_any_callback, destination, explains_stage, follows_choices,
+  holds_no_key_back, is_consistent, is_getting_person, is_hearing_offer, is_in_menu,
+  is_in_own_language, is_listening, is_playable, is_valid_key, is_where_answers_lead, keeps_answers,
+  keeps_progress, overlooks_no_agent, press_in, suits_caller, tracks_offer, uses_in_order,
 }
 
 // Numbers a call's prompts and transfers, so that a late report about an earlier one can be
@@ -59,6 +59,8 @@ pub type Call { flow: Flow, turn: Turn = 0, is_playing: Bool = false }
   claim keeps_answers(@flow)
   // They have no gap, and the caller is never in a menu or a queue that they don't lead to.
   claim is_where_answers_lead(@flow)
+  // **Callbacks.**
+  claim asked_for_any_callback(@flow)
   // **No needless wait.**
   claim overlooks_no_agent(@flow)
   // **No dead line.** Until the transfer, a prompt is playing or a silence timer is running.
@@ -97,6 +99,7 @@ export fn Call.handle(edit self, event: Event) -> List<Instruction> {
 
   claim if event is :key(key) and is_listening(before) {
     @flow.presses == before.presses + [press_in(before, key)]
+      and @flow.is_apologizing != is_valid_key(before, key)
   }
 
   // **A person.** 0 works in every menu, on hold, and during an apology.

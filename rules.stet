@@ -165,12 +165,18 @@ pub spec fn is_in_own_language(flow: Flow, sounds: [Sound]) -> Bool {
   }
 }
 
-// The handover has the caller's queue and answers, and is in a language that they chose or
-// accepted. Its agent is free, and speaks that language.
+spec fn lacks_own_agent(flow: Flow) -> Bool {
+  every agent in flow.free_agents { flow.queue != agent.queue or flow.language != agent.language }
+}
+
+// The handover has the caller's queue and answers, and is in the language that they chose, or
+// failing that in the one that they accepted. Its agent is free, and speaks that language.
 pub spec fn suits_caller(flow: Flow, handover: Handover) -> Bool {
   flow.queue == handover.queue and handover.answers == flow.answers and match handover.to {
     :agent(id) => (handover.language == flow.language
-        or (handover.language is not none and handover.language == flow.accepted))
+        or (handover.language is not none
+          and handover.language == flow.accepted
+          and lacks_own_agent(flow)))
       and any agent in flow.free_agents {
         agent.id == id
           and agent.queue == handover.queue
@@ -179,6 +185,7 @@ pub spec fn suits_caller(flow: Flow, handover: Handover) -> Bool {
     :callback(goodbye) => flow.can_call_back
       and handover.language == flow.language
       and flow.language == goodbye.language
+      and goodbye.phrase is :callback_booked
       and is_recorded(flow, goodbye.phrase)
   }
 }
@@ -286,6 +293,30 @@ pub spec fn announces_listed_languages(flow: Flow, sounds: [Sound]) -> Bool {
     sounds.has(:speech(Recording { language, phrase: :language_option }))
       == is_listed(flow, language)
   }
+}
+
+// Whether the key stands for something where the caller is.
+pub spec fn is_valid_key(flow: Flow, key: Key) -> Bool {
+  key is '0' | '*' | '#' or match flow.stage {
+    :languages(page) => key == '9' or language_for(page, key) is not none
+    :question => flow.menu < flow.plan.menus.size
+      and flow.plan.menus[flow.menu].choices.any(choice => choice.key == key)
+    :offer | :holding => key == '1'
+      or (key == '2' and can_have_callback(flow))
+      or (key == '3' and not flow.offered.is_empty())
+    :other_languages(_) if key == '9' => flow.offered.any(language => language.page is :second)
+    :other_languages(page) =>
+      language_for(page, key) is some(language) and flow.offered.has(language)
+    :ringing | :notice | :not_recorded | :transferred(_) => false
+  }
+}
+
+// A callback hangs up on the caller, so their last key has to have asked for it.
+pub spec fn asked_for_any_callback(flow: Flow) -> Bool {
+  destination(flow) is not some(:callback(_))
+    or (flow.presses.last() is some(press)
+      and press.stage is :offer | :holding
+      and press.key == '2')
 }
 
 spec fn says(flow: Flow, sounds: [Sound], phrase: Phrase) -> Bool {
