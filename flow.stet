@@ -209,7 +209,7 @@ fn Flow.use_held_keys(edit self) -> Bool {
   claim result == (is_listening(old self) and not (old @held_keys).is_empty())
   claim result == (@presses.size > old @presses.size)
   claim if result {
-    @stage is not :ringing
+    @stage is not :ringing and not @was_silent
   } else {
     identical(self, Flow { ..old self, held_keys: @held_keys })
   }
@@ -234,7 +234,7 @@ fn Flow.use_held_keys(edit self) -> Bool {
 
 fn Flow.use_key(edit self, key: Key) {
   proved require is_consistent(self) and is_listening(self)
-  claim is_consistent(self) and @stage is not :ringing
+  claim is_consistent(self) and @stage is not :ringing and not @was_silent
   claim @held_keys == old @held_keys
   claim @presses == old @presses + [press_in(old self, key)]
   claim if follows_choices(old self) { follows_choices(self) }

@@ -9,10 +9,11 @@ import ./language { Key }
 import ./plan { Plan, QueueId }
 import ./prompt { Sound, sounds_for }
 import ./rules {
-  announces_listed_languages, asked_for_any_callback, destination, explains_stage, follows_choices,
-  holds_no_key_back, is_consistent, is_getting_person, is_hearing_offer, is_in_menu,
-  is_in_own_language, is_listening, is_playable, is_valid_key, is_where_answers_lead, keeps_answers,
-  keeps_progress, overlooks_no_agent, press_in, suits_caller, tracks_offer, uses_in_order,
+  announces_listed_languages, asked_for_any_callback, awaits_agent, destination, explains_stage,
+  follows_choices, holds_no_key_back, is_consistent, is_getting_person, is_hearing_offer,
+  is_in_menu, is_in_own_language, is_listening, is_playable, is_valid_key, is_where_answers_lead,
+  keeps_answers, keeps_progress, overlooks_no_agent, press_in, suits_caller, tracks_offer,
+  uses_in_order,
 }
 
 // Numbers a call's prompts and transfers, so that a late report about an earlier one can be
@@ -70,6 +71,9 @@ pub type Call { flow: Flow, turn: Turn = 0, is_playing: Bool = false }
 export fn Call.new(plan: Plan, can_call_back: Bool) -> Call {
   claim identical(result.flow.plan, plan) and result.flow.presses.is_empty()
   claim result.flow.can_call_back == can_call_back and result.flow.free_agents.is_empty()
+  claim result.flow.stage is :ringing
+    and result.flow.held_keys.is_empty()
+    and not result.flow.was_silent
 
   Call { flow: Flow.new(plan, can_call_back) }
 }
@@ -107,6 +111,20 @@ export fn Call.handle(edit self, event: Event) -> List<Instruction> {
     is_getting_person(@flow)
   }
 
+  // **Silence.** The first repeats the menu, and the second leads to a person. Only a key starts
+  // the count again.
+  claim if event == :silence(old @turn) and is_in_menu(before) {
+    @flow.was_silent
+      and not result.is_empty()
+      and if before.was_silent {
+        is_getting_person(@flow)
+      } else {
+        is_in_menu(@flow) and @flow.stage == before.stage
+      }
+  } else {
+    @flow.was_silent == (before.was_silent and @flow.presses.size == before.presses.size)
+  }
+
   // **Answers.** Neither asking for the languages nor choosing one loses anything.
   claim if event is :key(key) and (key == '*' or before.stage is :languages(_)) {
     keeps_progress(before, @flow)
@@ -126,8 +144,8 @@ export fn Call.handle(edit self, event: Event) -> List<Instruction> {
     @flow.free_agents == before.free_agents
   }
 
-  // A caller is never sent straight back to what has just failed.
-  claim if failed is not none { destination(@flow) != failed }
+  // The caller still gets a person, and is never sent straight back to what has just failed.
+  claim if failed is not none { is_getting_person(@flow) and destination(@flow) != failed }
 
   // **The offer.** Its languages are those that had a free agent when it was made. A silence
   // repeats the same offer.
@@ -139,6 +157,24 @@ export fn Call.handle(edit self, event: Event) -> List<Instruction> {
 
   // **Callbacks.** Only a failed booking takes the callback away, and nothing brings it back.
   claim @flow.can_call_back == (before.can_call_back and failed is not some(:callback(_)))
+
+  // A report about another turn changes nothing.
+  claim if event is :finished(turn) | :silence(turn) | :transfer_failed(turn)
+      and turn != old @turn {
+    result.is_empty() and identical(self, old self)
+  }
+
+  // A report of agents only interrupts a caller who is waiting, and only to put them through.
+  claim if event is :agents(_) and not result.is_empty() {
+    awaits_agent(before) and destination(@flow) is some(:agent(_))
+  }
+
+  // Nothing follows a transfer, unless it fails.
+  claim if before.stage is :transferred(_) { result.is_empty() == (failed is none) }
+
+  // **No dead line.** Picking up the line begins the call, and an apology ends with its prompt.
+  claim if event is :answered { @flow.stage is not :ringing }
+  claim if event == :finished(old @turn) and before.is_apologizing { is_listening(@flow) }
 
   // The server is told of every move. It never has two prompts playing, or one during a transfer.
   spec was_playing = old @is_playing and event != :finished(old @turn)
