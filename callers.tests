@@ -1,51 +1,17 @@
 // Generated callers, who know only what the instructions tell them.
 
+import random
+
 import ./flow { Agent }
-import ./helpline { Call, Event, Instruction, Prompt, Transfer }
-import ./language { Key, Language }
-import ./plan { Phrase }
-import ./sample
-
-// Few keys, languages and queues, so that random ones often meet.
-table Button | key: Key {
-  zero       | '0'
-  one        | '1'
-  two        | '2'
-  three      | '3'
-  four       | '4'
-  nine       | '9'
-  star       | '*'
-  hash       | '#'
-}
-
-table Speaker | language: Language {
-  zulu        | :zulu
-  english     | :english
-  venda       | :venda
-}
-
-table Team | queue: Int {
-  general  | 10
-  grants   | 11
-  health   | 13
-}
-
-// Any of the sample's phrases but the language's own name.
-type PhraseIndex = Int where 1 <= it <= 12
-
-data Setup {
-  missing: List<PhraseIndex>,
-  has_notices: Bool,
-  can_call_back: Bool,
-  staff: List<(Team, Speaker)>,
-}
+import ./generated { Setup }
+import ./helpline { Call, Event, Prompt, Transfer }
+import ./plan { Menu }
 
 type Phone { call: Call, prompt: Prompt? = none, transfer: Transfer? = none }
 
-fn Phone.new(setup: Setup) -> Phone {
-  plan = sample.plan(setup.missing.map(at => sample.phrases[at]), setup.has_notices)
-  var phone = Phone { call: Call.new(plan, setup.can_call_back) }
-  phone.staff(setup.staff)
+fn Phone.new(setup: Setup, agents: [Agent]) -> Phone {
+  var phone = Phone { call: Call.new(setup.plan(), setup.can_call_back) }
+  phone.report(:agents(agents))
   phone
 }
 
@@ -57,14 +23,6 @@ fn Phone.report(edit self, event: Event) {
       :stop(turn) => expect @prompt?.turn == turn
     }
   }
-}
-
-fn Phone.staff(edit self, staff: [(Team, Speaker)]) {
-  @report(:agents(List.filled_by(staff.size, id => Agent {
-    id,
-    queue: staff[id].0.queue,
-    language: staff[id].1.language,
-  })))
 }
 
 fn Phone.finish(edit self) {
@@ -82,12 +40,15 @@ fn Phone.hear_notices(edit self) {
 }
 
 test "pressing keys ahead ends where pressing them patiently does, up to the first invalid one" (
-  setup: Setup,
-  buttons: List<Button>,
+  seed: u32,
 ) {
-  keys = [u8('1')] + buttons.map(button => button.key)
+  var rng = random.new(seed)
+  setup = Setup.draw(edit rng)
+  agents = setup.draw_agents(edit rng)
+  var keys = setup.draw_first_keys(edit rng)
+  for _ in 0..rng.below(12) { keys += setup.draw_keys(edit rng) }
 
-  var patient = Phone.new(setup)
+  var patient = Phone.new(setup, agents)
   patient.report(:answered)
   for key in keys {
     if patient.hears_tone() { break }
@@ -95,7 +56,7 @@ test "pressing keys ahead ends where pressing them patiently does, up to the fir
     patient.hear_notices()
   }
 
-  var hasty = Phone.new(setup)
+  var hasty = Phone.new(setup, agents)
   for key in keys { hasty.report(:key(key)) }
   hasty.report(:answered)
   hasty.hear_notices()
@@ -110,15 +71,14 @@ test "pressing keys ahead ends where pressing them patiently does, up to the fir
 }
 
 // The digits that a prompt tells the caller to press, written out from the phrases' words.
-fn announced_digits(prompt: Prompt, is_after_nine: Bool) -> Text {
+fn announced_digits(prompt: Prompt, menus: [Menu], is_after_nine: Bool) -> Text {
   recordings =
     prompt.sounds.filter_map(sound => if sound is :speech(recording) { recording } else { none })
   digits = recordings.map(recording => match recording.phrase {
     :language_option if is_after_nine => ["91", "92", "93"][Int(recording.language) - 8]
     :language_option =>
       ["1", "2", "3", "4", "5", "6", "7", "8", "9", "9", "9"][Int(recording.language)]
-    :question(0) => "12"
-    :question(_) => "129"
+    :question(id) => menus[id].choices.map(choice => "{Char(choice.key)}").join("")
     :all_busy => "1"
     :callback_option => "2"
     :other_language_option => "3"
@@ -128,20 +88,19 @@ fn announced_digits(prompt: Prompt, is_after_nine: Bool) -> Text {
   digits.join("")
 }
 
-type Step = press(Button) | finish | silence | staff(List<(Team, Speaker)>) | fail_transfer
-
-test "a menu takes the digits that it announces, and no others" (setup: Setup, steps: List<Step>) {
-  var phone = Phone.new(setup)
+test "a menu takes the digits that it announces, and no others" (seed: u32) {
+  var rng = random.new(seed)
+  setup = Setup.draw(edit rng)
+  var phone = Phone.new(setup, setup.draw_agents(edit rng))
   phone.report(:answered)
-  phone.report(:key('1'))
   var is_after_nine = false
-  for step in steps {
+  for step in setup.draw_steps(edit rng) {
     turn = phone.prompt?.turn
     match step {
-      :press(button) => phone.report(:key(button.key))
+      :press(key) => phone.report(:key(key))
       :finish => phone.finish()
       :silence => if phone.prompt is some(prompt) { phone.report(:silence(prompt.turn)) }
-      :staff(staff) => phone.staff(staff)
+      :staff(agents) => phone.report(:agents(agents))
       :fail_transfer => if phone.transfer is some(transfer) {
         phone.report(:transfer_failed(transfer.turn))
       }
@@ -149,12 +108,12 @@ test "a menu takes the digits that it announces, and no others" (setup: Setup, s
 
     phone.hear_notices()
     prompt = phone.prompt else continue
-    if turn != prompt.turn and step is not :silence { is_after_nine = step is :press(:nine) }
+    if turn != prompt.turn and step is not :silence { is_after_nine = step is :press('9') }
     if not prompt.expects_key { continue }
     for digit in "123456789".bytes {
       var other = copy phone
       other.report(:key(digit))
-      expect other.hears_tone() != announced_digits(prompt, is_after_nine).has(digit)
+      expect other.hears_tone() != announced_digits(prompt, setup.menus, is_after_nine).has(digit)
     }
   }
 }

@@ -1,0 +1,127 @@
+// Random helplines, agents and callers. They're drawn from a seed, and not from their types, so
+// that the odds can be set to make long calls which reach the later menus and the offer.
+
+import random { Rng }
+
+import ./flow { Agent }
+import ./language { Key, Language }
+import ./plan { Choice, Menu, Phrase, Plan, Recording }
+import ./sample
+
+// There are few of each, so that callers and agents often meet, and an agent is often listed twice.
+const queue_count = 2
+const agent_count = 3
+
+pub data Setup {
+  menus: List<Menu>,
+  recordings: List<Recording>,
+  can_call_back: Bool,
+  // The languages that this caller and the agents speak.
+  languages: List<Language>,
+}
+
+pub type Step = press(Key) | finish | silence | staff(List<Agent>) | fail_transfer
+
+fn pick<T: Owned + Copy>(edit rng: Rng, items: [T]) -> T { items[rng.below(items.size)] }
+
+fn draw_menu(edit rng: Rng, menu_count: Size) -> Menu {
+  var choices = List<Choice>()
+  for key in "123456789".bytes {
+    if rng.below(10) >= if key <= '3' { 9 } else { 3 } { continue }
+    choices.push(Choice {
+      key,
+      target: if rng.below(4) == 0 {
+        :queue(rng.below(queue_count))
+      } else {
+        :menu(rng.below(menu_count))
+      },
+    })
+  }
+
+  rng.shuffle(edit choices)
+  Menu { choices, person_queue: rng.below(queue_count), has_notice: rng.below(3) == 0 }
+}
+
+// Each language has anything from every phrase to nothing but its name.
+fn draw_recordings(edit rng: Rng, menu_count: Size) -> List<Recording> {
+  var phrases = copy sample.phrases, recordings = List<Recording>()
+  for id in 0..menu_count {
+    phrases.push_unique(:notice(id))
+    phrases.push_unique(:question(id))
+  }
+
+  for language in Language.all {
+    percent_missing = pick(edit rng, [0, 0, 0, 10, 10, 20, 50, 100])
+    for phrase in phrases {
+      if phrase is :language_option or rng.below(100) >= percent_missing {
+        recordings.push(Recording { language, phrase })
+      }
+    }
+  }
+
+  recordings
+}
+
+pub fn Setup.draw(edit rng: Rng) -> Setup {
+  menu_count = 1 + rng.below(5)
+  Setup {
+    menus: List.filled_by(menu_count, _ => draw_menu(edit rng, menu_count)),
+    recordings: draw_recordings(edit rng, menu_count),
+    can_call_back: rng.below(4) > 0,
+    languages: List.filled_by(3, _ => pick(edit rng, Language.all)),
+  }
+}
+
+pub fn Setup.plan(self) -> Plan {
+  Plan.new(@menus, @recordings) catch e { panic("a generated plan is bad: {e}") }
+}
+
+pub fn Setup.draw_agents(self, edit rng: Rng) -> List<Agent> {
+  count = rng.below(5)
+  List.filled_by(count, _ => Agent {
+    id: rng.below(agent_count),
+    queue: rng.below(queue_count),
+    language: pick(edit rng, @languages),
+  })
+}
+
+fn Setup.draw_language_keys(self, edit rng: Rng) -> List<Key> {
+  language = pick(edit rng, @languages)
+  if language.page is :first { [language.key] } else { ['9', language.key] }
+}
+
+// One key, or the few that change or accept a language.
+pub fn Setup.draw_keys(self, edit rng: Rng) -> List<Key> {
+  match rng.below(12) {
+    0 => [u8('*')] + @draw_language_keys(edit rng)
+    1 | 2 => [u8('3')] + @draw_language_keys(edit rng)
+    3 => @draw_language_keys(edit rng)
+    4 => [pick(edit rng, "0*#".bytes)]
+    5 => [pick(edit rng, "456789AD".bytes)]
+    else => [pick(edit rng, "123".bytes)]
+  }
+}
+
+// Most callers begin by choosing a language, and some ask for a person or do nothing.
+pub fn Setup.draw_first_keys(self, edit rng: Rng) -> List<Key> {
+  match rng.below(10) {
+    0 => []
+    1 => ['0']
+    else => @draw_language_keys(edit rng)
+  }
+}
+
+pub fn Setup.draw_steps(self, edit rng: Rng) -> List<Step> {
+  var steps = @draw_first_keys(edit rng).map(key => Step.press(key))
+  while steps.size < 60 {
+    match rng.below(12) {
+      0..=2 => steps.push(:finish)
+      3 | 4 => steps.push(:silence)
+      5 => steps.push(:staff(@draw_agents(edit rng)))
+      6 | 7 => steps.push(:fail_transfer)
+      else => steps += @draw_keys(edit rng).map(key => Step.press(key))
+    }
+  }
+
+  steps
+}
