@@ -1,0 +1,359 @@
+// A plain version of the call flow, as README.md and NOTES.md describe it. It shares no logic with
+// the library, which has to give exactly the same instructions.
+
+import random
+
+import ./flow { Agent, Answer, Destination, Handover }
+import ./generated { Setup }
+import ./helpline { Call, Event, Instruction, Prompt, Transfer }
+import ./language { Key, Language }
+import ./plan { MenuId, Phrase, QueueId, Recording }
+import ./prompt { Sound }
+
+const language_keys: List<(Text, Language)> = [
+  ("1", :zulu),
+  ("2", :xhosa),
+  ("3", :afrikaans),
+  ("4", :english),
+  ("5", :sepedi),
+  ("6", :tswana),
+  ("7", :sotho),
+  ("8", :tsonga),
+  ("91", :swati),
+  ("92", :venda),
+  ("93", :ndebele),
+]
+
+type Place = ringing | changing_language | menu | offer | accepting_language | hold | gone(Handover)
+
+type Model {
+  setup: Setup,
+  place: Place = :ringing,
+  turn: Size = 0,
+  is_playing: Bool = false,
+  language: Language? = none,
+  accepted: Language? = none,
+  offered: List<Language> = [],
+  // The first of a language's two keys, once it has been pressed.
+  prefix: Text = "",
+  menu: MenuId = 0,
+  answers: List<Answer> = [],
+  queue: QueueId? = none,
+  agents: List<Agent> = [],
+  failed_agents: List<Int> = [],
+  has_callback_failed: Bool = false,
+  heard_notices: List<(Language?, MenuId)> = [],
+  keys: List<Key> = [],
+  silences: Int = 0,
+  is_sorry: Bool = false,
+}
+
+fn Model.speech(self, phrases: [Phrase]) -> List<Sound> {
+  language = @language else return []
+  wanted = phrases.map(phrase => Recording { language, phrase })
+  wanted
+    .filter(recording => @setup.recordings.has(recording))
+    .map(recording => Sound.speech(recording))
+}
+
+fn Model.has(self, phrases: [Phrase]) -> Bool { @speech(phrases).size == phrases.size }
+
+fn Model.owes_notice(self) -> Bool {
+  @setup.menus[@menu].has_notice and not @heard_notices.has((@language, @menu))
+}
+
+fn Model.is_in_notice(self) -> Bool {
+  @place is :menu and @owes_notice() and @has([:notice(@menu)])
+}
+
+fn Model.can_ask(self) -> Bool { not @owes_notice() and @has([:question(@menu)]) }
+fn Model.is_waiting(self) -> Bool { @place is :offer | :accepting_language | :hold }
+
+fn Model.has_callback(self) -> Bool {
+  @setup.can_call_back
+    and not @has_callback_failed
+    and @has([:all_busy, :callback_option, :callback_booked])
+}
+
+// The languages that can be chosen now, with their keys.
+fn Model.listed(self) -> List<(Text, Language)> {
+  language_keys.filter(((keys, language)) => {
+    keys.starts_with(@prefix) and (@place is :changing_language or @offered.has(language))
+  })
+}
+
+fn Model.sounds(self) -> List<Sound> {
+  if @is_sorry { return [Sound.tone] + @speech([:invalid_choice]) }
+
+  list =
+    @listed().map(((_, language)) => Sound.speech(Recording { language, phrase: :language_option }))
+  match @place {
+    :changing_language if @language is none and @prefix == "" => [Sound.greeting] + list
+    :changing_language => list
+    :accepting_language => list + @speech([:menu_help])
+    :menu if @is_in_notice() => @speech([:notice(@menu)])
+    :menu if @can_ask() => @speech([:question(@menu), :menu_help])
+    :menu => @speech([:not_recorded])
+    :offer => {
+      var phrases: List<Phrase> = [:all_busy]
+      if @has_callback() { phrases.push(:callback_option) }
+      if @offered.size > 0 { phrases.push(:other_language_option) }
+      @speech(phrases)
+    }
+    :hold => @speech([:please_hold]) + [Sound.music]
+    :ringing | :gone(_) => []
+  }
+}
+
+fn Model.hand_over(edit self, to: Destination, language: Language?) {
+  queue = @queue else panic("only a caller in a queue is handed over")
+  @place = :gone(Handover { to, queue, language, answers: @answers })
+  @is_sorry = false
+}
+
+fn Model.team(self) -> List<Agent> {
+  @agents.filter(agent => @queue == agent.queue and not @failed_agents.has(agent.id))
+}
+
+fn Model.connect(edit self) -> Bool {
+  team = @team()
+  if team.first_where(agent => @language is none or @language == agent.language) is some(agent) {
+    @hand_over(:agent(agent.id), @language)
+  } else if team.first_where(agent => @accepted == agent.language) is some(agent) {
+    @hand_over(:agent(agent.id), @accepted)
+  } else {
+    return false
+  }
+
+  true
+}
+
+fn Model.join_queue(edit self) {
+  if @queue is none { @queue = @setup.menus[@menu].person_queue }
+  if @connect() { return }
+  @place = if @has([:all_busy]) { :offer } else { :hold }
+  @offered = if @has([:all_busy, :other_language_option]) {
+    @team().map(agent => agent.language)
+  } else {
+    []
+  }
+}
+
+fn Model.get_person(edit self) {
+  if @is_waiting() { @place = :hold } else { @join_queue() }
+}
+
+// Goes to the caller's queue if they have one, and otherwise to their menu if it can be spoken.
+fn Model.go_on(edit self) {
+  @place = :menu
+  if @queue is not none or @sounds().is_empty() { @join_queue() }
+}
+
+fn Model.pick_language(edit self, key: Key) {
+  if key == '9' and @listed().any(((keys, _)) => keys.size == 2) {
+    @prefix = "9"
+    return
+  }
+
+  found = @listed().filter(((keys, _)) => keys == "{@prefix}{Char(key)}")
+  @prefix = ""
+  [(_, language)] = found else {
+    @is_sorry = true
+    return
+  }
+
+  if @place is :changing_language {
+    (@language, @accepted) = (language, none)
+    @go_on()
+  } else {
+    @accepted = language
+    if not @connect() { @place = :hold }
+  }
+}
+
+fn Model.answer(edit self, key: Key) {
+  [choice] = @setup.menus[@menu].choices.filter(choice => choice.key == key) else {
+    @is_sorry = true
+    return
+  }
+
+  @answers.push(Answer { menu: @menu, key })
+  match choice.target {
+    :queue(queue) => @queue = queue
+    :menu(next) => {
+      @menu = next
+      while @answers.any(answer => answer.menu == next) { _ = @answers.pop() }
+    }
+  }
+
+  @go_on()
+}
+
+fn Model.repeat(edit self) {
+  @prefix = ""
+  if @place is :offer | :hold { @join_queue() }
+}
+
+fn Model.use_key(edit self, key: Key) {
+  @silences = 0
+  match (key, @place) {
+    ('0', _) => @get_person()
+    ('*', _) => (@place, @prefix) = (:changing_language, "")
+    ('#', _) => @repeat()
+    (_, :changing_language | :accepting_language) => @pick_language(key)
+    (_, :menu) if @can_ask() => @answer(key)
+    ('1', :offer | :hold) => @place = :hold
+    ('2', :offer | :hold) if @has_callback() and @language is some(language) =>
+      @hand_over(:callback(Recording { language, phrase: :callback_booked }), language)
+    ('3', :offer | :hold) if @offered.size > 0 => (@place, @prefix) = (:accepting_language, "")
+    else => @is_sorry = true
+  }
+}
+
+fn Model.use_keys(edit self) -> Bool {
+  var has_used_any = false
+  while @keys.size > 0 and @place is not :ringing and not @is_in_notice() {
+    key = @keys.remove(0)
+    if @is_sorry or @place is :gone(_) { continue }
+    @use_key(key)
+    has_used_any = true
+  }
+
+  has_used_any
+}
+
+// Returns whether the event itself calls for a new prompt or a transfer. Keys are used afterward.
+fn Model.react(edit self, event: Event) -> Bool {
+  match event {
+    :answered if @place is :ringing => @place = :changing_language
+    :key(key) => {
+      if key == '0' { @is_sorry = false }
+      @keys.push(key)
+      return false
+    }
+    :finished(turn) if turn == @turn => {
+      @is_playing = false
+      if @is_in_notice() {
+        @heard_notices.push((@language, @menu))
+        @go_on()
+      } else if @is_sorry or @place is :hold {
+        @is_sorry = false
+        @repeat()
+      } else {
+        return false
+      }
+    }
+    :silence(turn) if turn == @turn and @expects_key() => {
+      @silences += 1
+      if @silences >= 2 { @get_person() }
+    }
+    :agents(agents) => {
+      (@agents, @failed_agents) = (agents, [])
+      return @is_waiting() and @connect()
+    }
+    :transfer_failed(turn) if turn == @turn and @place is :gone(handover) => {
+      if handover.to is :agent(id) { @failed_agents.push(id) } else { @has_callback_failed = true }
+      @join_queue()
+    }
+    else => return false
+  }
+
+  true
+}
+
+fn Model.expects_key(self) -> Bool {
+  not @is_sorry and not @is_in_notice() and @place is not :ringing | :hold | :gone(_)
+}
+
+fn Model.handle(edit self, event: Event) -> List<Instruction> {
+  has_reacted = @react(event)
+  has_used_keys = @use_keys()
+  if not has_reacted and not has_used_keys { return [] }
+
+  stop: List<Instruction> = if @is_playing { [:stop(@turn)] } else { [] }
+  @turn += 1
+  @is_playing = @place is not :gone(_)
+  if @place is :gone(handover) {
+    return stop + [Instruction.transfer(Transfer { turn: @turn, handover })]
+  }
+
+  stop + [Instruction.play(Prompt { turn: @turn, sounds: @sounds(), expects_key: @expects_key() })]
+}
+
+// Makes one random call on both, and shows `watch` the model before and after each event.
+fn compare_call(seed: u32, watch: fn(Model, Model)) {
+  var rng = random.new(seed)
+  setup = Setup.draw(edit rng)
+  var call = Call.new(setup.plan(), setup.can_call_back), model = Model { setup }
+  picked_up_at = rng.below(3) * rng.below(3)
+  for at, step in setup.draw_steps(edit rng) {
+    var events = List<Event>()
+    if at == 0 { events.push(:agents(setup.draw_agents(edit rng))) }
+    if at == picked_up_at or rng.below(50) == 0 { events.push(:answered) }
+
+    // Some reports are about the wrong turn, and some events come twice.
+    turn = if rng.below(10) == 0 { rng.below(model.turn + 2) } else { model.turn }
+    next: Event = match step {
+      :press(key) => :key(key)
+      :finish => :finished(turn)
+      :silence => :silence(turn)
+      :staff(agents) => :agents(agents)
+      :fail_transfer => :transfer_failed(turn)
+    }
+
+    events.grow_by(if rng.below(20) == 0 { 2 } else { 1 }, next)
+    for event in events {
+      before = copy model
+      expect call.handle(event) == model.handle(event)
+      expect call.queue() == if model.place is :gone(_) { none } else { model.queue }
+      watch(before, model)
+    }
+  }
+}
+
+test "the library gives the same instructions as the plain version" (seed: u32) {
+  compare_call(seed, (_, _) => {})
+}
+
+// Names the rare things that happened in one event.
+fn rare_cases(before: Model, after: Model) -> List<Text> {
+  var cases = List<Text>()
+  if after.turn == before.turn { return cases }
+
+  if 0 < after.answers.size < before.answers.size { cases.push("back to a later menu") }
+  if before.keys.size > 1 and after.is_sorry { cases.push("an invalid key pressed ahead") }
+  if before.language != after.language and after.answers.size > 1 {
+    cases.push("a late change of language")
+  }
+
+  if after.has_callback_failed != before.has_callback_failed and after.answers.size > 0 {
+    cases.push("a failed callback")
+  }
+
+  if after.failed_agents.size > before.failed_agents.size
+      and after.agents.count(
+        agent => after.failed_agents.last() == agent.id and after.queue == agent.queue
+      ) > 1 {
+    cases.push("a failed agent who is listed twice")
+  }
+
+  language = after.language else return cases
+  if after.place is :menu and after.sounds() == after.speech([:not_recorded]) {
+    cases.push("a menu missing in {language}")
+  }
+
+  if after.accepted is some(accepted) and before.accepted != accepted {
+    cases.push("accepting {accepted}")
+  }
+
+  cases
+}
+
+test "the random calls reach the rare cases, in every language" {
+  var seen = Set<Text>()
+  for seed in 0..2000 {
+    compare_call(u32(seed), (before, after) => seen.extend(rare_cases(before, after)))
+  }
+
+  expect seen.size == 5 + 2 * Language.all.size
+}
