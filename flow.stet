@@ -6,8 +6,8 @@ import ./rules {
   Press, answers_after, asked_for_any_callback, can_have_callback, destination, follows_choices,
   free_languages, has_fresh_offer, has_suitable_transfer, holds_no_key_back, is_consistent,
   is_getting_person, is_hearing_offer, is_listening, is_valid_key, is_where_answers_lead,
-  keeps_answers, keeps_progress, overlooks_no_agent, press_in, tracks_offer, used_keys,
-  uses_in_order,
+  keeps_answers, keeps_progress, overlooks_no_agent, press_in, stops_at_invalid_key, tracks_offer,
+  used_keys, uses_in_order,
 }
 
 pub const person_key: Key = '0'
@@ -187,6 +187,7 @@ fn Flow.use_held_keys(edit self) -> Bool {
   proved require is_consistent(self)
   claim is_consistent(self)
   claim uses_in_order(old self, old @held_keys, self) and holds_no_key_back(self)
+  claim stops_at_invalid_key(old self, self)
   claim if follows_choices(old self) { follows_choices(self) }
   claim if keeps_answers(old self) { keeps_answers(self) }
   claim if is_where_answers_lead(old self) { is_where_answers_lead(self) }
@@ -217,6 +218,7 @@ fn Flow.use_held_keys(edit self) -> Bool {
   var used = 0
   while used < @held_keys.size and @takes_keys() {
     invariant used_keys(self) == used_keys(old self) + @held_keys[..used]
+    invariant stops_at_invalid_key(old self, self)
     invariant if used == 0 { identical(self, old self) } else { @stage is not :ringing }
 
     @use_key(@held_keys[used])

@@ -12,8 +12,8 @@ import ./rules {
   announces_listed_languages, asked_for_any_callback, awaits_agent, destination, explains_stage,
   follows_choices, holds_no_key_back, is_consistent, is_getting_person, is_hearing_offer,
   is_in_menu, is_in_own_language, is_listening, is_playable, is_valid_key, is_where_answers_lead,
-  keeps_answers, keeps_progress, overlooks_no_agent, press_in, suits_caller, tracks_offer,
-  uses_in_order,
+  keeps_answers, keeps_progress, overlooks_no_agent, press_in, stops_at_invalid_key, suits_caller,
+  tracks_offer, uses_in_order,
 }
 
 // Numbers a call's prompts and transfers, so that a late report about an earlier one can be
@@ -93,6 +93,13 @@ export fn Call.handle(edit self, event: Event) -> List<Instruction> {
     }
   }
 
+  // Without a key, nothing but the pick-up takes a caller to a list of languages, where a key that
+  // was meant for something else would choose one.
+  claim if @flow.presses.size == before.presses.size {
+    (@flow.stage is not :languages(_) or before.stage is :ringing | :languages(_))
+      and (@flow.stage is not :other_languages(_) or before.stage is :other_languages(_))
+  }
+
   // **Keys ahead.** A new key goes behind those that are held, and is used at once in a menu or on
   // hold. During an apology, only 0 counts.
   claim if event is :key(key) and (key == '0' or not before.is_apologizing) {
@@ -105,6 +112,8 @@ export fn Call.handle(edit self, event: Event) -> List<Instruction> {
     @flow.presses == before.presses + [press_in(before, key)]
       and @flow.is_apologizing != is_valid_key(before, key)
   }
+
+  claim stops_at_invalid_key(before, @flow)
 
   // **A person.** 0 works in every menu, on hold, and during an apology.
   claim if event is :key('0') and before.stage is not :ringing | :notice | :transferred(_) {

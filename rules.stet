@@ -7,10 +7,16 @@ import ./plan { MenuId, Phrase, Plan, QueueId, Recording, Target }
 import ./prompt { Sound }
 
 // A key that was used, and what the caller was choosing from at the time.
-pub data Press { stage: Stage, menu: MenuId, offered: List<Language>, key: Key }
+pub data Press { stage: Stage, menu: MenuId, offered: List<Language>, key: Key, is_valid: Bool }
 
 pub spec fn press_in(flow: Flow, key: Key) -> Press {
-  Press { stage: flow.stage, menu: flow.menu, offered: flow.offered, key }
+  Press {
+    stage: flow.stage,
+    menu: flow.menu,
+    offered: flow.offered,
+    key,
+    is_valid: is_valid_key(flow, key),
+  }
 }
 
 pub spec fn is_recorded(flow: Flow, phrase: Phrase) -> Bool {
@@ -71,6 +77,14 @@ pub spec fn uses_in_order(before: Flow, keys: [Key], after: Flow) -> Bool {
     } else {
       after.held_keys == keys[count..]
     }
+}
+
+// If several keys were used at once, only the last can have been invalid, and then it's apologized
+// for.
+pub spec fn stops_at_invalid_key(before: Flow, after: Flow) -> Bool {
+  every at in before.presses.size..after.presses.size {
+    after.presses[at].is_valid == (at < after.presses.size - 1 or not after.is_apologizing)
+  }
 }
 
 // The language whose key the caller last pressed in the list of all languages.
