@@ -24,6 +24,8 @@
 - An option whose recording is missing isn't offered, and its key is invalid. Without `all_busy`, the caller goes straight to hold.
 - A caller stays in the queue during the offer, and an agent who comes free interrupts it. While they're changing language with `*`, they aren't transferred.
 - 0 or a second silence in the offer means "wait". The offer comes round again after each stretch of music, and its keys work on hold too.
+- Only a key starts the count of silences again, so a caller who has already been silent twice goes from the offer to hold after one more.
+- The offer's other languages are worked out each time that it plays, except when a silence repeats it.
 - An offered language can be accepted even if its agent has just been taken. The caller then waits for either language, and their own is preferred.
 - Accepting a language changes only which agents may answer. Prompts and a callback stay in the caller's own. Accepting another replaces it, and choosing a language with `*` withdraws it.
 - No callback is offered for a withheld number, or after one couldn't be booked.

@@ -48,14 +48,22 @@ Threads may share a plan, but a call is for one thread at a time. Running out of
 
 ## What's proved
 These hold for any plan and any order of events.
-- **Language.** A caller's language is the last one whose keys they pressed in the list. Every recording that they hear is in it, apart from the lists of languages. They're only sent to a reported agent of their queue, who speaks that language or one that they accepted by its own keys. If they never chose one, any agent of the queue will do.
-- **Keys ahead.** Keys are used once and in order, and are held only while the line rings or a notice plays. An invalid choice or a transfer clears the rest, and during the apology every key but 0 is dropped. In your menus, a digit is invalid exactly when the menu has no such choice.
-- **A person.** After 0 in any menu, or two silences running, the caller is being transferred to an agent or is waiting for one.
-- **Answers.** Changing language keeps the caller's answers, menu and queue, and a transfer carries those answers.
-- **No needless wait.** Nobody stays in the offer or on hold while the latest report has an agent who suits them, unless a transfer to that agent has failed since.
-- **No dead line.** From pick-up to transfer, a prompt is playing or the silence timer has been asked for. No prompt is empty or names a missing recording, and one that's still playing is stopped before the next instruction.
+- **Language.** A caller's language is the last one whose keys they pressed in the list, and after the greeting only their own \* or 3 opens a list. Every recording that they hear is in that language, apart from the lists. They're only sent to a free agent of their queue who speaks it, or if there's none, who speaks one that they accepted by its own keys. If they never chose one, any free agent of the queue will do.
+- **The offer.** Its other languages are exactly those that had a free agent in the caller's queue when it was made, or none if `all_busy` or `other_language_option` isn't recorded. They stay the same until the offer is made again. The list announces exactly those, and only those can be accepted.
+- **Callbacks.** One is only booked when the caller presses 2 in the offer or on hold. The offer announces it exactly when that key works, which is never for a withheld number or after a failed booking.
+- **Keys ahead.** Keys are used once and in order, and are held only while the line rings or a notice plays. An invalid choice or a transfer clears the rest, and during the apology every key but 0 is dropped. A key is invalid exactly when it stands for nothing where the caller is.
+- **A person.** After 0 in any menu, two silences with no key between them, or a failed transfer, the caller is being transferred to an agent or is waiting for one.
+- **Answers.** A caller's answers are exactly the choices that they made in your menus, less those that they withdrew by going back. No other key or event changes them, and a transfer carries them. They run from menu 0 with no gap, and lead to the caller's menu or queue. A caller who leaves the menus early is in that menu's `person_queue`. Changing language keeps the menu and the queue.
+- **No needless wait.** Nobody stays in the offer or on hold while a free agent suits them. The free agents are those of the latest report, less any to whom this call's transfer has failed since, in all of their languages.
+- **No dead line.** From pick-up to transfer, a prompt is playing or the silence timer has been asked for. No prompt is empty or names a missing recording, and one that's still playing is stopped before the next instruction. A caller who is to answer a menu is played that menu's question.
+- **Late reports.** A report about any turn but the latest changes nothing.
+- **Plans.** A plan is accepted exactly when it has a menu, each choice has its own key from 1 to 9 and leads to a queue or a menu that exists, and every language has its `language_option`.
+
+The proofs are about one call, and stop at the instructions that the library returns. They take each language's keys from the table in language.stet. No index or conversion can fail, and the only check left to run time is that a call's turn number doesn't overflow.
 
 ## What's only tested
-Where each choice leads and which answer it records, what each prompt contains, when notices play, which options the offer has, preferring the caller's own language to an accepted one, ignoring late reports, and refusing a bad plan. Generated callers check that pressing ahead ends where pressing patiently does, and that a menu takes just the digits that it announces.
+When notices play, the order of a prompt's sounds and its extras such as the greeting and `menu_help`, where # and the end of an apology lead, when a waiting caller hears the offer and when music, which of several suitable agents is taken, `Call.queue`, each language's keys, and the reason given for a bad plan.
+
+Besides the examples, random callers use all eleven languages, on plans of up to five menus in which any language may lack recordings. They check that pressing ahead ends where pressing patiently does, that a menu takes just the digits that it announces, and that every instruction matches a plain version of the call flow in model.tests.
 
 The C server is tested against its transcripts, and hosts/c/stress.c runs the library with threads, two million held keys and 100,000 agents. Nothing can check that a recording says what it should, or that your server obeys.
