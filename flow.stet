@@ -217,7 +217,10 @@ fn Flow.use_held_keys(edit self) -> Bool {
 
   var used = 0
   while used < @held_keys.size and @takes_keys() {
+    // The keys so far were used once each, in order.
     invariant used_keys(self) == used_keys(old self) + @held_keys[..used]
+
+    // None of them came after an invalid one.
     invariant stops_at_invalid_key(old self, self)
     invariant if used == 0 { identical(self, old self) } else { @stage is not :ringing }
 
