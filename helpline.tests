@@ -504,3 +504,20 @@ test "a long pause between 9 and 2 still chooses Tshivenda" {
   expect call.stay_silent() == "swati venda ndebele"
   expect call.dial("2") == "stop; venda.question(0) venda.menu_help"
 }
+
+test "a key that's repeated during a notice doesn't book a callback that was never offered" {
+  var call = answered(has_notices: true)
+  _ = call.dial("12" + each("2", "12", "02", "#2", "*12"))
+  expect call.finish() == "tone zulu.invalid_choice"
+  expect call.finish() == offer
+  expect call.dial("2") == "stop; callback(zulu.callback_booked) of 13 in zulu [0:2]"
+}
+
+test "held keys don't accept a language that was never offered" {
+  var call = Call.new(sample.plan(), true)
+  _ = call.staff([(health, :afrikaans)])
+  _ = call.dial("1233")
+  expect call.report(:answered) == "tone zulu.invalid_choice"
+  expect call.finish() == "{offer} zulu.other_language_option"
+  expect call.dial("33") == "stop; agent(1) of 13 in afrikaans [0:2]"
+}
