@@ -10,10 +10,10 @@ import ./plan { Plan, QueueId }
 import ./prompt { Sound, sounds_for }
 import ./rules {
   announces_listed_languages, asked_for_any_callback, awaits_agent, destination, explains_stage,
-  follows_choices, holds_no_key_back, is_consistent, is_getting_person, is_hearing_offer,
-  is_in_menu, is_in_own_language, is_listening, is_playable, is_valid_key, is_where_answers_lead,
-  keeps_answers, keeps_progress, overlooks_no_agent, press_in, stops_at_invalid_key, suits_caller,
-  tracks_offer, uses_in_order,
+  follows_choices, has_offer, is_listed, holds_no_key_back, is_consistent, is_getting_person,
+  is_hearing_offer, is_in_menu, is_in_own_language, is_listening, is_playable, is_valid_key,
+  is_where_answers_lead, keeps_answers, keeps_progress, overlooks_no_agent, press_in,
+  stops_at_invalid_key, suits_caller, tracks_offer, uses_in_order,
 }
 
 // Numbers a call's prompts and transfers, so that a late report about an earlier one can be
@@ -52,7 +52,13 @@ pub type Instruction =
   | transfer(Transfer)
 
 // One caller's progress. It has its own copy of the plan, and shares nothing with other calls.
-pub type Call { flow: Flow, turn: Turn = 0, is_playing: Bool = false }
+pub type Call {
+  flow: Flow,
+  turn: Turn = 0,
+  is_playing: Bool = false,
+  // Every sound that the server has been told to play. It takes no memory.
+  played: ProofOnly<List<Sound>> = proof_only([]),
+}
   claim is_consistent(@flow) and holds_no_key_back(@flow)
   // **Language.** Nothing but the caller's own keys decides it.
   claim follows_choices(@flow)
@@ -74,6 +80,7 @@ export fn Call.new(plan: Plan, can_call_back: Bool) -> Call {
   claim result.flow.stage is :ringing
     and result.flow.held_keys.is_empty()
     and not result.flow.was_silent
+    and result.played.is_empty()
 
   Call { flow: Flow.new(plan, can_call_back) }
 }
@@ -92,6 +99,22 @@ export fn Call.handle(edit self, event: Event) -> List<Instruction> {
       :stop(_) => true
     }
   }
+
+  // **Consent.** A callback or another language is only taken by a key that arrives after the
+  // caller has been offered it.
+  claim if @flow.accepted is some(language) and before.accepted != language {
+    event == :key(language.key)
+      and before.stage is :other_languages(_)
+      and is_listed(before, language)
+      and has_offer(old @played)
+  }
+
+  claim if destination(@flow) is some(:callback(_)) and not result.is_empty() {
+    event == :key('2') and has_offer(old @played)
+  }
+
+  claim @played
+    == if result.last() is some(:play(prompt)) { old @played + prompt.sounds } else { old @played }
 
   // Without a key, nothing but the pick-up takes a caller to a list of languages, where a key that
   // was meant for something else would choose one.
@@ -238,7 +261,9 @@ export fn Call.handle(edit self, event: Event) -> List<Instruction> {
   if @is_playing { instructions.push(:stop(@turn)) }
   @turn += 1
   @is_playing = @flow.stage is not :transferred(_)
-  instructions.push(instruction_for(@flow, @turn))
+  next = instruction_for(@flow, @turn)
+  if next is :play(prompt) { @played = proof_only(@played + prompt.sounds) }
+  instructions.push(next)
   instructions
 }
 

@@ -264,6 +264,12 @@ pub spec fn is_hearing_offer(flow: Flow) -> Bool {
   flow.stage is :offer and not flow.is_apologizing
 }
 
+pub spec fn has_offer(sounds: [Sound]) -> Bool {
+  any sound in sounds {
+    sound is :speech(recording) and recording.phrase is :all_busy
+  }
+}
+
 // If the caller is waiting, no free agent in their queue could talk to them.
 pub spec fn overlooks_no_agent(flow: Flow) -> Bool {
   not awaits_agent(flow) or every agent in flow.free_agents {
@@ -294,7 +300,7 @@ pub spec fn is_on_page(language: Language, page: Page) -> Bool {
 }
 
 // Whether the language is in the list that the caller is choosing from.
-spec fn is_listed(flow: Flow, language: Language) -> Bool {
+pub spec fn is_listed(flow: Flow, language: Language) -> Bool {
   not flow.is_apologizing and match flow.stage {
     :languages(page) => is_on_page(language, page)
     :other_languages(page) => flow.offered.has(language) and is_on_page(language, page)
