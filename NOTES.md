@@ -3,7 +3,7 @@
 ## Open questions
 - **Is a held 0 cleared after an invalid choice?** The spec says that keys pressed ahead are cleared, and also that the key for a person always works. Here it's cleared with the rest, but a 0 that's pressed during the apology works at once.
 - **Which language does a caller get who asks for a person before choosing one?** Here they have none. They wait with music, any agent in the queue may take them, and the transfer says that no language was chosen.
-- **May a key that was pressed ahead answer the offer?** Here it may, like any other menu. So that one stray key can't change the agent's language, that takes 3 and then the language's own key.
+- **Must the offer be heard to its end before it's answered?** Here a key cuts it short, like any other menu. The library has no clock, so a stray 2 in the offer's first instant books a callback. The alternative makes every caller hear it out.
 
 ## Rules that always hold
 1. I'm never moved to another language without choosing it, by a recording or by an agent.
@@ -22,6 +22,7 @@
 - Each menu names the queue for its 0 and its silence. Before the first menu, that's menu 0's queue.
 - A choice that leads back to an earlier menu withdraws that menu's answer, and all the later ones.
 - An option whose recording is missing isn't offered, and its key is invalid. Without `all_busy`, the caller goes straight to hold.
+- The offer's 2 and 3 are invalid until it has first begun to play, so a held key never books a callback or accepts a language.
 - A caller stays in the queue during the offer, and an agent who comes free interrupts it. While they're changing language with `*`, they aren't transferred.
 - 0 or a second silence in the offer means "wait". The offer comes round again after each stretch of music, and its keys work on hold too.
 - Only a key starts the count of silences again, so a caller who has already been silent twice goes from the offer to hold after one more.

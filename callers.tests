@@ -5,7 +5,7 @@ import random
 import ./flow { Agent }
 import ./generated { Setup }
 import ./helpline { Call, Event, Prompt, Transfer }
-import ./plan { Menu }
+import ./plan { Menu, Recording }
 
 type Phone { call: Call, prompt: Prompt? = none, transfer: Transfer? = none }
 
@@ -35,6 +35,13 @@ fn Phone.hears_notice(self) -> Bool {
   @prompt is some(prompt) and prompt.sounds is [:speech(first)] and first.phrase is :notice(_)
 }
 
+// Whether the caller hears the offer or music.
+fn Phone.is_waiting(self) -> Bool {
+  @prompt is some(prompt) and prompt.sounds.any(sound => {
+    sound is :music | :speech(Recording { phrase: :all_busy, .. })
+  })
+}
+
 fn Phone.hear_notices(edit self) {
   while @hears_notice() { @finish() }
 }
@@ -52,7 +59,10 @@ test "pressing keys ahead ends where pressing them patiently does, up to the fir
   patient.report(:answered)
   for key in keys {
     if patient.hears_tone() { break }
-    patient.report(:key(key))
+
+    // The offer's 2 and 3 are invalid when they're held, as A is anywhere.
+    needs_offer = key is '2' | '3' and patient.is_waiting()
+    patient.report(:key(if needs_offer { 'A' } else { key }))
     patient.hear_notices()
   }
 

@@ -67,6 +67,9 @@ pub type Flow {
   // The other languages of the latest offer. They can be chosen even if their agents have since
   // been taken, so that a key means what the caller was told.
   pub readonly offered: List<Language> = [],
+  // Whether the offer has begun to play yet. A caller can't know ahead that nobody is free, so a
+  // key that was pressed before then can't ask for a callback or another language.
+  pub readonly was_offered: Bool = false,
   pub readonly menu: MenuId = 0,
   pub readonly answers: List<Answer> = [],
   // This is none until the caller is done with the menus.
@@ -157,6 +160,12 @@ pub fn Flow.fail_transfer(edit self) -> Bool {
   true
 }
 
+// Notes that the caller is about to hear their stage's prompt. Held keys can take them through
+// stages whose prompts never play.
+pub fn Flow.begin_prompt(edit self) {
+  if @stage is :offer and not @is_apologizing { @was_offered = true }
+}
+
 // Whether the caller has been asked something, so that silence counts.
 pub fn Flow.expects_key(self) -> Bool {
   not @is_apologizing
@@ -193,7 +202,7 @@ fn Flow.use_held_keys(edit self) -> Bool {
   claim if is_where_answers_lead(old self) { is_where_answers_lead(self) }
   claim if result { has_suitable_transfer(self) and asked_for_any_callback(self) }
   claim @free_agents == old @free_agents and identical(@plan, old @plan)
-  claim @can_call_back == old @can_call_back
+  claim @can_call_back == old @can_call_back and @was_offered == old @was_offered
   claim if overlooks_no_agent(old self) { overlooks_no_agent(self) }
   claim if has_fresh_offer(old self) { has_fresh_offer(self) }
   claim if old @held_keys.size == 1 {
@@ -245,7 +254,7 @@ fn Flow.use_key(edit self, key: Key) {
   claim if follows_choices(old self) { follows_choices(self) }
   claim has_suitable_transfer(self)
   claim @free_agents == old @free_agents and identical(@plan, old @plan)
-  claim @can_call_back == old @can_call_back
+  claim @can_call_back == old @can_call_back and @was_offered == old @was_offered
   claim if overlooks_no_agent(old self) { overlooks_no_agent(self) }
   claim tracks_offer(old self, self, is_hearing_offer(self))
   claim if has_fresh_offer(old self) { has_fresh_offer(self) }
@@ -264,7 +273,10 @@ fn Flow.use_key(edit self, key: Key) {
 
   // **Callbacks.**
   claim (destination(self) is some(:callback(_)))
-    == (old @stage is :offer | :holding and key == '2' and can_have_callback(old self))
+    == (old @stage is :offer | :holding
+      and key == '2'
+      and old @was_offered
+      and can_have_callback(old self))
 
   // **Language.** A list of languages is only reached by the key that asks for it.
   claim if key == '*' {
@@ -340,12 +352,13 @@ fn Flow.choose_from_offer(edit self, key: Key) -> Bool {
 
   match key {
     flow.wait_key => @stage = :holding
-    flow.callback_key if @offers_callback() => {
+    flow.callback_key if @was_offered and @offers_callback() => {
       language = @language else never
       queue = @queue else never
       @transfer(:callback(Recording { language, phrase: :callback_booked }), queue, language)
     }
-    flow.other_language_key if not @offered.is_empty() => @stage = :other_languages(:first)
+    flow.other_language_key if @was_offered and not @offered.is_empty() =>
+      @stage = :other_languages(:first)
     else => return false
   }
 

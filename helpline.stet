@@ -66,6 +66,9 @@ pub type Call {
   claim keeps_answers(@flow)
   // They have no gap, and the caller is never in a menu or a queue that they don't lead to.
   claim is_where_answers_lead(@flow)
+  // **Consent.** The offer's keys work from when it first begins to play, and not before.
+  claim @flow.was_offered == has_offer(@played)
+  claim if is_hearing_offer(@flow) { @flow.was_offered }
   // **Callbacks.**
   claim asked_for_any_callback(@flow)
   // **No needless wait.**
@@ -261,6 +264,7 @@ export fn Call.handle(edit self, event: Event) -> List<Instruction> {
   if @is_playing { instructions.push(:stop(@turn)) }
   @turn += 1
   @is_playing = @flow.stage is not :transferred(_)
+  @flow.begin_prompt()
   next = instruction_for(@flow, @turn)
   if next is :play(prompt) { @played = proof_only(@played + prompt.sounds) }
   instructions.push(next)

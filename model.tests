@@ -34,6 +34,7 @@ type Model {
   language: Language? = none,
   accepted: Language? = none,
   offered: List<Language> = [],
+  has_played_offer: Bool = false,
   // The first of a language's two keys, once it has been pressed.
   prefix: Text = "",
   menu: MenuId = 0,
@@ -203,6 +204,7 @@ fn Model.use_key(edit self, key: Key) {
     (_, :changing_language | :accepting_language) => @pick_language(key)
     (_, :menu) if @can_ask() => @answer(key)
     ('1', :offer | :hold) => @place = :hold
+    (_, :offer | :hold) if not @has_played_offer => @is_sorry = true
     ('2', :offer | :hold) if @has_callback() and @language is some(language) =>
       @hand_over(:callback(Recording { language, phrase: :callback_booked }), language)
     ('3', :offer | :hold) if @offered.size > 0 => (@place, @prefix) = (:accepting_language, "")
@@ -277,6 +279,7 @@ fn Model.handle(edit self, event: Event) -> List<Instruction> {
     return stop + [Instruction.transfer(Transfer { turn: @turn, handover })]
   }
 
+  if @speech([:all_busy]).any(sound => @sounds().has(sound)) { @has_played_offer = true }
   stop + [Instruction.play(Prompt { turn: @turn, sounds: @sounds(), expects_key: @expects_key() })]
 }
 

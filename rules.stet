@@ -23,10 +23,16 @@ pub spec fn is_recorded(flow: Flow, phrase: Phrase) -> Bool {
   flow.language is some(language) and flow.plan.has(language, phrase)
 }
 
+// The offer comes after the menus, and before any callback or other language.
+spec fn follows_offer(flow: Flow) -> Bool {
+  if flow.was_offered { return flow.queue is not none }
+  flow.accepted is none and destination(flow) is not some(:callback(_))
+}
+
 // The caller is only ever at a stage that can be spoken to them.
 pub spec fn is_consistent(flow: Flow) -> Bool {
   can_explain_offered = flow.offered.is_empty() or can_explain_other_languages(flow)
-  match flow.stage {
+  follows_offer(flow) and match flow.stage {
     :ringing => flow.queue is none and not flow.is_apologizing
     :languages(_) => true
     :notice =>
@@ -34,7 +40,7 @@ pub spec fn is_consistent(flow: Flow) -> Bool {
     :question => flow.queue is none and is_recorded(flow, :question(flow.menu))
     :not_recorded => flow.queue is none and is_recorded(flow, :not_recorded)
     :offer => flow.queue is not none and is_recorded(flow, :all_busy) and can_explain_offered
-    :other_languages(page) => flow.queue is not none
+    :other_languages(page) => flow.was_offered
       and can_explain_other_languages(flow)
       and any language in flow.offered { is_on_page(language, page) }
     :holding => flow.queue is not none and can_explain_offered
@@ -322,8 +328,8 @@ pub spec fn is_valid_key(flow: Flow, key: Key) -> Bool {
     :question => flow.menu < flow.plan.menus.size
       and flow.plan.menus[flow.menu].choices.any(choice => choice.key == key)
     :offer | :holding => key == '1'
-      or (key == '2' and can_have_callback(flow))
-      or (key == '3' and not flow.offered.is_empty())
+      or (key == '2' and flow.was_offered and can_have_callback(flow))
+      or (key == '3' and flow.was_offered and not flow.offered.is_empty())
     :other_languages(_) if key == '9' => flow.offered.any(language => language.page is :second)
     :other_languages(page) =>
       language_for(page, key) is some(language) and flow.offered.has(language)

@@ -93,8 +93,9 @@ static void search_many_agents(void) {
   agents[AGENTS - 1].language = helpline_Language_sotho;
 
   Line line = pick_up(agents, AGENTS);
-  press(&line, "1237");
+  press(&line, "12");
   finish(&line);
+  press(&line, "37");
   expect(line.agent == AGENTS - 1, "the last agent of a long list is found");
   helpline_drop_Call(&line.call);
 }
