@@ -521,3 +521,11 @@ test "held keys don't accept a language that was never offered" {
   expect call.finish() == "{offer} zulu.other_language_option"
   expect call.dial("33") == "stop; agent(1) of 13 in afrikaans [0:2]"
 }
+
+test "keys that were meant for a menu which can't be spoken don't answer the offer" {
+  var call = answered([:question(1), :not_recorded])
+  _ = call.staff([(grants, :english)])
+  heard = "11{each("2", "34")}".bytes.map(key => call.report(:key(key)))
+  expect heard[2] == "stop; tone zulu.invalid_choice"
+  expect call.finish() == "{offer} zulu.other_language_option"
+}
