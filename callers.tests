@@ -80,6 +80,23 @@ test "pressing keys ahead ends where pressing them patiently does, up to the fir
   }
 }
 
+test "keys for the menus never answer the offer, whichever recordings are missing" (seed: u32) {
+  var rng = random.new(seed)
+  setup = Setup.draw(edit rng)
+  for _ in 0..10 {
+    var phone = Phone.new(setup, setup.draw_agents(edit rng))
+    phone.report(:answered)
+    for key in setup.draw_route(edit rng) {
+      phone.report(:key(key))
+      if rng.below(2) == 0 { phone.hear_notices() }
+      expect phone.transfer?.handover.to is not some(:callback(_))
+
+      // Once in a queue, the caller never gets as far as a list of languages.
+      expect phone.call.queue() is none or phone.is_waiting() or phone.hears_tone()
+    }
+  }
+}
+
 // The digits that a prompt tells the caller to press, written out from the phrases' words.
 fn announced_digits(prompt: Prompt, menus: [Menu], is_after_nine: Bool) -> Text {
   recordings =

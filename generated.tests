@@ -5,7 +5,7 @@ import random { Rng }
 
 import ./flow { Agent }
 import ./language { Key, Language }
-import ./plan { Choice, Menu, Phrase, Plan, Recording }
+import ./plan { Choice, Menu, Phrase, Plan, Recording, Target }
 import ./sample
 
 // There are few of each, so that callers and agents often meet, and an agent is often listed twice.
@@ -109,6 +109,18 @@ pub fn Setup.draw_first_keys(self, edit rng: Rng) -> List<Key> {
     1 => ['0']
     else => @draw_language_keys(edit rng)
   }
+}
+
+// The keys of a caller who knows the menus: a language, and then a choice from each menu in turn.
+pub fn Setup.draw_route(self, edit rng: Rng) -> List<Key> {
+  var keys = @draw_language_keys(edit rng), target = Target.menu(0)
+  while keys.size < 12 and target is :menu(id) and not @menus[id].choices.is_empty() {
+    choice = pick(edit rng, @menus[id].choices)
+    keys.push(choice.key)
+    target = choice.target
+  }
+
+  keys
 }
 
 pub fn Setup.draw_steps(self, edit rng: Rng) -> List<Step> {

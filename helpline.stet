@@ -10,9 +10,9 @@ import ./plan { Plan, QueueId }
 import ./prompt { Sound, sounds_for }
 import ./rules {
   announces_listed_languages, asked_for_any_callback, awaits_agent, destination, explains_stage,
-  follows_choices, has_offer, is_listed, holds_no_key_back, is_consistent, is_getting_person,
-  is_hearing_offer, is_in_menu, is_in_own_language, is_listening, is_playable, is_valid_key,
-  is_where_answers_lead, keeps_answers, keeps_progress, overlooks_no_agent, press_in,
+  follows_choices, has_chosen_queue, has_offer, is_listed, holds_no_key_back, is_consistent,
+  is_getting_person, is_hearing_offer, is_in_menu, is_in_own_language, is_listening, is_playable,
+  is_valid_key, is_where_answers_lead, keeps_answers, keeps_progress, overlooks_no_agent, press_in,
   stops_at_invalid_key, suits_caller, tracks_offer, uses_in_order,
 }
 
@@ -114,6 +114,11 @@ export fn Call.handle(edit self, event: Event) -> List<Instruction> {
 
   claim if destination(@flow) is some(:callback(_)) and not result.is_empty() {
     event == :key('2') and has_offer(old @played)
+  }
+
+  // The offer never takes the place of a menu that the caller was expecting.
+  claim if is_hearing_offer(@flow) and before.queue is none and before.held_keys.is_empty() {
+    event is :key('0') | :silence(_) or has_chosen_queue(@flow)
   }
 
   claim @played

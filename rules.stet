@@ -156,6 +156,10 @@ spec fn reached(plan: Plan, answers: [Answer], count: Int) -> Target? {
   if 0 < count <= answers.size { target_of(plan, answers[count - 1]) } else { Target.menu(0) }
 }
 
+pub spec fn has_chosen_queue(flow: Flow) -> Bool {
+  reached(flow.plan, flow.answers, flow.answers.size) is some(:queue(_))
+}
+
 // An agent can follow the answers from menu 0, with no menu left out or answered twice.
 spec fn is_route(plan: Plan, answers: [Answer]) -> Bool {
   answers.all_distinct(answer => answer.menu)
