@@ -21,6 +21,7 @@
 - A menu's notice is heard once in each language. If it's missing in a language, the menu counts as not recorded there.
 - Each menu names the queue for its 0 and its silence. Before the first menu, that's menu 0's queue.
 - A choice that leads back to an earlier menu withdraws that menu's answer, and all the later ones.
+- A caller who is sent to a person because neither their menu nor `not_recorded` can be spoken hears a stretch of music before the offer, so that keys meant for the menu don't answer it.
 - An option whose recording is missing isn't offered, and its key is invalid. Without `all_busy`, the caller goes straight to hold.
 - The offer's 2 and 3 are invalid until it has first begun to play, so a held key never books a callback or accepts a language.
 - A caller stays in the queue during the offer, and an agent who comes free interrupts it. While they're changing language with `*`, they aren't transferred.

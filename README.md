@@ -50,7 +50,7 @@ Threads may share a plan, but a call is for one thread at a time. Running out of
 These hold for any plan and any order of events.
 - **Language.** A caller's language is the last one whose keys they pressed in the list, and after the greeting only their own \* or 3 opens a list. Every recording that they hear is in that language, apart from the lists. They're only sent to a free agent of their queue who speaks it, or if there's none, who speaks one that they accepted by its own keys. If they never chose one, any free agent of the queue will do.
 - **The offer.** Its other languages are exactly those that had a free agent in the caller's queue when it was made, or none if `all_busy` or `other_language_option` isn't recorded. They stay the same until the offer is made again. The list announces exactly those, and only those can be accepted.
-- **Consent.** A callback is only booked, or another language accepted, by a key that arrives after the offer has begun to play. A held key does neither.
+- **Consent.** A callback is only booked, or another language accepted, by a key that arrives after the offer has begun to play. A held key does neither. Unless keys were held, a caller only goes straight from the menus to the offer by choosing a queue, by 0 or by silence.
 - **Callbacks.** One is only booked when the caller presses 2 in the offer or on hold. The offer announces it exactly when that key works, which is never for a withheld number or after a failed booking.
 - **Keys ahead.** Keys are used once and in order, and are held only while the line rings or a notice plays. An invalid choice or a transfer clears the rest, and during the apology every key but 0 is dropped. A key is invalid exactly when it stands for nothing where the caller is.
 - **A person.** After 0 in any menu, two silences with no key between them, or a failed transfer, the caller is being transferred to an agent or is waiting for one.
@@ -65,6 +65,6 @@ The proofs are about one call, and stop at the instructions that the library ret
 ## What's only tested
 When notices play, the order of a prompt's sounds and its extras such as the greeting and `menu_help`, where # and the end of an apology lead, when a waiting caller hears the offer and when music, which of several suitable agents is taken, `Call.queue`, each language's keys, and the reason given for a bad plan.
 
-Besides the examples, random callers use all eleven languages, on plans of up to five menus in which any language may lack recordings. They check that pressing ahead ends where pressing patiently does, short of answering the offer, that a menu takes just the digits that it announces, and that every instruction matches a plain version of the call flow in model.tests.
+Besides the examples, random callers use all eleven languages, on plans of up to five menus in which any language may lack recordings. They check that pressing ahead ends where pressing patiently does, short of answering the offer, that keys meant for the menus never book a callback or accept a language, that a menu takes just the digits that it announces, and that every instruction matches a plain version of the call flow in model.tests.
 
 The C server is tested against its transcripts, and hosts/c/stress.c runs the library with threads, two million held keys and 100,000 agents. Nothing can check that a recording says what it should, or that your server obeys.

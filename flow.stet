@@ -6,8 +6,8 @@ import ./rules {
   Press, answers_after, asked_for_any_callback, can_have_callback, destination, follows_choices,
   free_languages, has_fresh_offer, has_suitable_transfer, holds_no_key_back, is_consistent,
   is_getting_person, is_hearing_offer, is_listening, is_valid_key, is_where_answers_lead,
-  keeps_answers, keeps_progress, overlooks_no_agent, press_in, stops_at_invalid_key, tracks_offer,
-  used_keys, uses_in_order,
+  keeps_answers, keeps_progress, overlooks_no_agent, press_in, skips_no_menu_for_offer,
+  stops_at_invalid_key, tracks_offer, used_keys, uses_in_order,
 }
 
 pub const person_key: Key = '0'
@@ -213,6 +213,7 @@ fn Flow.use_held_keys(edit self) -> Bool {
     @presses == old @presses + [press_in(old self, key)]
       and @is_apologizing != is_valid_key(old self, key)
       and (key != '0' or is_getting_person(self))
+      and (key == '0' or skips_no_menu_for_offer(old self, self))
       and ((key != '*' and old @stage is :question) or keeps_progress(old self, self))
   }
 
@@ -260,7 +261,7 @@ fn Flow.use_key(edit self, key: Key) {
   claim if has_fresh_offer(old self) { has_fresh_offer(self) }
 
   // **A person.** This covers a 0 that was held, too.
-  claim if key == '0' { is_getting_person(self) }
+  claim if key == '0' { is_getting_person(self) } else { skips_no_menu_for_offer(old self, self) }
 
   // **Answers.**
   claim @answers == answers_after(@plan, old @answers, press_in(old self, key))
@@ -408,6 +409,9 @@ fn Flow.enter_menu(edit self, menu: MenuId) {
     @stage = :not_recorded
   } else {
     @ask_for_person()
+
+    // The caller may still be keying their way through the menus, so music comes before the offer.
+    if @stage is :offer { @stage = :holding }
   }
 }
 

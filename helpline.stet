@@ -10,10 +10,10 @@ import ./plan { Plan, QueueId }
 import ./prompt { Sound, sounds_for }
 import ./rules {
   announces_listed_languages, asked_for_any_callback, awaits_agent, destination, explains_stage,
-  follows_choices, has_chosen_queue, has_offer, is_listed, holds_no_key_back, is_consistent,
-  is_getting_person, is_hearing_offer, is_in_menu, is_in_own_language, is_listening, is_playable,
-  is_valid_key, is_where_answers_lead, keeps_answers, keeps_progress, overlooks_no_agent, press_in,
-  stops_at_invalid_key, suits_caller, tracks_offer, uses_in_order,
+  follows_choices, has_offer, is_listed, holds_no_key_back, is_consistent, is_getting_person,
+  is_hearing_offer, is_in_menu, is_in_own_language, is_listening, is_playable, is_valid_key,
+  is_where_answers_lead, keeps_answers, keeps_progress, overlooks_no_agent, press_in,
+  skips_no_menu_for_offer, stops_at_invalid_key, suits_caller, tracks_offer, uses_in_order,
 }
 
 // Numbers a call's prompts and transfers, so that a late report about an earlier one can be
@@ -117,8 +117,8 @@ export fn Call.handle(edit self, event: Event) -> List<Instruction> {
   }
 
   // The offer never takes the place of a menu that the caller was expecting.
-  claim if is_hearing_offer(@flow) and before.queue is none and before.held_keys.is_empty() {
-    event is :key('0') | :silence(_) or has_chosen_queue(@flow)
+  claim if event is not :key('0') | :silence(_) and before.held_keys.is_empty() {
+    skips_no_menu_for_offer(before, @flow)
   }
 
   claim @played

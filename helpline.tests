@@ -529,3 +529,10 @@ test "keys that were meant for a menu which can't be spoken don't answer the off
   expect heard[2] == "stop; tone zulu.invalid_choice"
   expect call.finish() == "{offer} zulu.other_language_option"
 }
+
+test "a caller whose menu can't be spoken hears the offer after the music" {
+  var call = answered([:question(1), :not_recorded])
+  expect call.dial("11") == "stop; zulu.please_hold music"
+  expect call.finish() == offer
+  expect call.dial("2") == "stop; callback(zulu.callback_booked) of 11 in zulu [0:1]"
+}

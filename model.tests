@@ -147,7 +147,12 @@ fn Model.get_person(edit self) {
 // Goes to the caller's queue if they have one, and otherwise to their menu if it can be spoken.
 fn Model.go_on(edit self) {
   @place = :menu
-  if @queue is not none or @sounds().is_empty() { @join_queue() }
+  if @queue is not none {
+    @join_queue()
+  } else if @sounds().is_empty() {
+    @join_queue()
+    if @is_waiting() { @place = :hold }
+  }
 }
 
 fn Model.pick_language(edit self, key: Key) {

@@ -156,8 +156,10 @@ spec fn reached(plan: Plan, answers: [Answer], count: Int) -> Target? {
   if 0 < count <= answers.size { target_of(plan, answers[count - 1]) } else { Target.menu(0) }
 }
 
-pub spec fn has_chosen_queue(flow: Flow) -> Bool {
-  reached(flow.plan, flow.answers, flow.answers.size) is some(:queue(_))
+// If the caller has gone straight from the menus to the offer, they've answered the last menu.
+pub spec fn skips_no_menu_for_offer(before: Flow, after: Flow) -> Bool {
+  if before.queue is not none or not is_hearing_offer(after) { return true }
+  reached(after.plan, after.answers, after.answers.size) is some(:queue(_))
 }
 
 // An agent can follow the answers from menu 0, with no menu left out or answered twice.
