@@ -16,5 +16,9 @@ for transcript in test/transcripts/*.txt; do
   diff -u "$transcript" dist/printed.txt
 done
 
+awk -f test/random_day.awk > dist/day.txt
+dist/server < dist/day.txt > dist/printed.txt
+awk -f test/sharing.awk dist/printed.txt
+
 compile stress
 dist/stress

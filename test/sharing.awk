@@ -1,0 +1,20 @@
+# Reads what the server printed for random_day.awk, and checks how it shared the agents.
+
+function fail(why) {
+  print FILENAME ":" FNR ": " why
+  exit 1
+}
+
+# The server has finished with the last command.
+$1 == ">" {
+  for (line in waiting) for (agent in free) fail("line " line " waits while agent " agent " is free")
+}
+
+$2 == "free" { free[$3] = 1 }
+$2 == "hangup" { delete waiting[$3] }
+$4 == "music" { waiting[$2 + 0] = 1 }
+
+$3 == "transfer" {
+  delete waiting[$2 + 0]
+  delete free[$6 + 0]
+}
