@@ -42,7 +42,7 @@ dist/c/helpline.h documents every type, and has suggested words for each recordi
 
 Each prompt and transfer has a `turn`, which your reports about it repeat. A report about an earlier turn is ignored, so you needn't cancel timers.
 
-Calls know nothing of each other, so **sharing agents fairly is the server's job.** Whenever the free agents change, report them to every call, starting with the one that has waited longest. `helpline_Call_queue` says when a caller has joined a queue. If two calls are sent to one agent, report `transfer_failed` to the second.
+Calls know nothing of each other, so **sharing agents fairly is the server's job.** Whenever the free agents change, report them to every call, starting with the one that has waited longest. `helpline_Call_queue` says when a caller has joined a queue. If two calls are sent to one agent, report `transfer_failed` to the second. A call passes over a failed agent until its next `agents`, so report those after each failure, even if they haven't changed. Leave out an agent who can't be reached, or the call will try them again at once.
 
 Threads may share a plan, but a call is for one thread at a time. Running out of memory, or passing a value that isn't of its type, such as a negative turn, aborts the process unless the call is inside `helpline_TRY`.
 

@@ -31,7 +31,8 @@ pub type Event =
   // All the agents who are free now, with those to try first at the front. Report this when a call
   // begins, and whenever it changes, starting with the caller who has waited longest.
   | agents(List<Agent>)
-  // This transfer couldn't be made, and the caller is still on the line.
+  // This transfer couldn't be made, and the caller is still on the line. The call passes over that
+  // agent until the next `agents`, so report those afterward, less any who can't be reached.
   | transfer_failed(Turn)
 
 // Sounds to play one after another. Report `finished` after the last.

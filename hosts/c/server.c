@@ -43,7 +43,7 @@ static Line lines[MAX_LINES];
 static long last_ticket;
 static helpline_Agent free_agents[MAX_AGENTS];
 static size_t free_count;
-static bool have_agents_changed;
+static bool should_share_agents;
 
 static void print_recording(helpline_Recording recording) {
   helpline_Phrase phrase = recording.phrase;
@@ -73,7 +73,7 @@ static void take_agent(int64_t id) {
     if (free_agents[i].id != id) free_agents[kept++] = free_agents[i];
   }
   free_count = kept;
-  have_agents_changed = true;
+  should_share_agents = true;
 }
 
 static void transfer(Line *line, int64_t turn, const helpline_Handover *handover) {
@@ -122,8 +122,8 @@ static int by_ticket(const void *a, const void *b) {
 
 // Whoever has waited longest hears first. If a call takes an agent, everyone has to hear again.
 static void share_agents(void) {
-  while (have_agents_changed) {
-    have_agents_changed = false;
+  while (should_share_agents) {
+    should_share_agents = false;
     Line *open[MAX_LINES];
     size_t count = 0;
     for (Line *line = lines; line < lines + MAX_LINES; line++) {
@@ -146,7 +146,7 @@ static bool add_agent(int id, const char *queue_name, const char *language_name)
   int language = find(language_name, language_names, LANGUAGE_COUNT);
   if (queue < 0 || language < 0 || free_count == MAX_AGENTS) return false;
   free_agents[free_count++] = (helpline_Agent){.id = id, .queue = queue, .language = language};
-  have_agents_changed = true;
+  should_share_agents = true;
   return true;
 }
 
@@ -175,6 +175,7 @@ static bool run(const helpline_Plan *plan, const char *command) {
     report(line, (helpline_Event){.kind = helpline_Event_silence, .silence = line->turn});
   } else if (!strcmp(verb, "failed")) {
     report(line, (helpline_Event){.kind = helpline_Event_transfer_failed, .transfer_failed = line->turn});
+    should_share_agents = true;  // The call passes over its agent until it's told that they're free.
   } else if (!strcmp(verb, "hangup")) {
     helpline_drop_Call(&line->call);
     line->is_open = false;
