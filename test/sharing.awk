@@ -10,6 +10,8 @@ $1 == ">" {
   for (line in waiting) for (agent in free) fail("line " line " waits while agent " agent " is free")
 }
 
+$2 == "call" { delete asked_at[$3] }
+$2 == "keys" && !($3 in asked_at) { asked_at[$3] = FNR }
 $2 == "free" { free[$3] = 1 }
 $2 == "hangup" { delete waiting[$3] }
 $4 == "music" { waiting[$2 + 0] = 1 }
@@ -17,4 +19,5 @@ $4 == "music" { waiting[$2 + 0] = 1 }
 $3 == "transfer" {
   delete waiting[$2 + 0]
   delete free[$6 + 0]
+  for (line in waiting) if (asked_at[line] < asked_at[$2 + 0]) fail("line " line " was overtaken")
 }
