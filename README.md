@@ -42,7 +42,7 @@ dist/c/helpline.h documents every type, and has suggested words for each recordi
 
 Each prompt and transfer has a `turn`, which your reports about it repeat. A report about an earlier turn is ignored, so you needn't cancel timers.
 
-Calls know nothing of each other, so **sharing agents fairly is the server's job.** Whenever the free agents change, report them to every call, starting with the one that has waited longest. `helpline_Call_queue` says when a caller has joined a queue. If two calls are sent to one agent, report `transfer_failed` to the second. A call passes over a failed agent until its next `agents`, so report those after each failure, even if they haven't changed. Leave out an agent who can't be reached, or the call will try them again at once.
+Calls know nothing of each other, so **sharing agents fairly is the server's job.** Whenever the free agents change, report them to every call, starting with the one that has waited longest. A caller's wait begins when `helpline_Call_queue` first gives a queue, or at their first transfer if that's sooner, since it may fail. If two calls are sent to one agent, report `transfer_failed` to the second. A call passes over a failed agent until its next `agents`, so report those after each failure, even if they haven't changed. Leave out an agent who can't be reached, or the call will try them again at once.
 
 Threads may share a plan, but a call is for one thread at a time. Running out of memory, or passing a value that isn't of its type, such as a negative turn, aborts the process unless the call is inside `helpline_TRY`.
 
@@ -67,4 +67,4 @@ When notices play, the order of a prompt's sounds and its extras such as the gre
 
 Besides the examples, random callers use all eleven languages, on plans of up to five menus in which any language may lack recordings. They check that pressing ahead ends where pressing patiently does, short of answering the offer, that keys meant for the menus never book a callback or accept a language, that a menu takes just the digits that it announces, and that every instruction matches a plain version of the call flow in model.tests.
 
-The C server is tested against its transcripts, and hosts/c/stress.c runs the library with threads, two million held keys and 100,000 agents. Nothing can check that a recording says what it should, or that your server obeys.
+The C server is tested against its transcripts, and on a random day in one queue, where nobody may be overtaken or wait while an agent is free. hosts/c/stress.c runs the library with threads, two million held keys and 100,000 agents. Nothing can check that a recording says what it should, or that your server obeys.

@@ -76,7 +76,12 @@ static void take_agent(int64_t id) {
   should_share_agents = true;
 }
 
+static void give_ticket(Line *line) {
+  if (!line->ticket) line->ticket = ++last_ticket;
+}
+
 static void transfer(Line *line, int64_t turn, const helpline_Handover *handover) {
+  give_ticket(line);  // This keeps the caller's place if the transfer fails.
   line->turn = turn;
   line->expects_key = false;
   if (handover->to.kind == helpline_Destination_agent) {
@@ -108,7 +113,7 @@ static void report(Line *line, helpline_Event event) {
     printf("\n");
   }
   helpline_drop_InstructionList(&instructions);
-  if (!line->ticket && helpline_Call_queue(&line->call).is_some) line->ticket = ++last_ticket;
+  if (helpline_Call_queue(&line->call).is_some) give_ticket(line);
 }
 
 static void report_agents(Line *line) {
