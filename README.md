@@ -53,6 +53,7 @@ These hold for any plan and any order of events.
 - **Consent.** A callback is only booked, or another language accepted, by a key that arrives after the offer has begun to play. A held key does neither. Unless keys were held, a caller only goes straight from the menus to the offer by choosing a queue, by 0 or by silence.
 - **Callbacks.** One is only booked when the caller presses 2 in the offer or on hold. The offer announces it exactly when that key works, which is never for a withheld number or after a failed booking.
 - **Keys ahead.** Keys are used once and in order, and are held only while the line rings or a notice plays. An invalid choice or a transfer clears the rest, and during the apology every key but 0 is dropped. A key is invalid exactly when it stands for nothing where the caller is.
+- **Notices.** A menu's question is only asked once its notice, if it has one, has played to its end in the caller's language. No notice plays twice in one language.
 - **A person.** After 0 in any menu, two silences with no key between them, or a failed transfer, the caller is being transferred to an agent or is waiting for one.
 - **Answers.** A caller's answers are exactly the choices that they made in your menus, less those that they withdrew by going back. No other key or event changes them, and a transfer carries them. They run from menu 0 with no gap, and lead to the caller's menu or queue. A caller who leaves the menus early is in that menu's `person_queue`. Changing language keeps the menu and the queue.
 - **No needless wait.** Nobody stays in the offer or on hold while a free agent suits them. The free agents are those of the latest report, less any to whom this call's transfer has failed since, in all of their languages.
@@ -63,7 +64,7 @@ These hold for any plan and any order of events.
 The proofs are about one call, and stop at the instructions that the library returns. They take each language's keys from the table in language.stet. No index or conversion can fail, and the only check left to run time is that a call's turn number doesn't overflow.
 
 ## What's only tested
-When notices play, the order of a prompt's sounds and its extras such as the greeting and `menu_help`, where # and the end of an apology lead, when a waiting caller hears the offer and when music, which of several suitable agents is taken, `Call.queue`, each language's keys, and the reason given for a bad plan.
+The order of a prompt's sounds and its extras such as the greeting and `menu_help`, where # and the end of an apology lead, when a waiting caller hears the offer and when music, which of several suitable agents is taken, `Call.queue`, each language's keys, and the reason given for a bad plan.
 
 Besides the examples, random callers use all eleven languages, on plans of up to five menus in which any language may lack recordings. They check that pressing ahead ends where pressing patiently does, short of answering the offer, that keys meant for the menus never book a callback or accept a language, that a menu takes just the digits that it announces, and that every instruction matches a plain version of the call flow in model.tests.
 

@@ -82,7 +82,7 @@ pub type Flow {
   pub readonly is_apologizing: Bool = false,
   // Keys that were pressed ahead and are still to be used, oldest first.
   pub readonly held_keys: List<Key> = [],
-  heard_notices: Set<Recording> = Set(),
+  pub readonly heard_notices: Set<Recording> = Set(),
   // Every key that has been used. It takes no memory.
   pub readonly presses: ProofOnly<List<Press>> = proof_only([]),
 }
@@ -203,6 +203,7 @@ fn Flow.use_held_keys(edit self) -> Bool {
   claim if result { has_suitable_transfer(self) and asked_for_any_callback(self) }
   claim @free_agents == old @free_agents and identical(@plan, old @plan)
   claim @can_call_back == old @can_call_back and @was_offered == old @was_offered
+  claim identical(@heard_notices, old @heard_notices)
   claim if overlooks_no_agent(old self) { overlooks_no_agent(self) }
   claim if has_fresh_offer(old self) { has_fresh_offer(self) }
   claim if old @held_keys.size == 1 {
@@ -256,6 +257,7 @@ fn Flow.use_key(edit self, key: Key) {
   claim has_suitable_transfer(self)
   claim @free_agents == old @free_agents and identical(@plan, old @plan)
   claim @can_call_back == old @can_call_back and @was_offered == old @was_offered
+  claim identical(@heard_notices, old @heard_notices)
   claim if overlooks_no_agent(old self) { overlooks_no_agent(self) }
   claim tracks_offer(old self, self, is_hearing_offer(self))
   claim if has_fresh_offer(old self) { has_fresh_offer(self) }

@@ -6,7 +6,7 @@ must only panic explicitly
 
 import ./flow { Agent, Flow, Handover }
 import ./language { Key }
-import ./plan { Plan, QueueId }
+import ./plan { Plan, QueueId, Recording }
 import ./prompt { Sound, sounds_for }
 import ./rules {
   announces_listed_languages, asked_for_any_callback, awaits_agent, destination, explains_stage,
@@ -84,6 +84,7 @@ export fn Call.new(plan: Plan, can_call_back: Bool) -> Call {
   claim result.flow.stage is :ringing
     and result.flow.held_keys.is_empty()
     and not result.flow.was_silent
+    and result.flow.heard_notices.is_empty()
     and result.played.is_empty()
 
   Call { flow: Flow.new(plan, can_call_back) }
@@ -146,6 +147,16 @@ export fn Call.handle(edit self, event: Event) -> List<Instruction> {
   }
 
   claim stops_at_invalid_key(before, @flow)
+
+  // **Notices.** One counts as heard once it has played to its end, and so never plays again.
+  claim every recording: Recording {
+    @flow.heard_notices.has(recording)
+      == (before.heard_notices.has(recording)
+        or (event == :finished(old @turn)
+          and before.stage is :notice
+          and before.language == recording.language
+          and recording.phrase == :notice(before.menu)))
+  }
 
   // **A person.** 0 works in every menu, on hold, and during an apology.
   claim if event is :key('0') and before.stage is not :ringing | :notice | :transferred(_) {

@@ -23,6 +23,19 @@ pub spec fn is_recorded(flow: Flow, phrase: Phrase) -> Bool {
   flow.language is some(language) and flow.plan.has(language, phrase)
 }
 
+// Whether the caller has yet to hear their menu's notice, in their language.
+spec fn owes_notice(flow: Flow) -> Bool {
+  language = flow.language else return false
+  flow.menu < flow.plan.menus.size
+    and flow.plan.menus[flow.menu].has_notice
+    and not flow.heard_notices.has(Recording { language, phrase: :notice(flow.menu) })
+}
+
+// Whether the next part of the caller's menu is recorded in their language.
+spec fn can_hear_menu(flow: Flow) -> Bool {
+  is_recorded(flow, if owes_notice(flow) { :notice(flow.menu) } else { :question(flow.menu) })
+}
+
 // The offer comes after the menus, and before any callback or other language.
 spec fn follows_offer(flow: Flow) -> Bool {
   if flow.was_offered { return flow.queue is not none }
@@ -36,9 +49,10 @@ pub spec fn is_consistent(flow: Flow) -> Bool {
     :ringing => flow.queue is none and not flow.is_apologizing
     :languages(_) => true
     :notice =>
-      flow.queue is none and is_recorded(flow, :notice(flow.menu)) and not flow.is_apologizing
-    :question => flow.queue is none and is_recorded(flow, :question(flow.menu))
-    :not_recorded => flow.queue is none and is_recorded(flow, :not_recorded)
+      flow.queue is none and owes_notice(flow) and can_hear_menu(flow) and not flow.is_apologizing
+    :question => flow.queue is none and not owes_notice(flow) and can_hear_menu(flow)
+    :not_recorded =>
+      flow.queue is none and not can_hear_menu(flow) and is_recorded(flow, :not_recorded)
     :offer => flow.queue is not none and is_recorded(flow, :all_busy) and can_explain_offered
     :other_languages(page) => flow.was_offered
       and can_explain_other_languages(flow)
