@@ -50,9 +50,10 @@ Threads may share a plan, but a call is for one thread at a time. Running out of
 These hold for any plan and any order of events.
 - **Language.** A caller's language is the last one whose keys they pressed in the list, and after the greeting only their own \* or 3 opens a list. Every recording that they hear is in that language, apart from the lists. They're only sent to a free agent of their queue who speaks it, or if there's none, who speaks one that they accepted by its own keys. If they never chose one, any free agent of the queue will do.
 - **The offer.** Its other languages are exactly those that had a free agent in the caller's queue when it was made, or none if `all_busy` or `other_language_option` isn't recorded. They stay the same until the offer is made again. The list announces exactly those, and only those can be accepted.
-- **Consent.** A callback is only booked, or another language accepted, by a key that arrives after the offer has begun to play. A held key does neither. Unless keys were held, a caller only goes straight from the menus to the offer by choosing a queue, by 0 or by silence.
+- **Consent.** A callback is only booked, or another language accepted, by a key that arrives after the offer has begun to play. A held key does neither.
 - **Callbacks.** One is only booked when the caller presses 2 in the offer or on hold. The offer announces it exactly when that key works, which is never for a withheld number or after a failed booking.
 - **Keys ahead.** Keys are used once and in order, and are held only while the line rings or a notice plays. An invalid choice or a transfer clears the rest, and during the apology every key but 0 is dropped. A key is invalid exactly when it stands for nothing where the caller is.
+- **Menus.** A caller with no keys held only leaves the menus by choosing a queue, by 0, by silence, or because neither their menu nor `not_recorded` is recorded in their language. In that last case the offer isn't the next prompt. They're only told that a menu isn't recorded if it isn't.
 - **Notices.** A menu's question is only asked once its notice, if it has one, has played to its end in the caller's language. No notice plays twice in one language.
 - **A person.** After 0 in any menu, two silences with no key between them, or a failed transfer, the caller is being transferred to an agent or is waiting for one.
 - **Answers.** A caller's answers are exactly the choices that they made in your menus, less those that they withdrew by going back. No other key or event changes them, and a transfer carries them. They run from menu 0 with no gap, and lead to the caller's menu or queue. A caller who leaves the menus early is in that menu's `person_queue`. Changing language keeps the menu and the queue.

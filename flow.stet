@@ -6,7 +6,7 @@ import ./rules {
   Press, answers_after, asked_for_any_callback, can_have_callback, destination, follows_choices,
   free_languages, has_fresh_offer, has_suitable_transfer, holds_no_key_back, is_consistent,
   is_getting_person, is_hearing_offer, is_listening, is_valid_key, is_where_answers_lead,
-  keeps_answers, keeps_progress, overlooks_no_agent, press_in, skips_no_menu_for_offer,
+  keeps_answers, keeps_progress, overlooks_no_agent, press_in, skips_no_spoken_menu,
   stops_at_invalid_key, tracks_offer, used_keys, uses_in_order,
 }
 
@@ -214,7 +214,7 @@ fn Flow.use_held_keys(edit self) -> Bool {
     @presses == old @presses + [press_in(old self, key)]
       and @is_apologizing != is_valid_key(old self, key)
       and (key != '0' or is_getting_person(self))
-      and (key == '0' or skips_no_menu_for_offer(old self, self))
+      and (key == '0' or skips_no_spoken_menu(old self, self))
       and ((key != '*' and old @stage is :question) or keeps_progress(old self, self))
   }
 
@@ -263,7 +263,7 @@ fn Flow.use_key(edit self, key: Key) {
   claim if has_fresh_offer(old self) { has_fresh_offer(self) }
 
   // **A person.** This covers a 0 that was held, too.
-  claim if key == '0' { is_getting_person(self) } else { skips_no_menu_for_offer(old self, self) }
+  claim if key == '0' { is_getting_person(self) } else { skips_no_spoken_menu(old self, self) }
 
   // **Answers.**
   claim @answers == answers_after(@plan, old @answers, press_in(old self, key))

@@ -13,7 +13,7 @@ import ./rules {
   follows_choices, has_offer, is_listed, holds_no_key_back, is_consistent, is_getting_person,
   is_hearing_offer, is_in_menu, is_in_own_language, is_listening, is_playable, is_valid_key,
   is_where_answers_lead, keeps_answers, keeps_progress, overlooks_no_agent, press_in,
-  skips_no_menu_for_offer, stops_at_invalid_key, suits_caller, tracks_offer, uses_in_order,
+  skips_no_spoken_menu, stops_at_invalid_key, suits_caller, tracks_offer, uses_in_order,
 }
 
 // Numbers a call's prompts and transfers, so that a late report about an earlier one can be
@@ -118,11 +118,6 @@ export fn Call.handle(edit self, event: Event) -> List<Instruction> {
     event == :key('2') and has_offer(old @played)
   }
 
-  // The offer never takes the place of a menu that the caller was expecting.
-  claim if event is not :key('0') | :silence(_) and before.held_keys.is_empty() {
-    skips_no_menu_for_offer(before, @flow)
-  }
-
   claim @played
     == if result.last() is some(:play(prompt)) { old @played + prompt.sounds } else { old @played }
 
@@ -147,6 +142,11 @@ export fn Call.handle(edit self, event: Event) -> List<Instruction> {
   }
 
   claim stops_at_invalid_key(before, @flow)
+
+  // **Menus.** Only one that can't be spoken is skipped, and the offer never takes its place.
+  claim if event is not :key('0') | :silence(_) and before.held_keys.is_empty() {
+    skips_no_spoken_menu(before, @flow)
+  }
 
   // **Notices.** One counts as heard once it has played to its end, and so never plays again.
   claim every recording: Recording {
@@ -281,6 +281,7 @@ export fn Call.handle(edit self, event: Event) -> List<Instruction> {
   if @is_playing { instructions.push(:stop(@turn)) }
   @turn += 1
   @is_playing = @flow.stage is not :transferred(_)
+  prove is_consistent(@flow)
   @flow.begin_prompt()
   next = instruction_for(@flow, @turn)
   if next is :play(prompt) { @played = proof_only(@played + prompt.sounds) }

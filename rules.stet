@@ -170,10 +170,12 @@ spec fn reached(plan: Plan, answers: [Answer], count: Int) -> Target? {
   if 0 < count <= answers.size { target_of(plan, answers[count - 1]) } else { Target.menu(0) }
 }
 
-// If the caller has gone straight from the menus to the offer, they've answered the last menu.
-pub spec fn skips_no_menu_for_offer(before: Flow, after: Flow) -> Bool {
-  if before.queue is not none or not is_hearing_offer(after) { return true }
+// If the caller has just left the menus, they've answered the last one, or else nothing of it can
+// be spoken to them, and the offer doesn't take its place.
+pub spec fn skips_no_spoken_menu(before: Flow, after: Flow) -> Bool {
+  if before.queue is not none or after.queue is none { return true }
   reached(after.plan, after.answers, after.answers.size) is some(:queue(_))
+    or not (can_hear_menu(after) or is_recorded(after, :not_recorded) or is_hearing_offer(after))
 }
 
 // An agent can follow the answers from menu 0, with no menu left out or answered twice.
