@@ -221,7 +221,7 @@ fn Flow.use_held_keys(edit self) -> Bool {
   claim result == (is_listening(old self) and not (old @held_keys).is_empty())
   claim result == (@presses.size > old @presses.size)
   claim if result {
-    @stage is not :ringing and not @was_silent
+    @stage is not :ringing and not @was_silent and @presses[old @presses.size].stage == old @stage
   } else {
     identical(self, Flow { ..old self, held_keys: @held_keys })
   }
@@ -234,6 +234,7 @@ fn Flow.use_held_keys(edit self) -> Bool {
     // None of them came after an invalid one.
     invariant stops_at_invalid_key(old self, self)
     invariant if used == 0 { identical(self, old self) } else { @stage is not :ringing }
+    invariant if used > 0 { @presses[old @presses.size].stage == old @stage }
 
     @use_key(@held_keys[used])
     used += 1

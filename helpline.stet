@@ -13,7 +13,8 @@ import ./rules {
   follows_choices, has_offer, is_listed, holds_no_key_back, is_consistent, is_getting_person,
   is_hearing_offer, is_in_menu, is_in_own_language, is_listening, is_playable, is_valid_key,
   is_where_answers_lead, keeps_answers, keeps_progress, overlooks_no_agent, press_in,
-  skips_no_spoken_menu, stops_at_invalid_key, suits_caller, tracks_offer, uses_in_order,
+  skips_no_spoken_menu, stage_before_keys, stops_at_invalid_key, suits_caller, tracks_offer,
+  uses_in_order,
 }
 
 // Numbers a call's prompts and transfers, so that a late report about an earlier one can be
@@ -123,9 +124,10 @@ export fn Call.handle(edit self, event: Event) -> List<Instruction> {
 
   // Without a key, nothing but the pick-up takes a caller to a list of languages, where a key that
   // was meant for something else would choose one.
-  claim if @flow.presses.size == before.presses.size {
-    (@flow.stage is not :languages(_) or before.stage is :ringing | :languages(_))
-      and (@flow.stage is not :other_languages(_) or before.stage is :other_languages(_))
+  claim match stage_before_keys(before, @flow) {
+    :languages(_) => before.stage is :ringing | :languages(_)
+    :other_languages(_) => before.stage is :other_languages(_)
+    else => true
   }
 
   // **Keys ahead.** A new key goes behind those that are held, and is used at once in a menu or on

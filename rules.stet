@@ -86,6 +86,11 @@ pub spec fn holds_no_key_back(flow: Flow) -> Bool {
 
 pub spec fn used_keys(flow: Flow) -> [Key] { flow.presses.map(press => press.key) }
 
+// Where an event itself took the caller, before any key was used.
+pub spec fn stage_before_keys(before: Flow, after: Flow) -> Stage {
+  after.presses.get(before.presses.size)?.stage else after.stage
+}
+
 // The first few of `keys` were used, once each and in order. The rest are still held, unless an
 // invalid choice or a transfer has cleared them.
 pub spec fn uses_in_order(before: Flow, keys: [Key], after: Flow) -> Bool {
