@@ -22,7 +22,7 @@ test/transcripts/ has longer calls. To ship the library, build it with `release`
 | Your own menus | **1** to **9**, each leading to a menu or a queue |
 | The offer, when nobody is free | **1** wait, **2** a callback, **3** the list of other languages that have a free agent |
 
-A key cuts a menu short. A menu may have a notice that has to be heard in full, and keys wait until it's over. One silence repeats the menu, and a second leads to a person.
+A key cuts a menu short. A menu may have a notice that has to be heard in full, and keys wait until it's over. The offer's 2 and 3 can't be pressed ahead. One silence repeats the menu, and a second leads to a person.
 
 If a menu isn't recorded in the caller's language, they're offered a person or another language. If that message is missing too, they go to a person. The only recording that each language must have is its own entry in the list of languages.
 
@@ -40,7 +40,7 @@ dist/c/helpline.h documents every type, and has suggested words for each recordi
 | `stop` | Cuts off the prompt. |
 | `transfer` | Connects the agent, or books a callback, plays its goodbye and hangs up. If it can't, it reports `transfer_failed`, and the call goes on. |
 
-Each prompt and transfer has a `turn`, which your reports about it repeat. A report about an earlier turn is ignored, so you needn't cancel timers.
+Each prompt and transfer has a `turn`, which your reports about it repeat. A report about an earlier turn is ignored, so you needn't cancel timers until you free the call. Every call's turns begin at 1, so don't let a timer reach the line's next call.
 
 Calls know nothing of each other, so **sharing agents fairly is the server's job.** Whenever the free agents change, report them to every call, starting with the one that has waited longest. A caller's wait begins when `helpline_Call_queue` first gives a queue, or at their first transfer if that's sooner, since it may fail. If two calls are sent to one agent, report `transfer_failed` to the second. A call passes over a failed agent until its next `agents`, so report those after each failure, even if they haven't changed. Leave out an agent who can't be reached, or the call will try them again at once.
 
@@ -54,7 +54,7 @@ These hold for any plan and any order of events.
 - **Callbacks.** One is only booked when the caller presses 2 in the offer or on hold. The offer announces it exactly when that key works, which is never for a withheld number or after a failed booking.
 - **Keys ahead.** Keys are used once and in order, and are held only while the line rings or a notice plays. An invalid choice or a transfer clears the rest, and during the apology every key but 0 is dropped. A key is invalid exactly when it stands for nothing where the caller is.
 - **Menus.** A caller with no keys held only leaves the menus by choosing a queue, by 0, by silence, or because neither their menu nor `not_recorded` is recorded in their language. In that last case the offer isn't the next prompt. They're only told that a menu isn't recorded if it isn't.
-- **Notices.** A menu's question is only asked once its notice, if it has one, has played to its end in the caller's language. No notice plays twice in one language.
+- **Notices.** A menu's question is only asked once its notice, if it has one, has played to its end in the caller's language. After that, it isn't played again in that language.
 - **A person.** After 0 in any menu, two silences with no key between them, or a failed transfer, the caller is being transferred to an agent or is waiting for one.
 - **Answers.** A caller's answers are exactly the choices that they made in your menus, less those that they withdrew by going back. No other key or event changes them, and a transfer carries them. They run from menu 0 with no gap, and lead to the caller's menu or queue. A caller who leaves the menus early is in that menu's `person_queue`. Changing language keeps the menu and the queue.
 - **No needless wait.** Nobody stays in the offer or on hold while a free agent suits them. The free agents are those of the latest report, less any to whom this call's transfer has failed since, in all of their languages.
