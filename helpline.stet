@@ -10,8 +10,8 @@ import ./plan { Plan, QueueId, Recording }
 import ./prompt { Sound, sounds_for }
 import ./rules {
   announces_listed_languages, asked_for_any_callback, awaits_agent, destination, explains_stage,
-  follows_choices, has_offer, is_listed, holds_no_key_back, is_consistent, is_getting_person,
-  is_hearing_offer, is_in_menu, is_in_own_language, is_listening, is_playable, is_valid_key,
+  follows_choices, has_offer, holds_no_key_back, is_consistent, is_getting_person, is_hearing_offer,
+  is_in_menu, is_in_own_language, is_listed, is_listening, is_playable, is_valid_key,
   is_where_answers_lead, keeps_answers, keeps_progress, overlooks_no_agent, press_in,
   skips_no_spoken_menu, stage_before_keys, stops_at_invalid_key, suits_caller, tracks_offer,
   uses_in_order,
@@ -283,7 +283,8 @@ export fn Call.handle(edit self, event: Event) -> List<Instruction> {
   if @is_playing { instructions.push(:stop(@turn)) }
   @turn += 1
   @is_playing = @flow.stage is not :transferred(_)
-  prove is_consistent(@flow)
+
+  prove is_consistent(@flow)  // The claims about the prompt rest on this.
   @flow.begin_prompt()
   next = instruction_for(@flow, @turn)
   if next is :play(prompt) { @played = proof_only(@played + prompt.sounds) }
