@@ -536,3 +536,65 @@ test "a caller whose menu can't be spoken hears the offer after the music" {
   expect call.finish() == offer
   expect call.dial("2") == "stop; callback(zulu.callback_booked) of 11 in zulu [0:1]"
 }
+
+test "the key that began the offer doesn't book a callback until the offer has ended" {
+  var call = answered()
+  expect call.dial("12") == "stop; {offer}"
+  expect call.dial("2") == "" and call.dial("2") == ""
+
+  // Neither of these reports ends the prompt.
+  expect call.staff([(grants, :zulu)]) == "" and call.report(:finished(call.turn - 1)) == ""
+  expect call.dial("2") == ""
+  expect call.finish() == ""
+  expect call.dial("2") == "callback(zulu.callback_booked) of 13 in zulu [0:2]"
+}
+
+test "the key that began the offer doesn't open its list until the offer has ended" {
+  var call = short_of_agents()
+  expect call.dial("*33") == ""
+  expect call.finish() == ""
+  expect call.dial("3") == "english venda afrikaans.menu_help"
+}
+
+test "the key that opened the list doesn't accept a language until the list has ended" {
+  var call = answered()
+  _ = call.staff([(health, :afrikaans)])
+  expect call.dial("123") == "stop; afrikaans zulu.menu_help"
+  expect call.dial("3") == ""
+  expect call.finish() == ""
+  expect call.dial("3") == "agent(1) of 13 in afrikaans [0:2]"
+}
+
+test "a doubled key does nothing on hold, after the agent that it accepted has been taken" {
+  var call = answered()
+  _ = call.staff([(health, :xhosa), (health, :ndebele)])
+  _ = call.dial("123")
+  _ = call.staff([])
+  (keys, again) = each(("2", "2"), ("93", "3"))
+  expect call.dial(keys) == "stop; zulu.please_hold music"
+  expect call.dial(again) == ""
+}
+
+test "an offer that no key led to takes the last key again at once" {
+  var call = answered()
+  _ = call.staff([(health, :xhosa)])
+  _ = call.dial("12")
+  _ = call.staff([])
+  match each("silence", "apology", "music", "failed transfer") {
+    "silence" => _ = call.report(:silence(call.turn))
+    "apology" => {
+      expect call.dial("7") == "stop; tone zulu.invalid_choice"
+      _ = call.finish()
+    }
+    "music" => {
+      expect call.dial("32") == "stop; zulu.please_hold music"
+      _ = call.finish()
+    }
+    else => {
+      _ = call.staff([(health, :zulu)])
+      _ = call.fail_transfer()
+    }
+  }
+
+  expect call.dial("2") == "stop; callback(zulu.callback_booked) of 13 in zulu [0:2]"
+}
