@@ -12,9 +12,9 @@ import ./rules {
   announces_listed_languages, asked_for_any_callback, awaits_agent, destination, explains_stage,
   follows_choices, has_offer, holds_no_key_back, is_consistent, is_getting_person, is_hearing_offer,
   is_in_menu, is_in_own_language, is_listed, is_listening, is_playable, is_valid_key,
-  is_where_answers_lead, keeps_answers, keeps_progress, overlooks_no_agent, press_in,
-  skips_no_spoken_menu, stage_before_keys, stops_at_invalid_key, suits_caller, tracks_offer,
-  uses_in_order,
+  is_where_answers_lead, keeps_answers, keeps_progress, last_key_used, overlooks_no_agent, press_in,
+  skips_no_spoken_menu, stage_before_keys, stops_at_invalid_key, suits_caller, took_up_offer,
+  tracks_offer, uses_in_order,
 }
 
 // Numbers a call's prompts and transfers, so that a late report about an earlier one can be
@@ -317,4 +317,27 @@ pub fn silence_leads_to_person(take call: Call, agents: List<Agent>) -> ProofOnl
   }
 
   proof_only(is_getting_person(call.flow))
+}
+
+// **Doubled keys.** Whichever key began a prompt, held or not, pressing it again while that prompt
+// plays takes nothing from the offer, even if the server reports something in between.
+pub fn doubled_key_takes_nothing(
+  take call: Call,
+  first: Event,
+  between: Event,
+  key: Key,
+) -> ProofOnly<Bool> {
+  claim result
+
+  spec start = call.flow
+  _ = call.handle(first)
+  spec began_prompt = last_key_used(start, call.flow) == key
+  spec turn = call.turn
+
+  _ = call.handle(between)
+  spec is_doubled = began_prompt and call.turn == turn and call.is_playing
+  spec before = call.flow
+
+  _ = call.handle(:key(key))
+  proof_only(not (is_doubled and took_up_offer(before, call.flow)))
 }

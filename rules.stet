@@ -86,6 +86,11 @@ pub spec fn holds_no_key_back(flow: Flow) -> Bool {
 
 pub spec fn used_keys(flow: Flow) -> [Key] { flow.presses.map(press => press.key) }
 
+// The last key that an event used, which began whatever prompt came of it.
+pub spec fn last_key_used(before: Flow, after: Flow) -> Key? {
+  if after.presses.size > before.presses.size { after.presses.last()?.key } else { none }
+}
+
 // Where an event itself took the caller, before any key was used.
 pub spec fn stage_before_keys(before: Flow, after: Flow) -> Stage {
   after.presses.get(before.presses.size)?.stage else after.stage
@@ -370,6 +375,14 @@ pub spec fn asked_for_any_callback(flow: Flow) -> Bool {
     or (flow.presses.last() is some(press)
       and press.stage is :offer | :holding
       and press.key == '2')
+}
+
+// Whether the caller has just booked a callback, opened the list of other languages or accepted a
+// language from it.
+pub spec fn took_up_offer(before: Flow, after: Flow) -> Bool {
+  (destination(after) is some(:callback(_)) and destination(before) is none)
+    or (after.stage is :other_languages(_) and before.stage is not :other_languages(_))
+    or (after.accepted is not none and after.accepted != before.accepted)
 }
 
 spec fn says(flow: Flow, sounds: [Sound], phrase: Phrase) -> Bool {
