@@ -3,7 +3,6 @@
 ## Open questions
 - **Is a held 0 cleared after an invalid choice?** The spec says that keys pressed ahead are cleared, and also that the key for a person always works. Here it's cleared with the rest, but a 0 that's pressed during the apology works at once.
 - **Which language does a caller get who asks for a person before choosing one?** Here they have none. They wait with music, any agent in the queue may take them, and the transfer says that no language was chosen.
-- **Must the offer be heard to its end before it's answered?** Here a key cuts it short, like any other menu. The library has no clock, so a stray 2 in the offer's first instant books a callback. The alternative makes every caller hear it out.
 - **Should a change of language bring back menus that were skipped?** Here a caller whose language has no recordings joins a queue at once, and stays in it after choosing one that has them. The alternative asks them the menus, and costs them their place.
 - **What if nobody on duty speaks a caller's language?** The library only knows who is free. So a caller who stays silent, or whose language lacks `all_busy`, waits without limit. The alternative is an agent whose language they didn't choose, which the spec forbids.
 
@@ -15,6 +14,7 @@
 5. Changing my language doesn't lose my answers.
 6. I never wait while an agent in my queue who speaks my language is free.
 7. I'm never left on a dead line because a recording is missing.
+8. Pressing a key twice, before the prompt that it began has ended, never gets me a callback or another language from the offer that one press wouldn't have.
 
 ## Other rules
 - The languages are the eleven spoken official ones. Their keys are fixed, whatever is recorded or staffed.

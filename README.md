@@ -24,6 +24,8 @@ test/transcripts/ has longer calls. To ship the library, build it with `release`
 
 A key cuts a menu short. A menu may have a notice that has to be heard in full, and keys wait until it's over. The offer's 2 and 3 can't be pressed ahead. One silence repeats the menu, and a second leads to a person.
 
+While the prompt that a key began is still playing, that same key doesn't book a callback, open the list of other languages or accept one of them, on hold or anywhere else. Where it would have, it does nothing, and the prompt plays on. If held keys led to the prompt, the last one used began it. A prompt that no key led to, such as one after a silence, an apology, music or a failed transfer, takes every key at once. The library has no clock, so this has a limit: a different stray key still counts, and a caller who does mean the same key again has to let the prompt end.
+
 If a menu isn't recorded in the caller's language, they're offered a person or another language. If that message is missing too, they go to a person. The only recording that each language must have is its own entry in the list of languages.
 
 ## Calling it from C
@@ -51,8 +53,9 @@ These hold for any plan and any order of events.
 - **Language.** A caller's language is the last one whose keys they pressed in the list, and after the greeting only their own \* or 3 opens a list. Every recording that they hear is in that language, apart from the lists. They're only sent to a free agent of their queue who speaks it, or if there's none, who speaks one that they accepted by its own keys. If they never chose one, any free agent of the queue will do.
 - **The offer.** Its other languages are exactly those that had a free agent in the caller's queue when it was made, or none if `all_busy` or `other_language_option` isn't recorded. They stay the same until the offer is made again. The list announces exactly those, and only those can be accepted.
 - **Consent.** A callback is only booked, or another language accepted, by a key that arrives after the offer has begun to play. A held key does neither.
-- **Callbacks.** One is only booked when the caller presses 2 in the offer or on hold. The offer announces it exactly when that key works, which is never for a withheld number or after a failed booking.
-- **Keys ahead.** Keys are used once and in order, and are held only while the line rings or a notice plays. An invalid choice or a transfer clears the rest, and during the apology every key but 0 is dropped. A key is invalid exactly when it stands for nothing where the caller is.
+- **Doubled keys.** While its prompt plays, the key that began it never books a callback, opens the list of other languages or accepts one. Where it stands for one of those, it changes nothing and gives no instruction. No other key is ignored in a menu or on hold, and nor is that one once the prompt has ended or been replaced by one that it didn't begin.
+- **Callbacks.** One is only booked when the caller presses 2 in the offer or on hold. The offer announces it exactly when that key is valid, which is never for a withheld number or after a failed booking.
+- **Keys ahead.** Apart from those doubled keys, keys are used once and in order, and are held only while the line rings or a notice plays. An invalid choice or a transfer clears the rest, and during the apology every key but 0 is dropped. A key is invalid exactly when it stands for nothing where the caller is.
 - **Menus.** A caller with no keys held only leaves the menus by choosing a queue, by 0, by silence, or because neither their menu nor `not_recorded` is recorded in their language. In that last case the offer isn't the next prompt. They're only told that a menu isn't recorded if it isn't.
 - **Notices.** A menu's question is only asked once its notice, if it has one, has played to its end in the caller's language. After that, it isn't played again in that language.
 - **A person.** After 0 in any menu, two silences with no key between them, or a failed transfer, the caller is being transferred to an agent or is waiting for one.

@@ -5,9 +5,10 @@ import ./plan { MenuId, Phrase, Plan, QueueId, Recording }
 import ./rules {
   Press, answers_after, asked_for_any_callback, can_have_callback, destination, follows_choices,
   free_languages, has_fresh_offer, has_suitable_transfer, holds_no_key_back, is_consistent,
-  is_getting_person, is_hearing_offer, is_listening, is_valid_key, is_where_answers_lead,
-  keeps_answers, keeps_progress, overlooks_no_agent, press_in, skips_no_spoken_menu,
-  stops_at_invalid_key, tracks_offer, used_keys, uses_in_order,
+  is_getting_person, is_hearing_offer, is_listening, is_offered_key, is_valid_key,
+  is_where_answers_lead, keeps_answers, keeps_progress, overlooks_no_agent, press_in,
+  skips_no_spoken_menu, stops_at_invalid_key, took_up_offer, tracks_offer, tracks_prompt_key,
+  used_keys, uses_in_order,
 }
 
 pub const person_key: Key = '0'
@@ -80,6 +81,8 @@ pub type Flow {
   pub readonly was_silent: Bool = false,
   // Whether the caller is being told that their last key was invalid.
   pub readonly is_apologizing: Bool = false,
+  // The key that began the prompt that's playing. It's none if no key did, or once the prompt ends.
+  pub readonly prompt_key: Key? = none,
   // Keys that were pressed ahead and are still to be used, oldest first.
   pub readonly held_keys: List<Key> = [],
   pub readonly heard_notices: Set<Recording> = Set(),
@@ -109,6 +112,10 @@ pub fn Flow.press(edit self, key: Key) -> Bool {
   // gone wrong. They were meant for menus that the caller never reached.
   if @is_apologizing and key != person_key { return false }
 
+  // With no clock, a key that slipped can't be told from one that's meant again. So the key that
+  // began a prompt has to wait for its end, where a slip would hang up or change the agent.
+  if @prompt_key == key and @would_take_up_offer(key) { return false }
+
   @is_apologizing = false
   @held_keys.push(key)
   @use_held_keys()
@@ -117,6 +124,7 @@ pub fn Flow.press(edit self, key: Key) -> Bool {
 pub fn Flow.finish_prompt(edit self) -> Bool {
   proved require is_consistent(self)
 
+  @prompt_key = none
   if @is_apologizing {
     @is_apologizing = false
     @ask_again()
@@ -137,6 +145,7 @@ pub fn Flow.finish_prompt(edit self) -> Bool {
 
 pub fn Flow.hear_silence(edit self) -> Bool {
   if not @expects_key() { return false }
+  @prompt_key = none
 
   // The first silence repeats the very same prompt, so that a slow key still means what it did.
   if @was_silent { @ask_for_person() }
@@ -187,6 +196,19 @@ pub fn Flow.offers_callback(self) -> Bool {
     and @can_say(:callback_booked)
 }
 
+fn Flow.can_choose_callback(self) -> Bool { @was_offered and @offers_callback() }
+fn Flow.can_choose_other_language(self) -> Bool { @was_offered and not @offered.is_empty() }
+
+// Whether the key would book a callback, open the list of other languages or accept one of them.
+fn Flow.would_take_up_offer(self, key: Key) -> Bool {
+  match @stage {
+    :offer | :holding if key == callback_key => @can_choose_callback()
+    :offer | :holding if key == other_language_key => @can_choose_other_language()
+    :other_languages(page) => language_for(page, key) is some(language) and @offered.has(language)
+    else => false
+  }
+}
+
 fn Flow.takes_keys(self) -> Bool {
   not @is_apologizing and @stage is not :ringing | :notice | :transferred(_)
 }
@@ -213,6 +235,7 @@ fn Flow.use_held_keys(edit self) -> Bool {
   claim if is_listening(old self) and old @held_keys is [key] {
     @presses == old @presses + [press_in(old self, key)]
       and @is_apologizing != is_valid_key(old self, key)
+      and (is_offered_key(old self, key) or not took_up_offer(old self, self))
       and (key != '0' or is_getting_person(self))
       and (key == '0' or skips_no_spoken_menu(old self, self))
       and ((key != '*' and old @stage is :question) or keeps_progress(old self, self))
@@ -220,6 +243,7 @@ fn Flow.use_held_keys(edit self) -> Bool {
 
   claim result == (is_listening(old self) and not (old @held_keys).is_empty())
   claim result == (@presses.size > old @presses.size)
+  claim if result { tracks_prompt_key(old self, self) }
   claim if result {
     @stage is not :ringing and not @was_silent and @presses[old @presses.size].stage == old @stage
   } else {
@@ -235,6 +259,7 @@ fn Flow.use_held_keys(edit self) -> Bool {
     invariant stops_at_invalid_key(old self, self)
     invariant if used == 0 { identical(self, old self) } else { @stage is not :ringing }
     invariant if used > 0 { @presses[old @presses.size].stage == old @stage }
+    invariant if used > 0 { tracks_prompt_key(old self, self) }
 
     @use_key(@held_keys[used])
     used += 1
@@ -253,6 +278,7 @@ fn Flow.use_key(edit self, key: Key) {
   proved require is_consistent(self) and is_listening(self)
   claim is_consistent(self) and @stage is not :ringing and not @was_silent
   claim @held_keys == old @held_keys
+  claim tracks_prompt_key(old self, self)
   claim @presses == old @presses + [press_in(old self, key)]
   claim if follows_choices(old self) { follows_choices(self) }
   claim has_suitable_transfer(self)
@@ -275,6 +301,9 @@ fn Flow.use_key(edit self, key: Key) {
   claim @is_apologizing != is_valid_key(old self, key)
   claim if @is_apologizing { @stage == old @stage }
 
+  // **Consent.**
+  claim if took_up_offer(old self, self) { is_offered_key(old self, key) }
+
   // **Callbacks.**
   claim (destination(self) is some(:callback(_)))
     == (old @stage is :offer | :holding
@@ -295,6 +324,7 @@ fn Flow.use_key(edit self, key: Key) {
 
   @presses = proof_only(@presses + [press_in(self, key)])
   @was_silent = false
+  @prompt_key = key
   if not @choose(key) { @is_apologizing = true }
 }
 
@@ -356,13 +386,12 @@ fn Flow.choose_from_offer(edit self, key: Key) -> Bool {
 
   match key {
     flow.wait_key => @stage = :holding
-    flow.callback_key if @was_offered and @offers_callback() => {
+    flow.callback_key if @can_choose_callback() => {
       language = @language else never
       queue = @queue else never
       @transfer(:callback(Recording { language, phrase: :callback_booked }), queue, language)
     }
-    flow.other_language_key if @was_offered and not @offered.is_empty() =>
-      @stage = :other_languages(:first)
+    flow.other_language_key if @can_choose_other_language() => @stage = :other_languages(:first)
     else => return false
   }
 
@@ -456,6 +485,7 @@ fn Flow.transfer_to_agent(edit self) -> Bool {
 
 fn Flow.transfer(edit self, to: Destination, queue: QueueId, language: Language?) {
   @is_apologizing = false
+  @prompt_key = none
   @stage = :transferred(Handover { to, queue, language, answers: @answers })
 }
 

@@ -11,10 +11,10 @@ import ./prompt { Sound, sounds_for }
 import ./rules {
   announces_listed_languages, asked_for_any_callback, awaits_agent, destination, explains_stage,
   follows_choices, has_offer, holds_no_key_back, is_consistent, is_getting_person, is_hearing_offer,
-  is_in_menu, is_in_own_language, is_listed, is_listening, is_playable, is_valid_key,
-  is_where_answers_lead, keeps_answers, keeps_progress, last_key_used, overlooks_no_agent, press_in,
-  skips_no_spoken_menu, stage_before_keys, stops_at_invalid_key, suits_caller, took_up_offer,
-  tracks_offer, uses_in_order,
+  is_in_menu, is_in_own_language, is_listed, is_listening, is_offered_key, is_playable,
+  is_valid_key, is_where_answers_lead, keeps_answers, keeps_progress, last_key_used,
+  overlooks_no_agent, press_in, skips_no_spoken_menu, stage_before_keys, stops_at_invalid_key,
+  suits_caller, took_up_offer, tracks_offer, tracks_prompt_key, uses_in_order,
 }
 
 // Numbers a call's prompts and transfers, so that a late report about an earlier one can be
@@ -71,6 +71,8 @@ pub type Call {
   // **Consent.** The offer's keys work from when it first begins to play, and not before.
   claim @flow.was_offered == has_offer(@played)
   claim if is_hearing_offer(@flow) { @flow.was_offered }
+  // **Doubled keys.** Every key counts again once the prompt has ended.
+  claim @flow.prompt_key is none or (@is_playing and @flow.stage is not :ringing | :transferred(_))
   // **Callbacks.**
   claim asked_for_any_callback(@flow)
   // **No needless wait.**
@@ -130,15 +132,27 @@ export fn Call.handle(edit self, event: Event) -> List<Instruction> {
     else => true
   }
 
-  // **Keys ahead.** A new key goes behind those that are held, and is used at once in a menu or on
-  // hold. During an apology, only 0 counts.
-  claim if event is :key(key) and (key == '0' or not before.is_apologizing) {
+  // **Doubled keys.** One that would take up the offer does nothing at all.
+  spec is_doubled = event is :key(key) and before.prompt_key == key and is_offered_key(before, key)
+  claim if is_doubled { result.is_empty() and identical(self, old self) }
+  claim if event is :key(key) and took_up_offer(before, @flow) { is_offered_key(before, key) }
+
+  // Only the key that began a prompt can be doubled, and that lasts as long as the prompt plays.
+  claim if not result.is_empty() {
+    tracks_prompt_key(before, @flow)
+  } else if @is_playing {
+    @flow.prompt_key == before.prompt_key
+  }
+
+  // **Keys ahead.** Any other key goes behind those that are held, and is used at once in a menu or
+  // on hold. During an apology, only 0 counts.
+  claim if event is :key(key) and not is_doubled and (key == '0' or not before.is_apologizing) {
     uses_in_order(before, before.held_keys + [key], @flow)
   } else {
     uses_in_order(before, before.held_keys, @flow)
   }
 
-  claim if event is :key(key) and is_listening(before) {
+  claim if event is :key(key) and not is_doubled and is_listening(before) {
     @flow.presses == before.presses + [press_in(before, key)]
       and @flow.is_apologizing != is_valid_key(before, key)
   }

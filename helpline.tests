@@ -367,7 +367,7 @@ test "a free agent doesn't wait for an apology" {
 test "a callback carries the language and the answers, and can be chosen from hold too" {
   var call = answered()
   expect call.dial("112") == "stop; {offer}"
-  expect call.dial(each("2", "12"))
+  expect call.dial(each("#2", "12"))
     == "stop; callback(zulu.callback_booked) of 12 in zulu [0:1 1:2]"
   expect call.queue() is none
 }
@@ -403,14 +403,18 @@ test "a callback that can't be explained can't be chosen" {
 
 test "a callback that couldn't be booked isn't offered again" {
   var call = answered()
-  _ = call.dial("122")
+  _ = call.dial("12")
+  _ = call.finish()
+  _ = call.dial("2")
   expect call.fail_transfer() == "zulu.all_busy"
 }
 
 test "the answers outlast a callback that couldn't be booked, silence and music" {
   var call = answered()
-  _ = call.dial("1122")
-  _ = call.fail_transfer()
+  _ = call.dial("112")
+  _ = call.finish()
+  _ = call.dial("2")
+  expect call.fail_transfer() == "zulu.all_busy"
   _ = call.stay_silent()
   expect call.stay_silent() == "zulu.please_hold music"
   _ = call.finish()
@@ -519,7 +523,9 @@ test "held keys don't accept a language that was never offered" {
   _ = call.dial("1233")
   expect call.report(:answered) == "tone zulu.invalid_choice"
   expect call.finish() == "{offer} zulu.other_language_option"
-  expect call.dial("33") == "stop; agent(1) of 13 in afrikaans [0:2]"
+  expect call.dial("3") == "stop; afrikaans zulu.menu_help"
+  _ = call.finish()
+  expect call.dial("3") == "agent(1) of 13 in afrikaans [0:2]"
 }
 
 test "keys that were meant for a menu which can't be spoken don't answer the offer" {

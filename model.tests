@@ -45,6 +45,9 @@ type Model {
   has_callback_failed: Bool = false,
   heard_notices: List<(Language?, MenuId)> = [],
   keys: List<Key> = [],
+  // The last key that this event has used, and the one that began the latest prompt.
+  used_key: Key? = none,
+  began_by: Key? = none,
   silences: Int = 0,
   is_sorry: Bool = false,
 }
@@ -202,6 +205,7 @@ fn Model.repeat(edit self) {
 
 fn Model.use_key(edit self, key: Key) {
   @silences = 0
+  @used_key = key
   match (key, @place) {
     ('0', _) => @get_person()
     ('*', _) => (@place, @prefix) = (:changing_language, "")
@@ -272,13 +276,28 @@ fn Model.expects_key(self) -> Bool {
   not @is_sorry and not @is_in_notice() and @place is not :ringing | :hold | :gone(_)
 }
 
+// Tries the key on a copy, to see whether it would book, open the other languages or accept one.
+fn Model.ignores(self, key: Key) -> Bool {
+  if not @is_playing or @began_by != key { return false }
+
+  var trial = Model { ..self, accepted: none }
+  trial.use_key(key)
+  trial.place is :gone(Handover { to: :callback(_), .. })
+    or (trial.place is :accepting_language and @place is not :accepting_language)
+    or trial.accepted is not none
+}
+
 fn Model.handle(edit self, event: Event) -> List<Instruction> {
+  if event is :key(key) and @ignores(key) { return [] }
+
+  @used_key = none
   has_reacted = @react(event)
   has_used_keys = @use_keys()
   if not has_reacted and not has_used_keys { return [] }
 
   stop: List<Instruction> = if @is_playing { [:stop(@turn)] } else { [] }
   @turn += 1
+  @began_by = @used_key
   @is_playing = @place is not :gone(_)
   if @place is :gone(handover) {
     return stop + [Instruction.transfer(Transfer { turn: @turn, handover })]

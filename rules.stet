@@ -91,6 +91,12 @@ pub spec fn last_key_used(before: Flow, after: Flow) -> Key? {
   if after.presses.size > before.presses.size { after.presses.last()?.key } else { none }
 }
 
+// A new prompt is put down to the last key that led to it, if any did.
+pub spec fn tracks_prompt_key(before: Flow, after: Flow) -> Bool {
+  after.prompt_key
+    == if after.stage is :transferred(_) { none } else { last_key_used(before, after) }
+}
+
 // Where an event itself took the caller, before any key was used.
 pub spec fn stage_before_keys(before: Flow, after: Flow) -> Stage {
   after.presses.get(before.presses.size)?.stage else after.stage
@@ -366,6 +372,15 @@ pub spec fn is_valid_key(flow: Flow, key: Key) -> Bool {
     :other_languages(page) =>
       language_for(page, key) is some(language) and flow.offered.has(language)
     :ringing | :notice | :not_recorded | :transferred(_) => false
+  }
+}
+
+// Whether the key stands for a callback, the list of other languages or one of those languages.
+pub spec fn is_offered_key(flow: Flow, key: Key) -> Bool {
+  is_valid_key(flow, key) and match flow.stage {
+    :offer | :holding => key is '2' | '3'
+    :other_languages(_) => key is '1'..='8'
+    else => false
   }
 }
 
