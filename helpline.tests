@@ -604,3 +604,42 @@ test "an offer that no key led to takes the last key again at once" {
 
   expect call.dial("2") == "stop; callback(zulu.callback_booked) of 13 in zulu [0:2]"
 }
+
+test "a caller on hold with no language hears the languages and music, with no silence timer" {
+  var call = answered()
+  expect call.dial(each("0", "90", "00", "0#")) == "stop; {all_languages} music"
+  expect call.finish() == "{all_languages} music"
+  expect call.handle(:finished(call.turn)) is [:play(Prompt { expects_key: false, .. })]
+  expect call.dial("A") == "stop; tone"
+  expect call.dial("1") == ""
+  expect call.finish() == "{all_languages} music"
+}
+
+test "a language that's chosen on hold counts, and the menus aren't asked" {
+  var call = answered()
+  _ = call.stay_silent()
+  _ = call.stay_silent()
+  (key, language) = each(("1", Language.zulu), ("2", Language.xhosa), ("8", Language.tsonga))
+  expect call.dial(key) == "stop; {language}.all_busy {language}.callback_option"
+  expect call.staff([(general, :afrikaans)]) == ""
+  expect call.staff([(general, language)]) == "stop; agent(1) of 10 in {language} []"
+}
+
+test "a 9 on hold with no language asks for the second key, and an agent waits for that" {
+  var call = answered()
+  _ = call.dial("0")
+  expect call.handle(:key('9')) is [_, :play(Prompt { expects_key: true, .. })]
+  expect call.staff([(general, :english), (general, :venda)]) == ""
+  expect call.stay_silent() == "swati venda ndebele"
+  if each(true, false) {
+    expect call.dial("2") == "stop; agent(2) of 10 in venda []"
+  } else {
+    expect call.stay_silent() == "agent(1) of 10 in any language []"
+  }
+}
+
+test "a language's key that's held behind a 0 chooses it" {
+  var call = Call.new(sample.plan(), true)
+  _ = call.dial("01")
+  expect call.report(:answered) == offer
+}
