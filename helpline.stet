@@ -5,7 +5,7 @@
 must only panic explicitly
 
 import ./flow { Agent, Flow, Handover }
-import ./language { Key }
+import ./language { Key, Language }
 import ./plan { Plan, QueueId, Recording }
 import ./prompt { Sound, sounds_for }
 import ./rules {
@@ -354,4 +354,20 @@ pub fn doubled_key_takes_nothing(
 
   _ = call.handle(:key(key))
   proof_only(not (is_doubled and took_up_offer(before, call.flow)))
+}
+
+// **Language.** On hold with no language, each language's keys choose it, and the caller keeps
+// their queue.
+pub fn language_can_be_chosen_on_hold(take call: Call, language: Language) -> ProofOnly<Bool> {
+  claim result
+
+  spec before = call.flow
+  spec has_yet_to_choose =
+    before.stage is :holding and before.language is none and not before.is_apologizing
+
+  if language.page is :second { _ = call.handle(:key('9')) }
+  _ = call.handle(:key(language.key))
+  proof_only(
+    not has_yet_to_choose or (call.flow.language == language and call.flow.queue == before.queue)
+  )
 }

@@ -348,6 +348,7 @@ pub spec fn is_listed(flow: Flow, language: Language) -> Bool {
   not flow.is_apologizing and match flow.stage {
     :languages(page) => is_on_page(language, page)
     :other_languages(page) => flow.offered.has(language) and is_on_page(language, page)
+    :holding => flow.language is none
     else => false
   }
 }
