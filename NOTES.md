@@ -2,7 +2,6 @@
 
 ## Open questions
 - **Is a held 0 cleared after an invalid choice?** The spec says that keys pressed ahead are cleared, and also that the key for a person always works. Here it's cleared with the rest, but a 0 that's pressed during the apology works at once.
-- **Which language does a caller get who asks for a person before choosing one?** Here they have none. They wait with music, any agent in the queue may take them, and the transfer says that no language was chosen.
 - **Should a change of language bring back menus that were skipped?** Here a caller whose language has no recordings joins a queue at once, and stays in it after choosing one that has them. The alternative asks them the menus, and costs them their place.
 - **What if nobody on duty speaks a caller's language?** The library only knows who is free. So a caller who stays silent, or whose language lacks `all_busy`, waits without limit. The alternative is an agent whose language they didn't choose, which the spec forbids.
 
@@ -15,6 +14,8 @@
 6. I never wait while an agent in my queue who speaks my language is free.
 7. I'm never left on a dead line because a recording is missing.
 8. Pressing a key twice, before the prompt that it began has ended, never gets me a callback or another language from the offer that one press wouldn't have.
+9. If I'm on hold with no language, I'm told the languages, and my language's keys choose it.
+10. Hearing them on hold never makes me wait while an agent in my queue is free.
 
 ## Other rules
 - The languages are the eleven spoken official ones. Their keys are fixed, whatever is recorded or staffed.
@@ -26,7 +27,7 @@
 - A caller who is sent to a person because neither their menu nor `not_recorded` can be spoken hears a stretch of music before the offer, so that keys meant for the menu don't answer it.
 - An option whose recording is missing isn't offered, and its key is invalid. Without `all_busy`, the caller goes straight to hold.
 - The offer's 2 and 3 are invalid until it has first begun to play, so a held key never books a callback or accepts a language.
-- A caller stays in the queue during the offer, and an agent who comes free interrupts it. While they're changing language with `*`, they aren't transferred.
+- A caller stays in the queue during the offer, and an agent who comes free interrupts it. While they're changing language with `*`, or have pressed 9 on hold to choose one, they aren't transferred.
 - 0 or a second silence in the offer means "wait". The offer comes round again after each stretch of music, and its keys work on hold too.
 - Only a key starts the count of silences again, so a caller who has already been silent twice goes from the offer to hold after one more.
 - The offer's other languages are worked out each time that it plays, except when a silence repeats it.

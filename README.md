@@ -26,6 +26,8 @@ A key cuts a menu short. A menu may have a notice that has to be heard in full, 
 
 While the prompt that a key began is still playing, that same key doesn't book a callback, open the list of other languages or accept one of them, on hold or anywhere else. Where it would have, it does nothing, and the prompt plays on. If held keys led to the prompt, the last one used began it. A prompt that no key led to, such as one after a silence, an apology, music or a failed transfer, takes every key at once. The library has no clock, so this has a limit: a different stray key still counts, and a caller who does mean the same key again has to let the prompt end.
 
+A caller on hold with no language hears all eleven entries of the list and then music, over and over, with no greeting and no silence timer. A key from 1 to 9 does what \* and that key would, so they keep their queue and their place, and aren't asked the menus. Until they press one of those or \*, any free agent of their queue takes them at once, and the transfer says that no language was chosen.
+
 If a menu isn't recorded in the caller's language, they're offered a person or another language. If that message is missing too, they go to a person. The only recording that each language must have is its own entry in the list of languages.
 
 ## Calling it from C
@@ -50,8 +52,9 @@ Threads may share a plan, but a call is for one thread at a time. Running out of
 
 ## What's proved
 These hold for any plan and any order of events.
-- **Language.** A caller's language is the last one whose keys they pressed in the list, and after the greeting only their own \* or 3 opens a list. Every recording that they hear is in that language, apart from the lists. They're only sent to a free agent of their queue who speaks it, or if there's none, who speaks one that they accepted by its own keys. If they never chose one, any free agent of the queue will do.
-- **The offer.** Its other languages are exactly those that had a free agent in the caller's queue when it was made, or none if `all_busy` or `other_language_option` isn't recorded. They stay the same until the offer is made again. The list announces exactly those, and only those can be accepted.
+- **Language.** A caller's language is the last one whose keys they pressed in the list, or on hold while they had none. After the greeting, only their own \*, 3 or 9 opens a list, apart from the one on hold. Every recording that they hear is in that language, apart from the lists. They're only sent to a free agent of their queue who speaks it, or if there's none, who speaks one that they accepted by its own keys. If they never chose one, any free agent of the queue will do.
+- **Hold with no language.** Its prompt has every language's entry and music, and no silence timer. Each language's keys choose it there, and the caller keeps their queue. While it plays, any free agent of that queue suits them.
+ languages are exactly those that had a free agent in the caller's queue when it was made, or none if `all_busy` or `other_language_option` isn't recorded. They stay the same until the offer is made again. The list announces exactly those, and only those can be accepted.
 - **Consent.** A callback is only booked, or another language accepted, by a key that arrives after the offer has begun to play. A held key does neither.
 - **Doubled keys.** While its prompt plays, the key that began it never books a callback, opens the list of other languages or accepts one. Where it stands for one of those, it changes nothing and gives no instruction. No other key is ignored in a menu or on hold, and nor is that one once the prompt has ended or been replaced by one that it didn't begin.
 - **Callbacks.** One is only booked when the caller presses 2 in the offer or on hold. The offer announces it exactly when that key is valid, which is never for a withheld number or after a failed booking.
@@ -68,7 +71,7 @@ These hold for any plan and any order of events.
 The proofs are about one call, and stop at the instructions that the library returns. They take each language's keys from the table in language.stet. No index or conversion can fail, and the only check left to run time is that a call's turn number doesn't overflow.
 
 ## What's only tested
-The order of a prompt's sounds and its extras such as the greeting and `menu_help`, where # and the end of an apology lead, when a waiting caller hears the offer and when music, which of several suitable agents is taken, `Call.queue`, each language's keys, and the reason given for a bad plan.
+The order of a prompt's sounds and its extras such as the greeting and `menu_help`, where # and the end of an apology lead, when a waiting caller hears the offer and when music, that a digit on hold with no language does just what \* and that digit would, which of several suitable agents is taken, `Call.queue`, each language's keys, and the reason given for a bad plan.
 
 Besides the examples, random callers use all eleven languages, on plans of up to five menus in which any language may lack recordings. They check that pressing ahead ends where pressing patiently does, short of answering the offer, that keys meant for the menus never book a callback or accept a language, that a menu takes just the digits that it announces, and that every instruction matches a plain version of the call flow in model.tests.
 

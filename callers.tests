@@ -35,6 +35,11 @@ fn Phone.hears_notice(self) -> Bool {
   @prompt is some(prompt) and prompt.sounds is [:speech(first)] and first.phrase is :notice(_)
 }
 
+fn Phone.hears_languages(self) -> Bool {
+  @prompt is some(prompt)
+    and prompt.sounds.any(sound => sound is :speech(Recording { phrase: :language_option, .. }))
+}
+
 // Whether the caller hears the offer or music.
 fn Phone.is_waiting(self) -> Bool {
   @prompt is some(prompt) and prompt.sounds.any(sound => {
@@ -61,7 +66,7 @@ test "pressing keys ahead ends where pressing them patiently does, up to the fir
     if patient.hears_tone() { break }
 
     // The offer's 2 and 3 are invalid when they're held, as A is anywhere.
-    needs_offer = key is '2' | '3' and patient.is_waiting()
+    needs_offer = key is '2' | '3' and patient.is_waiting() and not patient.hears_languages()
     patient.report(:key(if needs_offer { 'A' } else { key }))
     patient.hear_notices()
   }

@@ -6,7 +6,7 @@ import ./rules {
   Press, answers_after, asked_for_any_callback, can_have_callback, destination, follows_choices,
   free_languages, has_fresh_offer, has_suitable_transfer, holds_no_key_back, is_consistent,
   is_getting_person, is_hearing_offer, is_listening, is_offered_key, is_valid_key,
-  is_where_answers_lead, keeps_answers, keeps_progress, overlooks_no_agent, press_in,
+  is_where_answers_lead, keeps_answers, keeps_progress, language_page, overlooks_no_agent, press_in,
   skips_no_spoken_menu, stops_at_invalid_key, took_up_offer, tracks_offer, tracks_prompt_key,
   used_keys, uses_in_order,
 }
@@ -53,7 +53,7 @@ pub type Stage =
   | offer
   // The caller is choosing another language to speak to an agent in.
   | other_languages(Page)
-  // The offer's keys still work here.
+  // The offer's keys still work here. A caller with no language has the languages' keys instead.
   | holding
   | transferred(Handover)
 
@@ -236,6 +236,7 @@ fn Flow.use_held_keys(edit self) -> Bool {
     @presses == old @presses + [press_in(old self, key)]
       and @is_apologizing != is_valid_key(old self, key)
       and (is_offered_key(old self, key) or not took_up_offer(old self, self))
+      and (key != '9' or language_page(old self) is none or @stage is :languages(:second))
       and (key != '0' or is_getting_person(self))
       and (key == '0' or skips_no_spoken_menu(old self, self))
       and ((key != '*' and old @stage is :question) or keeps_progress(old self, self))
@@ -314,6 +315,8 @@ fn Flow.use_key(edit self, key: Key) {
   // **Language.** A list of languages is only reached by the key that asks for it.
   claim if key == '*' {
     @stage is :languages(:first)
+  } else if key == '9' and language_page(old self) is not none {
+    @stage is :languages(:second)
   } else if @stage is :languages(_) {
     old @stage is :languages(_)
   }
@@ -348,6 +351,7 @@ fn Flow.choose_option(edit self, key: Key) -> Bool {
   match @stage {
     :languages(page) => @choose_language(page, key)
     :question => @choose_answer(key)
+    :holding if @language is none => @choose_language(:first, key)
     :offer | :holding => @choose_from_offer(key)
     :other_languages(page) => @accept_language(page, key)
     :ringing | :notice | :not_recorded | :transferred(_) => false

@@ -12,7 +12,7 @@ import ./rules {
   announces_listed_languages, asked_for_any_callback, awaits_agent, destination, explains_stage,
   follows_choices, has_offer, holds_no_key_back, is_consistent, is_getting_person, is_hearing_offer,
   is_in_menu, is_in_own_language, is_listed, is_listening, is_offered_key, is_playable,
-  is_valid_key, is_where_answers_lead, keeps_answers, keeps_progress, last_key_used,
+  is_valid_key, is_where_answers_lead, keeps_answers, keeps_progress, language_page, last_key_used,
   overlooks_no_agent, press_in, skips_no_spoken_menu, stage_before_keys, stops_at_invalid_key,
   suits_caller, took_up_offer, tracks_offer, tracks_prompt_key, uses_in_order,
 }
@@ -125,11 +125,16 @@ export fn Call.handle(edit self, event: Event) -> List<Instruction> {
     == if result.last() is some(:play(prompt)) { old @played + prompt.sounds } else { old @played }
 
   // Without a key, nothing but the pick-up takes a caller to a list of languages, where a key that
-  // was meant for something else would choose one.
+  // was meant for something else would choose one. Hold only has the list if they've chosen none.
   claim match stage_before_keys(before, @flow) {
     :languages(_) => before.stage is :ringing | :languages(_)
     :other_languages(_) => before.stage is :other_languages(_)
     else => true
+  }
+
+  // **Language.** Wherever a language can be chosen, 9 leads to the last three.
+  claim if event is :key('9') and is_listening(before) and language_page(before) is not none {
+    @flow.stage is :languages(:second)
   }
 
   // **Doubled keys.** One that would take up the offer does nothing at all.
@@ -194,7 +199,7 @@ export fn Call.handle(edit self, event: Event) -> List<Instruction> {
   }
 
   // **Answers.** Neither asking for the languages nor choosing one loses anything.
-  claim if event is :key(key) and (key == '*' or before.stage is :languages(_)) {
+  claim if event is :key(key) and (key == '*' or language_page(before) is not none) {
     keeps_progress(before, @flow)
   }
 

@@ -167,7 +167,8 @@ test "an agent whose transfer failed is passed over in every language, until rep
     Agent { id: 7, queue: general, language: :zulu },
     Agent { id: 7, queue: general, language: :english },
   ]
-  (keys, language, waiting) = each(("10", "zulu", offer), ("0", "any language", "music"))
+  (keys, language, waiting) =
+    each(("10", "zulu", offer), ("0", "any language", "{all_languages} music"))
 
   _ = call.report(:agents(bilingual))
   expect call.dial(keys) == "stop; agent(7) of 10 in {language} []"
@@ -205,7 +206,7 @@ test "one silence repeats the menu, and a second leads to a person" {
 test "a caller who never presses a key reaches a person" {
   var call = answered()
   expect call.stay_silent() == "greeting {all_languages}"
-  expect call.stay_silent() == "music"
+  expect call.stay_silent() == "{all_languages} music"
   expect call.staff([(general, :sotho)]) == "stop; agent(1) of 10 in any language []"
 }
 

@@ -82,7 +82,7 @@ fn Model.has_callback(self) -> Bool {
 // The languages that can be chosen now, with their keys.
 fn Model.listed(self) -> List<(Text, Language)> {
   language_keys.filter(((keys, language)) => {
-    keys.starts_with(@prefix) and (@place is :changing_language or @offered.has(language))
+    keys.starts_with(@prefix) and (@place is not :accepting_language or @offered.has(language))
   })
 }
 
@@ -104,6 +104,7 @@ fn Model.sounds(self) -> List<Sound> {
       if @offered.size > 0 { phrases.push(:other_language_option) }
       @speech(phrases)
     }
+    :hold if @language is none => list + [Sound.music]
     :hold => @speech([:please_hold]) + [Sound.music]
     :ringing | :gone(_) => []
   }
@@ -133,6 +134,7 @@ fn Model.connect(edit self) -> Bool {
 }
 
 fn Model.join_queue(edit self) {
+  @prefix = ""
   if @queue is none { @queue = @setup.menus[@menu].person_queue }
   if @connect() { return }
   @place = if @has([:all_busy]) { :offer } else { :hold }
@@ -205,6 +207,7 @@ fn Model.repeat(edit self) {
 
 fn Model.use_key(edit self, key: Key) {
   @silences = 0
+  if @place is :hold and @language is none and key is '1'..='9' { @use_key('*') }
   @used_key = key
   match (key, @place) {
     ('0', _) => @get_person()
@@ -308,7 +311,7 @@ fn Model.handle(edit self, event: Event) -> List<Instruction> {
 }
 
 // Makes one random call on both, and shows `watch` the model before and after each event.
-fn compare_call(seed: u32, watch: fn(Model, Model)) {
+fn compare_call(seed: u32, watch: fn(Model, Event, Model)) {
   var rng = random.new(seed)
   setup = Setup.draw(edit rng)
   var call = Call.new(setup.plan(), setup.can_call_back), model = Model { setup }
@@ -318,7 +321,7 @@ fn compare_call(seed: u32, watch: fn(Model, Model)) {
     if at == 0 { events.push(:agents(setup.draw_agents(edit rng))) }
     if at == picked_up_at or rng.below(50) == 0 { events.push(:answered) }
 
-    // Some reports are about the wrong turn, and some events come twice.
+    // Some reports are about the wrong turn, and some events come twice, keys above all.
     turn = if rng.below(10) == 0 { rng.below(model.turn + 2) } else { model.turn }
     next: Event = match step {
       :press(key) => :key(key)
@@ -328,23 +331,28 @@ fn compare_call(seed: u32, watch: fn(Model, Model)) {
       :fail_transfer => :transfer_failed(turn)
     }
 
-    events.grow_by(if rng.below(20) == 0 { 2 } else { 1 }, next)
+    is_repeated = rng.below(if step is :press(_) { 5 } else { 20 }) == 0
+    events.grow_by(if is_repeated { 2 } else { 1 }, next)
     for event in events {
       before = copy model
       expect call.handle(event) == model.handle(event)
       expect call.queue() == if model.place is :gone(_) { none } else { model.queue }
-      watch(before, model)
+      watch(before, event, model)
     }
   }
 }
 
 test "the library gives the same instructions as the plain version" (seed: u32) {
-  compare_call(seed, (_, _) => {})
+  compare_call(seed, (_, _, _) => {})
 }
 
 // Names the rare things that happened in one event.
-fn rare_cases(before: Model, after: Model) -> List<Text> {
+fn rare_cases(before: Model, event: Event, after: Model) -> List<Text> {
   var cases = List<Text>()
+  if event is :key(key) and before.ignores(key) {
+    cases.push("a doubled {Char(key)} at {before.place}")
+  }
+
   if after.turn == before.turn { return cases }
 
   if 0 < after.answers.size < before.answers.size { cases.push("back to a later menu") }
@@ -369,6 +377,7 @@ fn rare_cases(before: Model, after: Model) -> List<Text> {
     cases.push("a menu missing in {language}")
   }
 
+  if before.place is :hold and before.language is none { cases.push("a language chosen on hold") }
   if after.accepted is some(accepted) and before.accepted != accepted {
     cases.push("accepting {accepted}")
   }
@@ -379,8 +388,8 @@ fn rare_cases(before: Model, after: Model) -> List<Text> {
 test "the random calls reach the rare cases, in every language" {
   var seen = Set<Text>()
   for seed in 0..2000 {
-    compare_call(u32(seed), (before, after) => seen.extend(rare_cases(before, after)))
+    compare_call(u32(seed), (before, event, after) => seen.extend(rare_cases(before, event, after)))
   }
 
-  expect seen.size == 5 + 2 * Language.all.size
+  expect seen.size == 11 + 2 * Language.all.size
 }

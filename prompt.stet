@@ -42,6 +42,7 @@ pub fn sounds_for(flow: Flow) -> List<Sound> {
       sounds
     }
     :other_languages(page) => announce(flow.offered, page) + say(flow, :menu_help)
+    :holding if flow.language is none => announce(Language.all, :first) + [Sound.music]
     :holding => say(flow, :please_hold) + [Sound.music]
   }
 }

@@ -7,15 +7,33 @@ import ./plan { MenuId, Phrase, Plan, QueueId, Recording, Target }
 import ./prompt { Sound }
 
 // A key that was used, and what the caller was choosing from at the time.
-pub data Press { stage: Stage, menu: MenuId, offered: List<Language>, key: Key, is_valid: Bool }
+pub data Press {
+  stage: Stage,
+  language_page: Page?,
+  menu: MenuId,
+  offered: List<Language>,
+  key: Key,
+  is_valid: Bool,
+}
 
 pub spec fn press_in(flow: Flow, key: Key) -> Press {
   Press {
     stage: flow.stage,
+    language_page: language_page(flow),
     menu: flow.menu,
     offered: flow.offered,
     key,
     is_valid: is_valid_key(flow, key),
+  }
+}
+
+// The page of the list of all languages that the caller is choosing from, if they are. On hold with
+// no language, it's the first.
+pub spec fn language_page(flow: Flow) -> Page? {
+  match flow.stage {
+    :languages(page) => page
+    :holding if flow.language is none => Page.first
+    else => none
   }
 }
 
@@ -126,7 +144,7 @@ pub spec fn stops_at_invalid_key(before: Flow, after: Flow) -> Bool {
 // The language whose key the caller last pressed in the list of all languages.
 pub spec fn chosen_language(presses: [Press]) -> Language? {
   press = presses.last() else return none
-  if press.stage is :languages(page) and language_for(page, press.key) is some(language) {
+  if press.language_page is some(page) and language_for(page, press.key) is some(language) {
     return language
   }
 
@@ -137,7 +155,7 @@ pub spec fn chosen_language(presses: [Press]) -> Language? {
 // language since. A key that was refused doesn't count.
 pub spec fn accepted_language(presses: [Press]) -> Language? {
   press = presses.last() else return none
-  if press.stage is :languages(page) and language_for(page, press.key) is not none { return none }
+  if press.language_page is some(page) and language_for(page, press.key) is not none { return none }
   if press.stage is :other_languages(page)
       and language_for(page, press.key) is some(language)
       and press.offered.has(language) {
@@ -218,7 +236,7 @@ pub spec fn is_in_own_language(flow: Flow, sounds: [Sound]) -> Bool {
     if sound is :speech(recording) {
       flow.language == recording.language
         or (recording.phrase is :language_option
-          and flow.stage is :languages(_) | :other_languages(_))
+          and (language_page(flow) is not none or flow.stage is :other_languages(_)))
     }
   }
 }
@@ -366,6 +384,7 @@ pub spec fn is_valid_key(flow: Flow, key: Key) -> Bool {
     :languages(page) => key == '9' or language_for(page, key) is not none
     :question => flow.menu < flow.plan.menus.size
       and flow.plan.menus[flow.menu].choices.any(choice => choice.key == key)
+    :holding if flow.language is none => key is '1'..='9'
     :offer | :holding => key == '1'
       or (key == '2' and flow.was_offered and can_have_callback(flow))
       or (key == '3' and flow.was_offered and not flow.offered.is_empty())
@@ -379,7 +398,7 @@ pub spec fn is_valid_key(flow: Flow, key: Key) -> Bool {
 // Whether the key stands for a callback, the list of other languages or one of those languages.
 pub spec fn is_offered_key(flow: Flow, key: Key) -> Bool {
   is_valid_key(flow, key) and match flow.stage {
-    :offer | :holding => key is '2' | '3'
+    :offer | :holding => flow.language is not none and key is '2' | '3'
     :other_languages(_) => key is '1'..='8'
     else => false
   }
