@@ -1,9 +1,7 @@
 # Notes
 
 ## Open questions
-- **Is a held 0 cleared after an invalid choice?** The spec says that keys pressed ahead are cleared, and also that the key for a person always works. Here it's cleared with the rest, but a 0 that's pressed during the apology works at once.
-- **Should a change of language bring back menus that were skipped?** Here a caller whose language has no recordings joins a queue at once, and stays in it after choosing one that has them. The alternative asks them the menus, and costs them their place.
-- **What if nobody on duty speaks a caller's language?** The library only knows who is free. So a caller who stays silent, or whose language lacks `all_busy`, waits without limit. The alternative is an agent whose language they didn't choose, which the spec forbids.
+There are none.
 
 ## Rules that always hold
 1. I'm never moved to another language without choosing it, by a recording or by an agent.
@@ -21,10 +19,13 @@
 - The languages are the eleven spoken official ones. Their keys are fixed, whatever is recorded or staffed.
 - Any key that a menu doesn't list is an invalid choice, including A to D. The apology is a tone and a message, and then the menu begins again. Invalid choices alone never lead to a person.
 - A 0 that's pressed during a notice waits its turn, like any other key.
+- A held 0 is cleared with the rest after an invalid choice. One that's pressed during the apology works at once.
 - A menu's notice is heard once in each language. If it's missing in a language, the menu counts as not recorded there.
 - Each menu names the queue for its 0 and its silence. Before the first menu, that's menu 0's queue.
 - A choice that leads back to an earlier menu withdraws that menu's answer, and all the later ones.
 - A caller who is sent to a person because neither their menu nor `not_recorded` can be spoken hears a stretch of music before the offer, so that keys meant for the menu don't answer it.
+- Changing language doesn't bring back skipped menus. A caller who has joined a queue stays in it.
+- A caller whose language has no free agent waits, without limit, and is never given a language that they didn't choose.
 - An option whose recording is missing isn't offered, and its key is invalid. Without `all_busy`, the caller goes straight to hold.
 - The offer's 2 and 3 are invalid until it has first begun to play, so a held key never books a callback or accepts a language.
 - A caller stays in the queue during the offer, and an agent who comes free interrupts it. While they're changing language with `*`, or have pressed 9 on hold to choose one, they aren't transferred.
