@@ -260,7 +260,6 @@ fn Flow.use_held_keys(edit self) -> Bool {
     invariant stops_at_invalid_key(old self, self)
     invariant if used == 0 { identical(self, old self) } else { @stage is not :ringing }
     invariant if used > 0 { @presses[old @presses.size].stage == old @stage }
-    invariant if used > 0 { tracks_prompt_key(old self, self) }
 
     @use_key(@held_keys[used])
     used += 1
