@@ -54,7 +54,7 @@ Threads may share a plan, but a call is for one thread at a time. Running out of
 These hold for any plan and any order of events.
 - **Language.** A caller's language is the last one whose keys they pressed in the list, or on hold while they had none. After the greeting, only their own \*, 3 or 9 opens a list, apart from the one on hold. Every recording that they hear is in that language, apart from the lists. They're only sent to a free agent of their queue who speaks it, or if there's none, who speaks one that they accepted by its own keys. If they never chose one, any free agent of the queue will do.
 - **Hold with no language.** Its prompt has every language's entry and music, and no silence timer. Each language's keys choose it there, and the caller keeps their queue. While it plays, any free agent of that queue suits them.
- languages are exactly those that had a free agent in the caller's queue when it was made, or none if `all_busy` or `other_language_option` isn't recorded. They stay the same until the offer is made again. The list announces exactly those, and only those can be accepted.
+- **The offer.** Its other languages are exactly those that had a free agent in the caller's queue when it was made, or none if `all_busy` or `other_language_option` isn't recorded. They stay the same until the offer is made again. The list announces exactly those, and only those can be accepted.
 - **Consent.** A callback is only booked, or another language accepted, by a key that arrives after the offer has begun to play. A held key does neither.
 - **Doubled keys.** While its prompt plays, the key that began it never books a callback, opens the list of other languages or accepts one. Where it stands for one of those, it changes nothing and gives no instruction. No other key is ignored in a menu or on hold, and nor is that one once the prompt has ended or been replaced by one that it didn't begin.
 - **Callbacks.** One is only booked when the caller presses 2 in the offer or on hold. The offer announces it exactly when that key is valid, which is never for a withheld number or after a failed booking.
