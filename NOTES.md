@@ -9,11 +9,13 @@ There are none.
 3. Pressing 0 gets me a person from every menu.
 4. If I stay silent, I get a person too.
 5. Changing my language doesn't lose my answers.
-6. I never wait while an agent in my queue who speaks my language is free.
+6. I never wait while a suitable agent is free in my own queue, or at the front desk while it covers me.
 7. I'm never left on a dead line because a recording is missing.
 8. Pressing a key twice, before the prompt that it began has ended, never gets me a callback or another language from the offer that one press wouldn't have.
 9. If I'm on hold with no language, I'm told the languages, and my language's keys choose it.
 10. Hearing them on hold never makes me wait while an agent in my queue is free.
+11. An offer never tells me "busy", "not on duty" or "closed" unless that was so when it was worked out.
+12. No roster changes my language or my answers, or ends my call.
 
 ## Other rules
 - The languages are the eleven spoken official ones. Their keys are fixed, whatever is recorded or staffed.
@@ -24,15 +26,21 @@ There are none.
 - Each menu names the queue for its 0 and its silence. Before the first menu, that's menu 0's queue.
 - A choice that leads back to an earlier menu withdraws that menu's answer, and all the later ones.
 - A caller who is sent to a person because neither their menu nor `not_recorded` can be spoken hears a stretch of music before the offer, so that keys meant for the menu don't answer it.
-- Changing language doesn't bring back skipped menus. A caller who has joined a queue stays in it.
-- A caller whose language has no free agent waits, without limit, and is never given a language that they didn't choose.
-- An option whose recording is missing isn't offered, and its key is invalid. Without `all_busy`, the caller goes straight to hold.
+- Changing language doesn't bring back skipped menus. A caller's own queue, the one that the menus led to, never changes.
+- A caller whose language has no free agent waits, without limit, even if the helpline is closed, and is never given a language that they didn't choose.
+- An option whose recording is missing isn't offered, and its key is invalid.
 - The offer's 2 and 3 are invalid until it has first begun to play, so a held key never books a callback or accepts a language.
 - A caller stays in the queue during the offer, and an agent who comes free interrupts it. While they're changing language with `*`, or have pressed 9 on hold to choose one, they aren't transferred.
 - 0 or a second silence in the offer means "wait". The offer comes round again after each stretch of music, and its keys work on hold too.
 - Only a key starts the count of silences again, so a caller who has already been silent twice goes from the offer to hold after one more.
-- The offer's other languages are worked out each time that it plays, except when a silence repeats it.
-- An offered language can be accepted even if its agent has just been taken. The caller then waits for either language, and their own is preferred.
+- The cover and the offer are worked out together, even for a caller who then gets hold: on joining a queue, on coming back from the list of all languages, after music or a failed transfer, and after `#` or an apology in the offer or on hold. In between they stay fixed, along with what each key means, so a silence repeats the same offer.
+- An offered language can be accepted even if its agents are busy, or its free one has just been taken. The caller then waits for either language, and their own is preferred.
 - Accepting a language changes only which agents may answer. Prompts and a callback stay in the caller's own. Accepting another replaces it, and choosing a language with `*` withdraws it.
 - No callback is offered for a withheld number, or after one couldn't be booked.
-- After a failed transfer, that agent is passed over until the server reports them free again.
+- After a failed transfer, that agent is passed over until the server reports them free again. Until then they only count as on duty if the roster has their pair.
+- On duty are the pairs of queue and language in the latest roster, and those of the call's free agents. A call that has had no roster takes everyone to be on duty.
+- If a caller's own queue has nobody on duty and the front desk (menu 0's queue for a person) has somebody, the desk covers them, and they wait in its queue. Otherwise they wait in their own, so they go back once it reopens. They keep their answers, languages and place.
+- A suitable free agent of either queue takes a covered caller at once. Their own language comes before an accepted one, and within a language their own queue comes first. A transfer names its agent's queue, and a callback the caller's own.
+- If the caller's language is on duty in the queue that they wait in, the offer opens with `all_busy`, and its other languages are those with a free agent there. Without that recording, the caller goes straight to hold.
+- If only other languages are on duty there, even an accepted one, it opens with `not_on_duty` and has them all, busy or free. If nobody is, it opens with `closed`, or failing that `not_on_duty`, and has none.
+- Those two offers don't need `all_busy`. With no opening recorded, they're just their options, and 1 still waits. With no options either, the caller goes to hold.
