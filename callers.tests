@@ -2,16 +2,17 @@
 
 import random
 
-import ./flow { Agent }
+import ./flow { Agent, Duty }
 import ./generated { Setup }
 import ./helpline { Call, Event, Prompt, Transfer }
 import ./plan { Menu, Recording }
 
 type Phone { call: Call, prompt: Prompt? = none, transfer: Transfer? = none }
 
-fn Phone.new(setup: Setup, agents: [Agent]) -> Phone {
+fn Phone.new(setup: Setup, agents: [Agent], roster: List<Duty>?) -> Phone {
   var phone = Phone { call: Call.new(setup.plan(), setup.can_call_back) }
   phone.report(:agents(agents))
+  if roster is some(duties) { phone.report(:roster(duties)) }
   phone
 }
 
@@ -57,10 +58,11 @@ test "pressing keys ahead ends where pressing them patiently does, up to the fir
   var rng = random.new(seed)
   setup = Setup.draw(edit rng)
   agents = setup.draw_agents(edit rng)
+  roster = setup.draw_first_roster(edit rng)
   var keys = setup.draw_first_keys(edit rng)
   for _ in 0..rng.below(12) { keys += setup.draw_keys(edit rng) }
 
-  var patient = Phone.new(setup, agents)
+  var patient = Phone.new(setup, agents, roster)
   patient.report(:answered)
   for key in keys {
     if patient.hears_tone() { break }
@@ -71,7 +73,7 @@ test "pressing keys ahead ends where pressing them patiently does, up to the fir
     patient.hear_notices()
   }
 
-  var hasty = Phone.new(setup, agents)
+  var hasty = Phone.new(setup, agents, roster)
   for key in keys { hasty.report(:key(key)) }
   hasty.report(:answered)
   hasty.hear_notices()
@@ -89,7 +91,7 @@ test "keys for the menus never answer the offer, whichever recordings are missin
   var rng = random.new(seed)
   setup = Setup.draw(edit rng)
   for _ in 0..10 {
-    var phone = Phone.new(setup, setup.draw_agents(edit rng))
+    var phone = Phone.new(setup, setup.draw_agents(edit rng), setup.draw_first_roster(edit rng))
     phone.report(:answered)
     for key in setup.draw_route(edit rng) {
       phone.report(:key(key))
@@ -123,7 +125,7 @@ fn announced_digits(prompt: Prompt, menus: [Menu], is_after_nine: Bool) -> Text 
 test "a menu takes the digits that it announces, and no others" (seed: u32) {
   var rng = random.new(seed)
   setup = Setup.draw(edit rng)
-  var phone = Phone.new(setup, setup.draw_agents(edit rng))
+  var phone = Phone.new(setup, setup.draw_agents(edit rng), setup.draw_first_roster(edit rng))
   phone.report(:answered)
   var is_after_nine = false
   for step in setup.draw_steps(edit rng) {
@@ -133,6 +135,7 @@ test "a menu takes the digits that it announces, and no others" (seed: u32) {
       :finish => phone.finish()
       :silence => if phone.prompt is some(prompt) { phone.report(:silence(prompt.turn)) }
       :staff(agents) => phone.report(:agents(agents))
+      :roster(roster) => phone.report(:roster(roster))
       :fail_transfer => if phone.transfer is some(transfer) {
         phone.report(:transfer_failed(transfer.turn))
       }

@@ -28,6 +28,9 @@ pub data Agent { id: AgentId, queue: QueueId, language: Language }
 // The server's own number for an agent.
 pub type AgentId = Int
 
+// A queue and a language that have an agent on duty, whether busy or free.
+pub data Duty { queue: QueueId, language: Language }
+
 pub type Destination =
   | agent(AgentId)
   // Book a callback, play this recording, and hang up.
@@ -73,10 +76,14 @@ pub type Flow {
   pub readonly was_offered: Bool = false,
   pub readonly menu: MenuId = 0,
   pub readonly answers: List<Answer> = [],
-  // This is none until the caller is done with the menus.
+  // The caller's own queue, which the menus led to. It's none until they're done with the menus.
   pub readonly queue: QueueId? = none,
+  // Whether they wait at the front desk instead. This is only worked out along with the offer.
+  pub readonly is_covered: Bool = false,
   // The server's latest report.
   pub readonly free_agents: List<Agent> = [],
+  // The server's latest roster. Until there's one, everyone is taken to be on duty.
+  pub readonly roster: List<Duty>? = none,
   // Whether there has been a silence since the caller's last key.
   pub readonly was_silent: Bool = false,
   // Whether the caller is being told that their last key was invalid.
@@ -158,6 +165,11 @@ pub fn Flow.report_agents(edit self, agents: [Agent]) -> Bool {
   @is_waiting() and @transfer_to_agent()
 }
 
+pub fn Flow.report_roster(edit self, roster: [Duty]) -> Bool {
+  @roster = roster
+  false
+}
+
 pub fn Flow.fail_transfer(edit self) -> Bool {
   :transferred(handover) = @stage else return false
   match handover.to {
@@ -183,6 +195,10 @@ pub fn Flow.expects_key(self) -> Bool {
 
 // Whether the caller should be given an agent as soon as there's one.
 pub fn Flow.is_waiting(self) -> Bool { @stage is :offer | :other_languages(_) | :holding }
+
+pub fn Flow.waiting_queue(self) -> QueueId? {
+  if @is_covered { @plan.front_desk() } else { @queue }
+}
 
 // Whether the phrase is recorded in the caller's language.
 pub fn Flow.can_say(self, phrase: Phrase) -> Bool {
@@ -461,6 +477,7 @@ fn Flow.enter_queue(edit self, queue: QueueId) {
 }
 
 fn Flow.seek_agent(edit self) {
+  @is_covered = not @is_on_duty(@queue, none) and @is_on_duty(@plan.front_desk(), none)
   if @transfer_to_agent() { return }
   @offered = @languages_to_offer()
   @stage = if @can_say(:all_busy) { :offer } else { :holding }
@@ -470,7 +487,7 @@ fn Flow.languages_to_offer(self) -> List<Language> {
   claim result == free_languages(self)
 
   if not @can_say(:all_busy) or not @can_say(:other_language_option) { return [] }
-  Language.all.filter(language => @free_agent(language) is not none)
+  Language.all.filter(language => @free_agent_in(@waiting_queue(), language) is not none)
 }
 
 // Returns false if no suitable agent is free.
@@ -492,9 +509,22 @@ fn Flow.transfer(edit self, to: Destination, queue: QueueId, language: Language?
   @stage = :transferred(Handover { to, queue, language, answers: @answers })
 }
 
-// Finds the first agent in the caller's queue who speaks the language. With none, any will do.
+// Finds an agent to take the caller in this language, from their own queue if it has one.
 fn Flow.free_agent(self, language: Language?) -> Agent? {
+  if @free_agent_in(@queue, language) is some(agent) { return agent }
+  if @is_covered { @free_agent_in(@plan.front_desk(), language) } else { none }
+}
+
+// Finds the first agent in the queue who speaks the language. With no language, any will do.
+fn Flow.free_agent_in(self, queue: QueueId?, language: Language?) -> Agent? {
   @free_agents.first_where(agent => {
-    @queue == agent.queue and (language is none or language == agent.language)
+    queue == agent.queue and (language is none or language == agent.language)
   })
+}
+
+// Whether the queue has somebody on duty who speaks the language. With no language, any will do.
+fn Flow.is_on_duty(self, queue: QueueId?, language: Language?) -> Bool {
+  roster = @roster else return true
+  roster.any(duty => queue == duty.queue and (language is none or language == duty.language))
+    or @free_agent_in(queue, language) is not none
 }

@@ -3,7 +3,7 @@
 
 import random { Rng }
 
-import ./flow { Agent }
+import ./flow { Agent, Duty }
 import ./language { Key, Language }
 import ./plan { Choice, Menu, Phrase, Plan, Recording, Target }
 import ./sample
@@ -16,11 +16,18 @@ pub data Setup {
   menus: List<Menu>,
   recordings: List<Recording>,
   can_call_back: Bool,
+  has_rosters: Bool,
   // The languages that this caller and the agents speak.
   languages: List<Language>,
 }
 
-pub type Step = press(Key) | finish | silence | staff(List<Agent>) | fail_transfer
+pub type Step =
+  | press(Key)
+  | finish
+  | silence
+  | staff(List<Agent>)
+  | roster(List<Duty>)
+  | fail_transfer
 
 fn pick<T: Owned + Copy>(edit rng: Rng, items: [T]) -> T { items[rng.below(items.size)] }
 
@@ -68,6 +75,7 @@ pub fn Setup.draw(edit rng: Rng) -> Setup {
     menus: List.filled_by(menu_count, _ => draw_menu(edit rng, menu_count)),
     recordings: draw_recordings(edit rng, menu_count),
     can_call_back: rng.below(4) > 0,
+    has_rosters: rng.below(3) > 0,
     languages: List.filled_by(3, _ => pick(edit rng, Language.all)),
   }
 }
@@ -83,6 +91,15 @@ pub fn Setup.draw_agents(self, edit rng: Rng) -> List<Agent> {
     queue: rng.below(queue_count),
     language: pick(edit rng, @languages),
   })
+}
+
+fn Setup.draw_roster(self, edit rng: Rng) -> List<Duty> {
+  @draw_agents(edit rng).map(agent => Duty { queue: agent.queue, language: agent.language })
+}
+
+// Some servers have no roster, and some only get their first during the call.
+pub fn Setup.draw_first_roster(self, edit rng: Rng) -> List<Duty>? {
+  if @has_rosters and rng.below(4) > 0 { @draw_roster(edit rng) } else { none }
 }
 
 fn Setup.draw_language_keys(self, edit rng: Rng) -> List<Key> {
@@ -125,7 +142,8 @@ pub fn Setup.draw_route(self, edit rng: Rng) -> List<Key> {
 
 pub fn Setup.draw_steps(self, edit rng: Rng) -> List<Step> {
   var steps = @draw_first_keys(edit rng).map(key => Step.press(key))
-  while steps.size < 60 {
+  while steps.size < 66 {
+    if @has_rosters and rng.below(10) == 0 { steps.push(:roster(@draw_roster(edit rng))) }
     match rng.below(12) {
       0..=2 => steps.push(:finish)
       3 | 4 => steps.push(:silence)

@@ -4,7 +4,7 @@
 // A panic would end the phone server, and every call on it.
 must only panic explicitly
 
-import ./flow { Agent, Flow, Handover }
+import ./flow { Agent, Duty, Flow, Handover }
 import ./language { Key, Language }
 import ./plan { Plan, QueueId, Recording }
 import ./prompt { Sound, sounds_for }
@@ -35,6 +35,10 @@ pub type Event =
   // This transfer couldn't be made, and the caller is still on the line. The call passes over that
   // agent until the next `agents`, so report those afterward, less any who can't be reached.
   | transfer_failed(Turn)
+  // Every queue and language that has an agent on duty, busy or free. It replaces the last roster,
+  // may be empty or have repeats, and gives no instruction. If you keep a roster, report it before
+  // `answered`, and to every call whenever it changes.
+  | roster(List<Duty>)
 
 // Sounds to play one after another. Report `finished` after the last.
 pub data Prompt {
@@ -294,6 +298,7 @@ export fn Call.handle(edit self, event: Event) -> List<Instruction> {
     :silence(turn) => turn == @turn and @flow.hear_silence()
     :agents(agents) => @flow.report_agents(agents)
     :transfer_failed(turn) => turn == @turn and @flow.fail_transfer()
+    :roster(roster) => @flow.report_roster(roster)
   }
 
   if not has_moved { return [] }
@@ -311,10 +316,11 @@ export fn Call.handle(edit self, event: Event) -> List<Instruction> {
   instructions
 }
 
-// Returns the queue that the caller is in, from when they finish the menus until they're
-// transferred.
+// Returns the queue that the caller waits in, from when they finish the menus until they're
+// transferred. It's the front desk's while that covers for their own, so it can change as they
+// wait.
 export fn Call.queue(self) -> QueueId? {
-  if @flow.stage is :transferred(_) { none } else { @flow.queue }
+  if @flow.stage is :transferred(_) { none } else { @flow.waiting_queue() }
 }
 
 fn instruction_for(flow: Flow, turn: Turn) -> Instruction {

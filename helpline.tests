@@ -50,6 +50,10 @@ fn Call.staff(edit self, agents: [(QueueId, Language)]) -> Text {
   })))
 }
 
+fn Call.roster(edit self, pairs: [(QueueId, Language)]) {
+  expect @report(:roster(pairs.map(((queue, language)) => Duty { queue, language }))) == ""
+}
+
 // Presses the keys, and describes the answer to the last.
 fn Call.dial(edit self, keys: Str) -> Text {
   var last = ""
@@ -643,4 +647,106 @@ test "a language's key that's held behind a 0 chooses it" {
   var call = Call.new(sample.plan(), true)
   _ = call.dial("01")
   expect call.report(:answered) == offer
+}
+
+test "the front desk takes a caller whose team has nobody on duty" {
+  var call = answered()
+  call.roster([(general, each(Language.zulu, :english))])
+  _ = call.staff([(general, :zulu)])
+  (keys, answers) = each(("110", "0:1"), ("112", "0:1 1:2"))
+  expect call.dial(keys) == "stop; agent(1) of 10 in zulu [{answers}]"
+}
+
+test "there's no cover without a roster, if the team has anybody, or if the desk has nobody" {
+  var call = answered()
+  _ = call.staff([(general, :zulu)])
+  match each("no roster", "busy team", "free team", "empty desk") {
+    "no roster" => {}
+    "busy team" => call.roster([(health, :english), (health, :english)])
+    "free team" => {
+      call.roster([(general, :zulu)])
+      _ = call.staff([(general, :zulu), (health, :english)])
+    }
+    else => {
+      call.roster([(grants, :zulu)])
+      _ = call.staff([])
+    }
+  }
+
+  _ = call.dial("12")
+  expect call.queue() == health
+}
+
+test "cover begins and ends only when the offer is worked out" {
+  var call = answered()
+  _ = call.dial("12")
+  call.roster([(general, :zulu)])
+  expect call.staff([(general, :zulu)]) == "" and call.staff([]) == ""
+  expect call.stay_silent() == offer and call.queue() == health
+  expect call.dial("#") == "stop; {offer}" and call.queue() == general
+
+  call.roster([(general, :zulu), (health, :zulu)])
+  expect call.dial("1") == "stop; zulu.please_hold music" and call.queue() == general
+  if each(true, false) {
+    expect call.staff([(general, :zulu)]) == "stop; agent(1) of 10 in zulu [0:2]"
+  } else {
+    expect call.finish() == offer and call.queue() == health
+    expect call.staff([(general, :zulu)]) == ""
+  }
+}
+
+test "a caller who gets hold in place of the offer is covered too" {
+  var call = answered([:all_busy])
+  call.roster([(general, :zulu)])
+  expect call.dial("12") == "stop; zulu.please_hold music" and call.queue() == general
+  call.roster([])
+  _ = call.finish()
+  expect call.queue() == health
+}
+
+test "under cover the caller's own language comes first, and then their own queue" {
+  var call = answered()
+  call.roster([(general, :zulu)])
+  _ = call.staff([(general, :english)])
+  expect call.dial("123") == "stop; english zulu.menu_help"
+  _ = call.staff([])
+  _ = call.dial("4")
+
+  worst_first: List<(QueueId, Language)> = [
+    (general, :english),
+    (health, :english),
+    (general, :zulu),
+    (health, :zulu),
+  ]
+  count = each(1..=4)
+  (queue, language) = worst_first[count - 1]
+  expect call.staff(worst_first[..count]) == "stop; agent({count}) of {queue} in {language} [0:2]"
+}
+
+test "a covered caller's callback is for their own queue" {
+  var call = answered()
+  call.roster([(general, :zulu)])
+  expect call.dial("12#2") == "stop; callback(zulu.callback_booked) of 13 in zulu [0:2]"
+  expect call.fail_transfer() == "zulu.all_busy" and call.queue() == general
+}
+
+test "a covered caller who changes language keeps their own queue" {
+  var call = answered()
+  call.roster([(general, :zulu)])
+  _ = call.dial("12*")
+  expect call.staff([(general, :zulu), (health, :zulu)]) == "" and call.queue() == general
+  expect call.dial(each("1", "0")) == "stop; agent(2) of 13 in zulu [0:2]"
+}
+
+test "an agent whose transfer failed is only on duty if the roster says so" {
+  var call = answered()
+  call.roster([])
+  _ = call.staff([(health, :zulu), (general, :zulu)])
+  expect call.dial("12") == "stop; agent(1) of 13 in zulu [0:2]"
+  if each(true, false) {
+    expect call.fail_transfer() == "agent(2) of 10 in zulu [0:2]"
+  } else {
+    call.roster([(health, :zulu)])
+    expect call.fail_transfer() == offer and call.queue() == health
+  }
 }

@@ -3,7 +3,7 @@
 
 import random
 
-import ./flow { Agent, Answer, Destination, Handover }
+import ./flow { Agent, Answer, Destination, Duty, Handover }
 import ./generated { Setup }
 import ./helpline { Call, Event, Instruction, Prompt, Transfer }
 import ./language { Key, Language }
@@ -40,6 +40,8 @@ type Model {
   menu: MenuId = 0,
   answers: List<Answer> = [],
   queue: QueueId? = none,
+  waits_in: QueueId? = none,
+  roster: List<Duty>? = none,
   agents: List<Agent> = [],
   failed_agents: List<Int> = [],
   has_callback_failed: Bool = false,
@@ -110,22 +112,28 @@ fn Model.sounds(self) -> List<Sound> {
   }
 }
 
-fn Model.hand_over(edit self, to: Destination, language: Language?) {
-  queue = @queue else panic("only a caller in a queue is handed over")
+fn Model.hand_over(edit self, to: Destination, in_queue: QueueId?, language: Language?) {
+  queue = in_queue else panic("only a caller in a queue is handed over")
   @place = :gone(Handover { to, queue, language, answers: @answers })
   @is_sorry = false
 }
 
-fn Model.team(self) -> List<Agent> {
-  @agents.filter(agent => @queue == agent.queue and not @failed_agents.has(agent.id))
+fn Model.team(self, queue: QueueId?) -> List<Agent> {
+  @agents.filter(agent => queue == agent.queue and not @failed_agents.has(agent.id))
+}
+
+fn Model.on_duty(self, queue: QueueId?) -> List<Language> {
+  roster = @roster else return Language.all
+  roster.filter(duty => queue == duty.queue).map(duty => duty.language)
+    + @team(queue).map(agent => agent.language)
 }
 
 fn Model.connect(edit self) -> Bool {
-  team = @team()
+  team = @team(@queue) + @team(@waits_in)
   if team.first_where(agent => @language is none or @language == agent.language) is some(agent) {
-    @hand_over(:agent(agent.id), @language)
+    @hand_over(:agent(agent.id), agent.queue, @language)
   } else if team.first_where(agent => @accepted == agent.language) is some(agent) {
-    @hand_over(:agent(agent.id), @accepted)
+    @hand_over(:agent(agent.id), agent.queue, @accepted)
   } else {
     return false
   }
@@ -136,10 +144,12 @@ fn Model.connect(edit self) -> Bool {
 fn Model.join_queue(edit self) {
   @prefix = ""
   if @queue is none { @queue = @setup.menus[@menu].person_queue }
+  desk = @setup.menus[0].person_queue
+  @waits_in = if @on_duty(@queue).size == 0 and @on_duty(desk).size > 0 { desk } else { @queue }
   if @connect() { return }
   @place = if @has([:all_busy]) { :offer } else { :hold }
   @offered = if @has([:all_busy, :other_language_option]) {
-    @team().map(agent => agent.language)
+    @team(@waits_in).map(agent => agent.language)
   } else {
     []
   }
@@ -218,7 +228,7 @@ fn Model.use_key(edit self, key: Key) {
     ('1', :offer | :hold) => @place = :hold
     (_, :offer | :hold) if not @has_played_offer => @is_sorry = true
     ('2', :offer | :hold) if @has_callback() and @language is some(language) =>
-      @hand_over(:callback(Recording { language, phrase: :callback_booked }), language)
+      @hand_over(:callback(Recording { language, phrase: :callback_booked }), @queue, language)
     ('3', :offer | :hold) if @offered.size > 0 => (@place, @prefix) = (:accepting_language, "")
     else => @is_sorry = true
   }
@@ -264,6 +274,10 @@ fn Model.react(edit self, event: Event) -> Bool {
     :agents(agents) => {
       (@agents, @failed_agents) = (agents, [])
       return @is_waiting() and @connect()
+    }
+    :roster(roster) => {
+      @roster = roster
+      return false
     }
     :transfer_failed(turn) if turn == @turn and @place is :gone(handover) => {
       if handover.to is :agent(id) { @failed_agents.push(id) } else { @has_callback_failed = true }
@@ -319,6 +333,10 @@ fn compare_call(seed: u32, watch: fn(Model, Event, Model)) {
   for at, step in setup.draw_steps(edit rng) {
     var events = List<Event>()
     if at == 0 { events.push(:agents(setup.draw_agents(edit rng))) }
+    if at == 0 and setup.draw_first_roster(edit rng) is some(roster) {
+      events.push(:roster(roster))
+    }
+
     if at == picked_up_at or rng.below(50) == 0 { events.push(:answered) }
 
     // Some reports are about the wrong turn, and some events come twice, keys above all.
@@ -328,6 +346,7 @@ fn compare_call(seed: u32, watch: fn(Model, Event, Model)) {
       :finish => :finished(turn)
       :silence => :silence(turn)
       :staff(agents) => :agents(agents)
+      :roster(roster) => :roster(roster)
       :fail_transfer => :transfer_failed(turn)
     }
 
@@ -336,7 +355,7 @@ fn compare_call(seed: u32, watch: fn(Model, Event, Model)) {
     for event in events {
       before = copy model
       expect call.handle(event) == model.handle(event)
-      expect call.queue() == if model.place is :gone(_) { none } else { model.queue }
+      expect call.queue() == if model.place is :gone(_) { none } else { model.waits_in }
       watch(before, event, model)
     }
   }
@@ -372,6 +391,18 @@ fn rare_cases(before: Model, event: Event, after: Model) -> List<Text> {
     cases.push("a failed agent who is listed twice")
   }
 
+  if before.waits_in != before.queue and after.waits_in == after.queue {
+    cases.push("cover ending")
+  }
+
+  if after.waits_in != after.queue and after.place is :gone(handover) {
+    cases.push(match handover.to {
+      :callback(_) => "a callback under cover"
+      :agent(_) if after.queue == handover.queue => "their own team's agent under cover"
+      :agent(_) => "the front desk's agent under cover"
+    })
+  }
+
   language = after.language else return cases
   if after.place is :menu and after.sounds() == after.speech([:not_recorded]) {
     cases.push("a menu missing in {language}")
@@ -391,5 +422,5 @@ test "the random calls reach the rare cases, in every language" {
     compare_call(u32(seed), (before, event, after) => seen.extend(rare_cases(before, event, after)))
   }
 
-  expect seen.size == 11 + 2 * Language.all.size
+  expect seen.size == 15 + 2 * Language.all.size
 }

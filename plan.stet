@@ -109,6 +109,9 @@ pub fn Plan.has(self, language: Language, phrase: Phrase) -> Bool {
   @recordings.has(Recording { language, phrase })
 }
 
+// The queue that covers for a team with nobody on duty.
+pub fn Plan.front_desk(self) -> QueueId { @menus[0].person_queue }
+
 pub fn Menu.target_for(self, key: Key) -> Target? {
   claim match result {
     some(target) => @choices.has(Choice { key, target })
