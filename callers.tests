@@ -44,7 +44,10 @@ fn Phone.hears_languages(self) -> Bool {
 // Whether the caller hears the offer or music.
 fn Phone.is_waiting(self) -> Bool {
   @prompt is some(prompt) and prompt.sounds.any(sound => {
-    sound is :music | :speech(Recording { phrase: :all_busy, .. })
+    sound is :music | :speech(Recording {
+      phrase: :all_busy | :not_on_duty | :closed | :callback_option | :other_language_option,
+      ..,
+    })
   })
 }
 
@@ -113,9 +116,10 @@ fn announced_digits(prompt: Prompt, menus: [Menu], is_after_nine: Bool) -> Text 
     :language_option =>
       ["1", "2", "3", "4", "5", "6", "7", "8", "9", "9", "9"][Int(recording.language)]
     :question(id) => menus[id].choices.map(choice => "{Char(choice.key)}").join("")
-    :all_busy => "1"
-    :callback_option => "2"
-    :other_language_option => "3"
+    :all_busy | :not_on_duty | :closed => "1"
+    // In an offer with no opening, 1 still waits.
+    :callback_option => "12"
+    :other_language_option => "13"
     else => ""
   })
 

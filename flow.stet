@@ -60,6 +60,15 @@ pub type Stage =
   | holding
   | transferred(Handover)
 
+// Why no agent has taken the caller, going by who is on duty in the queue that they wait in.
+pub type Shortage =
+  // Somebody who speaks their language is.
+  | busy
+  // Only speakers of other languages are.
+  | not_on_duty
+  // Nobody is.
+  | closed
+
 pub type Flow {
   pub readonly plan: Plan,
   pub readonly can_call_back: Bool,
@@ -68,6 +77,8 @@ pub type Flow {
   pub readonly language: Language? = none,
   // A second language that the caller has agreed to speak to an agent. Prompts never use it.
   pub readonly accepted: Language? = none,
+  // What was so when the latest offer was worked out.
+  pub readonly shortage: Shortage = :busy,
   // The other languages of the latest offer. They can be chosen even if their agents have since
   // been taken, so that a key means what the caller was told.
   pub readonly offered: List<Language> = [],
@@ -205,9 +216,21 @@ pub fn Flow.can_say(self, phrase: Phrase) -> Bool {
   @language is some(language) and @plan.has(language, phrase)
 }
 
+// The phrase that the offer opens with, if it's recorded.
+pub fn Flow.opening(self) -> Phrase {
+  match @shortage {
+    :busy => :all_busy
+    :closed if @can_say(:closed) => :closed
+    :closed | :not_on_duty => :not_on_duty
+  }
+}
+
+// Only the offer for a busy language needs its opening.
+fn Flow.can_offer_options(self) -> Bool { @shortage is not :busy or @can_say(:all_busy) }
+
 pub fn Flow.offers_callback(self) -> Bool {
   @can_call_back
-    and @can_say(:all_busy)
+    and @can_offer_options()
     and @can_say(:callback_option)
     and @can_say(:callback_booked)
 }
@@ -479,15 +502,27 @@ fn Flow.enter_queue(edit self, queue: QueueId) {
 fn Flow.seek_agent(edit self) {
   @is_covered = not @is_on_duty(@queue, none) and @is_on_duty(@plan.front_desk(), none)
   if @transfer_to_agent() { return }
+  @shortage = @find_shortage()
   @offered = @languages_to_offer()
-  @stage = if @can_say(:all_busy) { :offer } else { :holding }
+  has_offer = @can_say(@opening()) or @offers_callback() or not @offered.is_empty()
+  @stage = if has_offer { :offer } else { :holding }
+}
+
+fn Flow.find_shortage(self) -> Shortage {
+  if @is_on_duty(@waiting_queue(), @language) { return :busy }
+  if @is_on_duty(@waiting_queue(), none) { :not_on_duty } else { :closed }
 }
 
 fn Flow.languages_to_offer(self) -> List<Language> {
   claim result == free_languages(self)
 
-  if not @can_say(:all_busy) or not @can_say(:other_language_option) { return [] }
-  Language.all.filter(language => @free_agent_in(@waiting_queue(), language) is not none)
+  if not @can_offer_options() or not @can_say(:other_language_option) { return [] }
+  queue = @waiting_queue()
+  match @shortage {
+    :busy => Language.all.filter(language => @free_agent_in(queue, language) is not none)
+    :not_on_duty => Language.all.filter(language => @is_on_duty(queue, language))
+    :closed => []
+  }
 }
 
 // Returns false if no suitable agent is free.

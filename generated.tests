@@ -49,7 +49,8 @@ fn draw_menu(edit rng: Rng, menu_count: Size) -> Menu {
   Menu { choices, person_queue: rng.below(queue_count), has_notice: rng.below(3) == 0 }
 }
 
-// Each language has anything from every phrase to nothing but its name.
+// Each language has anything from every phrase to nothing but its name. Some lack both of the
+// openings that only a roster calls for.
 fn draw_recordings(edit rng: Rng, menu_count: Size) -> List<Recording> {
   var phrases = copy sample.phrases, recordings = List<Recording>()
   for id in 0..menu_count {
@@ -59,7 +60,9 @@ fn draw_recordings(edit rng: Rng, menu_count: Size) -> List<Recording> {
 
   for language in Language.all {
     percent_missing = pick(edit rng, [0, 0, 0, 10, 10, 20, 50, 100])
+    lacks_openings = rng.below(5) == 0
     for phrase in phrases {
+      if lacks_openings and phrase is :not_on_duty | :closed { continue }
       if phrase is :language_option or rng.below(100) >= percent_missing {
         recordings.push(Recording { language, phrase })
       }

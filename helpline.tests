@@ -750,3 +750,94 @@ test "an agent whose transfer failed is only on duty if the roster says so" {
     expect call.fail_transfer() == offer and call.queue() == health
   }
 }
+
+const off_duty_offer = "zulu.not_on_duty zulu.callback_option zulu.other_language_option"
+const closed_offer = "zulu.closed zulu.callback_option"
+
+test "a caller whose language isn't on duty is offered all that are, busy or free" {
+  var call = answered(each([], [Phrase.all_busy]))
+  queue = each(health, general)
+  call.roster([(queue, :venda), (grants, :zulu), (queue, :venda), (queue, :xhosa)])
+  _ = call.staff([(queue, :english), (grants, :sotho)])
+  expect call.dial("12") == "stop; {off_duty_offer}"
+  expect call.dial("3") == "stop; xhosa english venda zulu.menu_help"
+  expect call.dial("2") == "stop; zulu.please_hold music"
+
+  // The language that they accepted is on duty, but their own still isn't.
+  expect call.finish() == off_duty_offer
+  language = each(Language.zulu, :xhosa)
+  expect call.staff([(queue, language)]) == "stop; agent(1) of {queue} in {language} [0:2]"
+}
+
+test "a caller whose language is on duty isn't offered a busy one" {
+  var call = answered()
+  call.roster([(health, :zulu), (health, :english)])
+  expect call.dial("12") == "stop; {offer}"
+  _ = call.staff([(health, :sotho)])
+  expect call.dial("#3") == "stop; sotho zulu.menu_help"
+}
+
+test "an offer does without the recordings that are missing, and 1 still waits" {
+  cases: List<(List<Language>, List<Phrase>, Text)> = [
+    ([], [:all_busy, :not_on_duty], closed_offer),
+    ([], [:closed], "zulu.not_on_duty zulu.callback_option"),
+    ([], [:callback_booked], "zulu.closed"),
+    ([], [:closed, :not_on_duty], "zulu.callback_option"),
+    ([], [:closed, :not_on_duty, :callback_option], "zulu.please_hold music"),
+    ([:english], [:other_language_option], "zulu.not_on_duty zulu.callback_option"),
+    ([:english], [:not_on_duty], "zulu.callback_option zulu.other_language_option"),
+    ([:english], [:not_on_duty, :callback_option], "zulu.other_language_option"),
+    (
+      [:english],
+      [:not_on_duty, :callback_option, :other_language_option],
+      "zulu.please_hold music",
+    ),
+    ([:zulu], [:all_busy], "zulu.please_hold music"),
+  ]
+  (on_duty, missing, heard) = each(cases)
+
+  var call = answered(missing)
+  call.roster(on_duty.map(language => (health, language)))
+  expect call.dial("12") == "stop; {heard}"
+  expect call.dial("1") == "stop; zulu.please_hold music"
+  expect call.dial("2").contains("callback") == heard.contains("callback")
+}
+
+test "a new roster changes neither the offer nor its keys, until it's worked out again" {
+  var call = answered([:all_busy])
+  call.roster([(health, :english)])
+  _ = call.dial("12")
+  call.roster([(health, :zulu)])
+  expect call.stay_silent() == off_duty_offer
+  match each("2", "3", "#") {
+    "2" => expect call.dial("2") == "stop; callback(zulu.callback_booked) of 13 in zulu [0:2]"
+    "3" => expect call.dial("3") == "stop; english zulu.menu_help"
+    else => {
+      expect call.dial("#") == "stop; zulu.please_hold music"
+      expect call.dial(each("2", "3")) == "stop; tone zulu.invalid_choice"
+    }
+  }
+}
+
+test "closing doesn't hang up on a caller who goes on waiting" {
+  var call = answered()
+  _ = call.dial("121")
+  call.roster([])
+  expect call.finish() == closed_offer
+  expect call.stay_silent() == closed_offer
+  for _ in 0..3 {
+    expect call.stay_silent() == "zulu.please_hold music"
+    expect call.finish() == closed_offer
+  }
+
+  expect call.staff([(health, :zulu)]) == "stop; agent(1) of 13 in zulu [0:2]"
+}
+
+test "a held key doesn't answer an offer that has no opening" {
+  var call = answered([:not_on_duty], has_notices: true)
+  call.roster([(health, :english)])
+  _ = call.dial("12" + each("2", "34"))
+  expect call.finish() == "tone zulu.invalid_choice"
+  expect call.finish() == "zulu.callback_option zulu.other_language_option"
+  expect call.dial("3") == "stop; english zulu.menu_help"
+}

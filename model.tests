@@ -34,6 +34,8 @@ type Model {
   language: Language? = none,
   accepted: Language? = none,
   offered: List<Language> = [],
+  // The languages that were on duty in the queue that they wait in, when the offer was worked out.
+  at_work: List<Language> = [],
   has_played_offer: Bool = false,
   // The first of a language's two keys, once it has been pressed.
   prefix: Text = "",
@@ -75,10 +77,22 @@ fn Model.is_in_notice(self) -> Bool {
 fn Model.can_ask(self) -> Bool { not @owes_notice() and @has([:question(@menu)]) }
 fn Model.is_waiting(self) -> Bool { @place is :offer | :accepting_language | :hold }
 
+fn Model.is_busy(self) -> Bool { @at_work.any(language => @language == language) }
+
 fn Model.has_callback(self) -> Bool {
   @setup.can_call_back
     and not @has_callback_failed
-    and @has([:all_busy, :callback_option, :callback_booked])
+    and @has([:callback_option, :callback_booked])
+    and (@has([:all_busy]) or not @is_busy())
+}
+
+fn Model.offer(self) -> List<Sound> {
+  var phrases: List<Phrase> = [:not_on_duty]
+  if @is_busy() { phrases = [:all_busy] }
+  if @at_work.size == 0 and @has([:closed]) { phrases = [:closed] }
+  if @has_callback() { phrases.push(:callback_option) }
+  if @offered.size > 0 { phrases.push(:other_language_option) }
+  @speech(phrases)
 }
 
 // The languages that can be chosen now, with their keys.
@@ -100,12 +114,7 @@ fn Model.sounds(self) -> List<Sound> {
     :menu if @is_in_notice() => @speech([:notice(@menu)])
     :menu if @can_ask() => @speech([:question(@menu), :menu_help])
     :menu => @speech([:not_recorded])
-    :offer => {
-      var phrases: List<Phrase> = [:all_busy]
-      if @has_callback() { phrases.push(:callback_option) }
-      if @offered.size > 0 { phrases.push(:other_language_option) }
-      @speech(phrases)
-    }
+    :offer => @offer()
     :hold if @language is none => list + [Sound.music]
     :hold => @speech([:please_hold]) + [Sound.music]
     :ringing | :gone(_) => []
@@ -147,12 +156,16 @@ fn Model.join_queue(edit self) {
   desk = @setup.menus[0].person_queue
   @waits_in = if @on_duty(@queue).size == 0 and @on_duty(desk).size > 0 { desk } else { @queue }
   if @connect() { return }
-  @place = if @has([:all_busy]) { :offer } else { :hold }
-  @offered = if @has([:all_busy, :other_language_option]) {
+  @at_work = @on_duty(@waits_in)
+  @offered = if @is_busy() and @has([:all_busy, :other_language_option]) {
     @team(@waits_in).map(agent => agent.language)
+  } else if not @is_busy() and @has([:other_language_option]) {
+    @at_work
   } else {
     []
   }
+
+  @place = if @offer().size > 0 { :offer } else { :hold }
 }
 
 fn Model.get_person(edit self) {
@@ -320,7 +333,7 @@ fn Model.handle(edit self, event: Event) -> List<Instruction> {
     return stop + [Instruction.transfer(Transfer { turn: @turn, handover })]
   }
 
-  if @speech([:all_busy]).any(sound => @sounds().has(sound)) { @has_played_offer = true }
+  if @sounds() == @offer() { @has_played_offer = true }
   stop + [Instruction.play(Prompt { turn: @turn, sounds: @sounds(), expects_key: @expects_key() })]
 }
 
@@ -408,6 +421,14 @@ fn rare_cases(before: Model, event: Event, after: Model) -> List<Text> {
     cases.push("a menu missing in {language}")
   }
 
+  if after.place is :offer and not after.is_busy() and after.sounds() is [:speech(first), ..] {
+    cases.push("{if after.at_work.size == 0 { "closed" } else { "off duty" }}, from {first.phrase}")
+  }
+
+  if after.place is :hold and not after.is_busy() and after.offer().size == 0 {
+    cases.push("no opening and no options")
+  }
+
   if before.place is :hold and before.language is none { cases.push("a language chosen on hold") }
   if after.accepted is some(accepted) and before.accepted != accepted {
     cases.push("accepting {accepted}")
@@ -422,5 +443,5 @@ test "the random calls reach the rare cases, in every language" {
     compare_call(u32(seed), (before, event, after) => seen.extend(rare_cases(before, event, after)))
   }
 
-  expect seen.size == 15 + 2 * Language.all.size
+  expect seen.size == 22 + 2 * Language.all.size
 }

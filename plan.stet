@@ -36,7 +36,8 @@ pub type Phrase =
   // "The next question isn't available in isiZulu. For a person, press 0. For another language,
   // press star."
   | not_recorded
-  // "Everyone who speaks isiZulu is busy. To wait, press 1." Without this, nothing is offered.
+  // "Everyone who speaks isiZulu is busy. To wait, press 1." Without this, a caller whose language
+  // is on duty is offered nothing.
   | all_busy
   // "To be called back, press 2."
   | callback_option
@@ -46,6 +47,10 @@ pub type Phrase =
   | other_language_option
   // "Please stay on the line."
   | please_hold
+  // "Nobody who speaks isiZulu is on duty now. To wait anyway, press 1."
+  | not_on_duty
+  // "We're closed now. To wait anyway, press 1." Without this, `not_on_duty` stands in.
+  | closed
 
 pub data Recording { language: Language, phrase: Phrase }
 

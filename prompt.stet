@@ -36,7 +36,7 @@ pub fn sounds_for(flow: Flow) -> List<Sound> {
     :question => say(flow, :question(flow.menu)) + say(flow, :menu_help)
     :not_recorded => say(flow, :not_recorded)
     :offer => {
-      var sounds = say(flow, :all_busy)
+      var sounds = say(flow, flow.opening())
       if flow.offers_callback() { sounds += say(flow, :callback_option) }
       if not flow.offered.is_empty() { sounds += say(flow, :other_language_option) }
       sounds

@@ -41,6 +41,8 @@ pub const phrases: List<Phrase> = [
   :callback_booked,
   :other_language_option,
   :please_hold,
+  :not_on_duty,
+  :closed,
 ]
 
 // Four menus in a row. In each, 1 goes on, 7 asks again, and 8 and 9 go to menus 1 and 2.
