@@ -11,9 +11,14 @@
 enum { GENERAL, PAYMENTS, CARDS, HEALTH };
 enum { LANGUAGE_COUNT = helpline_Language_ndebele + 1 };
 
-// A real server would look for the file. Here Tshivenda lacks menu 1, and isiNdebele has only its name.
+// A real server would look for the file. Here siSwati lacks `closed`, Tshivenda lacks that, `not_on_duty`
+// and menu 1, and isiNdebele has only its name.
 static bool is_recorded(helpline_Language language, helpline_Phrase phrase) {
   if (language == helpline_Language_ndebele) return phrase.kind == helpline_Phrase_language_option;
+  if (language == helpline_Language_swati) return phrase.kind != helpline_Phrase_closed;
+  if (phrase.kind == helpline_Phrase_not_on_duty || phrase.kind == helpline_Phrase_closed) {
+    return language != helpline_Language_venda;
+  }
   return !(language == helpline_Language_venda && phrase.kind == helpline_Phrase_question && phrase.question == 1);
 }
 
@@ -45,6 +50,8 @@ static helpline_Plan sample_plan(void) {
     {.kind = helpline_Phrase_callback_booked},
     {.kind = helpline_Phrase_other_language_option},
     {.kind = helpline_Phrase_please_hold},
+    {.kind = helpline_Phrase_not_on_duty},
+    {.kind = helpline_Phrase_closed},
   };
   helpline_Recording recordings[LANGUAGE_COUNT * COUNT(phrases)];
   size_t count = 0;

@@ -7,6 +7,8 @@
 //   failed LINE                  their transfer didn't go through
 //   hangup LINE
 //   free AGENT QUEUE LANGUAGE    an agent can take a call, as in "free 7 health zulu"
+//   on QUEUE LANGUAGE            adds the pair to the roster
+//   off QUEUE LANGUAGE           removes it; there's no roster until the first `on` or `off`
 #include <inttypes.h>
 #include <string.h>
 #include "sample_plan.h"
@@ -29,6 +31,8 @@ static const char *const phrase_names[] = {
   [helpline_Phrase_callback_booked] = "callback_booked",
   [helpline_Phrase_other_language_option] = "other_language_option",
   [helpline_Phrase_please_hold] = "please_hold",
+  [helpline_Phrase_not_on_duty] = "not_on_duty",
+  [helpline_Phrase_closed] = "closed",
 };
 
 typedef struct {
@@ -44,6 +48,9 @@ static long last_ticket;
 static helpline_Agent free_agents[MAX_AGENTS];
 static size_t free_count;
 static bool should_share_agents;
+static bool has_roster;
+static helpline_Duty roster[COUNT(queue_names) * LANGUAGE_COUNT];  // No pair is in it twice.
+static size_t roster_count;
 
 static void print_recording(helpline_Recording recording) {
   helpline_Phrase phrase = recording.phrase;
@@ -120,6 +127,10 @@ static void report_agents(Line *line) {
   report(line, (helpline_Event){.kind = helpline_Event_agents, .agents = {free_agents, free_count, 0}});
 }
 
+static void report_roster(Line *line) {
+  report(line, (helpline_Event){.kind = helpline_Event_roster, .roster = {roster, roster_count, 0}});
+}
+
 static int by_ticket(const void *a, const void *b) {
   long first = (*(Line *const *)a)->ticket, second = (*(Line *const *)b)->ticket;
   return (first > second) - (first < second);
@@ -155,9 +166,33 @@ static bool add_agent(int id, const char *queue_name, const char *language_name)
   return true;
 }
 
+static bool set_duty(bool is_on, const char *queue_name, const char *language_name) {
+  int queue = find(queue_name, queue_names, COUNT(queue_names));
+  int language = find(language_name, language_names, LANGUAGE_COUNT);
+  if (queue < 0 || language < 0) return false;
+
+  size_t kept = 0;
+  for (size_t i = 0; i < roster_count; i++) {
+    if (roster[i].queue != queue || roster[i].language != language) roster[kept++] = roster[i];
+  }
+  roster_count = kept;
+  if (is_on) roster[roster_count++] = (helpline_Duty){.queue = queue, .language = language};
+  has_roster = true;
+
+  for (Line *line = lines; line < lines + MAX_LINES; line++) {
+    if (line->is_open) report_roster(line);
+  }
+  return true;
+}
+
 // Returns false if the command makes no sense.
 static bool run(const helpline_Plan *plan, const char *command) {
-  char verb[256], first[256] = "", second[256] = "";
+  char verb[256], queue[256], language[256], first[256] = "", second[256] = "";
+  if (sscanf(command, "%255s %255s %255s", verb, queue, language) == 3) {
+    if (!strcmp(verb, "on")) return set_duty(true, queue, language);
+    if (!strcmp(verb, "off")) return set_duty(false, queue, language);
+  }
+
   int number;
   if (sscanf(command, "%255s %9d %255s %255s", verb, &number, first, second) < 2) return false;
   if (!strcmp(verb, "free")) return add_agent(number, first, second);
@@ -167,6 +202,7 @@ static bool run(const helpline_Plan *plan, const char *command) {
   if (!strcmp(verb, "call") && !line->is_open) {
     *line = (Line){.is_open = true};
     helpline_Call_new(plan, strcmp(first, "withheld") != 0, &line->call);
+    if (has_roster) report_roster(line);
     report_agents(line);
     report(line, (helpline_Event){.kind = helpline_Event_answered});
   } else if (!line->is_open) {

@@ -1,4 +1,4 @@
-// Runs the library with many threads, a stuck key and a long list of agents.
+// Runs the library with many threads, a stuck key, and long lists of agents and of who is on duty.
 #include <pthread.h>
 #include "sample_plan.h"
 
@@ -100,10 +100,27 @@ static void search_many_agents(void) {
   helpline_drop_Call(&line.call);
 }
 
+static void search_a_long_roster(void) {
+  static helpline_Duty roster[AGENTS];
+  for (int i = 0; i < AGENTS; i++) roster[i] = (helpline_Duty){.queue = CARDS, .language = i % LANGUAGE_COUNT};
+  roster[AGENTS - 1] = (helpline_Duty){.queue = GENERAL, .language = helpline_Language_sotho};
+
+  Line line = pick_up(NULL, 0);
+  report(&line, (helpline_Event){.kind = helpline_Event_roster, .roster = {roster, AGENTS, 0}});
+  press(&line, "12");
+  finish(&line);
+  press(&line, "37");
+  helpline_Agent agent = {.id = 7, .queue = GENERAL, .language = helpline_Language_sotho};
+  report(&line, (helpline_Event){.kind = helpline_Event_agents, .agents = {&agent, 1, 0}});
+  expect(line.agent == 7, "the last pair of a long roster is found");
+  helpline_drop_Call(&line.call);
+}
+
 int main(void) {
   plan = sample_plan();
   call_from_threads();
   hold_a_stuck_key();
   search_many_agents();
+  search_a_long_roster();
   helpline_drop_Plan(&plan);
 }
