@@ -33,7 +33,7 @@ There are none.
 - A caller stays in the queue during the offer, and an agent who comes free interrupts it. While they're changing language with `*`, or have pressed 9 on hold to choose one, they aren't transferred.
 - 0 or a second silence in the offer means "wait". The offer comes round again after each stretch of music, and its keys work on hold too.
 - Only a key starts the count of silences again, so a caller who has already been silent twice goes from the offer to hold after one more.
-- The cover and the offer are worked out together, even for a caller who then gets hold: on joining a queue, on coming back from the list of all languages, after music or a failed transfer, and after `#` or an apology in the offer or on hold. In between they stay fixed, along with what each key means, so a silence repeats the same offer.
+- The cover and the offer are worked out together, even for a caller who then gets hold: on joining a queue, on choosing a language or otherwise coming back from their list, after music or a failed transfer, and after `#` or an apology in the offer or on hold. In between they stay fixed, along with what each key means, so a silence repeats the same offer.
 - An offered language can be accepted even if its agents are busy, or its free one has just been taken. The caller then waits for either language, and their own is preferred.
 - Accepting a language changes only which agents may answer. Prompts and a callback stay in the caller's own. Accepting another replaces it, and choosing a language with `*` withdraws it.
 - No callback is offered for a withheld number, or after one couldn't be booked.

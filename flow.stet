@@ -3,12 +3,12 @@
 import ./language { Key, Language, Page, language_for, second_page_key }
 import ./plan { MenuId, Phrase, Plan, QueueId, Recording }
 import ./rules {
-  Press, answers_after, asked_for_any_callback, can_have_callback, destination, follows_choices,
-  free_languages, has_fresh_offer, has_suitable_transfer, holds_no_key_back, is_consistent,
-  is_getting_person, is_hearing_offer, is_listening, is_offered_key, is_valid_key,
-  is_where_answers_lead, keeps_answers, keeps_progress, language_page, overlooks_no_agent, press_in,
-  skips_no_spoken_menu, stops_at_invalid_key, took_up_offer, tracks_offer, tracks_prompt_key,
-  used_keys, uses_in_order,
+  Press, answers_after, asked_for_any_callback, asks_for_offer, can_have_callback, can_speak_offer,
+  current_shortage, destination, follows_choices, has_fresh_offer, has_suitable_transfer,
+  holds_no_key_back, is_consistent, is_getting_person, is_hearing_offer, is_listening,
+  is_offered_key, is_valid_key, is_where_answers_lead, keeps_answers, keeps_progress, language_page,
+  other_languages, overlooks_no_agent, press_in, skips_no_spoken_menu, stops_at_invalid_key,
+  took_up_offer, tracks_offer, tracks_prompt_key, used_keys, uses_in_order,
 }
 
 pub const person_key: Key = '0'
@@ -177,6 +177,8 @@ pub fn Flow.report_agents(edit self, agents: [Agent]) -> Bool {
 }
 
 pub fn Flow.report_roster(edit self, roster: [Duty]) -> Bool {
+  claim identical(self, Flow { ..old self, roster: @roster })
+
   @roster = roster
   false
 }
@@ -262,14 +264,12 @@ fn Flow.use_held_keys(edit self) -> Bool {
   claim if keeps_answers(old self) { keeps_answers(self) }
   claim if is_where_answers_lead(old self) { is_where_answers_lead(self) }
   claim if result { has_suitable_transfer(self) and asked_for_any_callback(self) }
-  claim @free_agents == old @free_agents and identical(@plan, old @plan)
+  claim @free_agents == old @free_agents and @roster == old @roster and identical(@plan, old @plan)
   claim @can_call_back == old @can_call_back and @was_offered == old @was_offered
   claim identical(@heard_notices, old @heard_notices)
   claim if overlooks_no_agent(old self) { overlooks_no_agent(self) }
   claim if has_fresh_offer(old self) { has_fresh_offer(self) }
-  claim if old @held_keys.size == 1 {
-    tracks_offer(old self, self, result and is_hearing_offer(self))
-  }
+  claim if old @held_keys is [key] { tracks_offer(old self, self, asks_for_offer(old self, key)) }
 
   claim if is_listening(old self) and old @held_keys is [key] {
     @presses == old @presses + [press_in(old self, key)]
@@ -283,6 +283,7 @@ fn Flow.use_held_keys(edit self) -> Bool {
 
   claim result == (is_listening(old self) and not (old @held_keys).is_empty())
   claim result == (@presses.size > old @presses.size)
+  claim if result and is_hearing_offer(self) { has_fresh_offer(self) }
   claim if result { tracks_prompt_key(old self, self) }
   claim if result {
     @stage is not :ringing and not @was_silent and @presses[old @presses.size].stage == old @stage
@@ -321,11 +322,12 @@ fn Flow.use_key(edit self, key: Key) {
   claim @presses == old @presses + [press_in(old self, key)]
   claim if follows_choices(old self) { follows_choices(self) }
   claim has_suitable_transfer(self)
-  claim @free_agents == old @free_agents and identical(@plan, old @plan)
+  claim @free_agents == old @free_agents and @roster == old @roster and identical(@plan, old @plan)
   claim @can_call_back == old @can_call_back and @was_offered == old @was_offered
   claim identical(@heard_notices, old @heard_notices)
   claim if overlooks_no_agent(old self) { overlooks_no_agent(self) }
-  claim tracks_offer(old self, self, is_hearing_offer(self))
+  claim tracks_offer(old self, self, asks_for_offer(old self, key))
+  claim if is_hearing_offer(self) { has_fresh_offer(self) }
   claim if has_fresh_offer(old self) { has_fresh_offer(self) }
 
   // **A person.** This covers a 0 that was held, too.
@@ -500,6 +502,12 @@ fn Flow.enter_queue(edit self, queue: QueueId) {
 }
 
 fn Flow.seek_agent(edit self) {
+  claim @stage is :offer | :holding or destination(self) is some(:agent(_))
+  claim has_fresh_offer(self) and overlooks_no_agent(self) and has_suitable_transfer(self)
+  claim @is_apologizing == (old @is_apologizing and @is_waiting())
+  claim @prompt_key == if @is_waiting() { old @prompt_key } else { none }
+  claim if @is_waiting() { can_speak_offer(self) }
+
   @is_covered = not @is_on_duty(@queue, none) and @is_on_duty(@plan.front_desk(), none)
   if @transfer_to_agent() { return }
   @shortage = @find_shortage()
@@ -509,12 +517,15 @@ fn Flow.seek_agent(edit self) {
 }
 
 fn Flow.find_shortage(self) -> Shortage {
+  claim result == current_shortage(self)
+
   if @is_on_duty(@waiting_queue(), @language) { return :busy }
   if @is_on_duty(@waiting_queue(), none) { :not_on_duty } else { :closed }
 }
 
 fn Flow.languages_to_offer(self) -> List<Language> {
-  claim result == free_languages(self)
+  proved require @shortage == current_shortage(self)
+  claim result == other_languages(self)
 
   if not @can_offer_options() or not @can_say(:other_language_option) { return [] }
   queue = @waiting_queue()

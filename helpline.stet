@@ -9,12 +9,13 @@ import ./language { Key, Language }
 import ./plan { Plan, QueueId, Recording }
 import ./prompt { Sound, sounds_for }
 import ./rules {
-  announces_listed_languages, asked_for_any_callback, awaits_agent, destination, explains_stage,
-  follows_choices, has_offer, holds_no_key_back, is_consistent, is_getting_person, is_hearing_offer,
-  is_in_menu, is_in_own_language, is_listed, is_listening, is_offered_key, is_playable,
-  is_valid_key, is_where_answers_lead, keeps_answers, keeps_progress, language_page, last_key_used,
-  overlooks_no_agent, press_in, skips_no_spoken_menu, stage_before_keys, stops_at_invalid_key,
-  suits_caller, took_up_offer, tracks_offer, tracks_prompt_key, uses_in_order,
+  announces_listed_languages, asked_for_any_callback, asks_for_offer, awaits_agent, destination,
+  explains_stage, follows_choices, has_offer, has_right_opening, holds_no_key_back, is_consistent,
+  is_getting_person, is_hearing_offer, is_in_menu, is_in_own_language, is_listed, is_listening,
+  is_offered_key, is_playable, is_valid_key, is_where_answers_lead, keeps_answers, keeps_progress,
+  language_page, last_key_used, overlooks_no_agent, press_in, queue_waited_in, skips_no_spoken_menu,
+  stage_before_keys, stops_at_invalid_key, suits_caller, tells_truth, took_up_offer, tracks_offer,
+  tracks_prompt_key, uses_in_order,
 }
 
 // Numbers a call's prompts and transfers, so that a late report about an earlier one can be
@@ -89,6 +90,7 @@ export fn Call.new(plan: Plan, can_call_back: Bool) -> Call {
   claim identical(result.flow.plan, plan) and result.flow.presses.is_empty()
   claim result.flow.can_call_back == can_call_back and result.flow.free_agents.is_empty()
   claim result.flow.stage is :ringing
+    and result.flow.roster is none
     and result.flow.held_keys.is_empty()
     and not result.flow.was_silent
     and result.flow.heard_notices.is_empty()
@@ -224,13 +226,32 @@ export fn Call.handle(edit self, event: Event) -> List<Instruction> {
   // The caller still gets a person, and is never sent straight back to what has just failed.
   claim if failed is not none { is_getting_person(@flow) and destination(@flow) != failed }
 
-  // **The offer.** Its languages are those that had a free agent when it was made. A silence
-  // repeats the same offer.
-  claim tracks_offer(
-    before,
-    @flow,
-    is_made_again: not result.is_empty() and is_hearing_offer(@flow) and event is not :silence(_),
-  )
+  // **The roster.** It replaces the last one, and neither moves the caller nor undoes a choice.
+  claim if event is :roster(roster) {
+    result.is_empty()
+      and @flow.roster == roster
+      and @flow.stage == before.stage
+      and @flow.language == before.language
+      and @flow.accepted == before.accepted
+      and @flow.answers == before.answers
+  } else {
+    @flow.roster == before.roster
+  }
+
+  // **Cover and the offer.** They go by who was on duty and free when they were worked out. For a
+  // caller who is already waiting, that's when a key asks for it, or after music or an apology,
+  // even if hold follows.
+  spec is_made_again = (event is :key(key) and asks_for_offer(before, key))
+    or (event == :finished(old @turn)
+      and before.stage is :offer | :holding
+      and not is_hearing_offer(before))
+  claim tracks_offer(before, @flow, is_made_again)
+
+  // **A true offer.** What it says of the staff is so, unless a silence is repeating it.
+  claim if result.last() is some(:play(prompt)) {
+    has_right_opening(@flow, prompt.sounds)
+      and ((event is :silence(_) and is_hearing_offer(before)) or tells_truth(@flow, prompt.sounds))
+  }
 
   // **Callbacks.** Only a failed booking takes the callback away, and nothing brings it back.
   claim @flow.can_call_back == (before.can_call_back and failed is not some(:callback(_)))
@@ -250,8 +271,11 @@ export fn Call.handle(edit self, event: Event) -> List<Instruction> {
   claim if before.stage is :transferred(_) { result.is_empty() == (failed is none) }
 
   // **No dead line.** Picking up the line begins the call, and an apology ends with its prompt.
+  // If cover begins then, the front desk may take the caller at once.
   claim if event is :answered { @flow.stage is not :ringing }
-  claim if event == :finished(old @turn) and before.is_apologizing { is_listening(@flow) }
+  claim if event == :finished(old @turn) and before.is_apologizing {
+    is_listening(@flow) or (@flow.is_covered and not before.is_covered and is_getting_person(@flow))
+  }
 
   // The server is told of every move. It never has two prompts playing, or one during a transfer.
   spec was_playing = old @is_playing and event != :finished(old @turn)
@@ -320,6 +344,8 @@ export fn Call.handle(edit self, event: Event) -> List<Instruction> {
 // transferred. It's the front desk's while that covers for their own, so it can change as they
 // wait.
 export fn Call.queue(self) -> QueueId? {
+  claim result == if destination(@flow) is none { queue_waited_in(@flow) } else { none }
+
   if @flow.stage is :transferred(_) { none } else { @flow.waiting_queue() }
 }
 

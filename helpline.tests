@@ -695,6 +695,15 @@ test "cover begins and ends only when the offer is worked out" {
   }
 }
 
+test "a free front desk takes a waiting caller as soon as cover begins" {
+  var call = answered()
+  _ = call.staff([(general, :zulu)])
+  (key, heard) = each(("1", "zulu.please_hold music"), ("7", "tone zulu.invalid_choice"))
+  expect call.dial("12{key}") == "stop; {heard}"
+  call.roster([])
+  expect call.finish() == "agent(1) of 10 in zulu [0:2]"
+}
+
 test "a caller who gets hold in place of the offer is covered too" {
   var call = answered([:all_busy])
   call.roster([(general, :zulu)])

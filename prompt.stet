@@ -4,8 +4,8 @@ import ./flow { Flow }
 import ./language { Language, Page }
 import ./plan { Phrase, Recording }
 import ./rules {
-  announces_listed_languages, explains_stage, is_consistent, is_in_own_language, is_on_page,
-  is_playable,
+  announces_listed_languages, explains_stage, has_right_opening, is_consistent, is_in_own_language,
+  is_on_page, is_playable,
 }
 
 pub type Sound =
@@ -21,6 +21,7 @@ pub type Sound =
 pub fn sounds_for(flow: Flow) -> List<Sound> {
   claim is_in_own_language(flow, result)
   claim announces_listed_languages(flow, result)
+  claim has_right_opening(flow, result)
   claim if is_consistent(flow) { explains_stage(flow, result) }
   claim if is_consistent(flow) and flow.stage is not :ringing | :transferred(_) {
     is_playable(flow, result)

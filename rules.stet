@@ -1,7 +1,7 @@
 // The terms that the claims use. Nothing here runs, and none of it calls the flow's own helpers, so
 // that a slip in one of those can't change the rule too.
 
-import ./flow { Agent, Answer, Destination, Flow, Handover, Stage }
+import ./flow { Agent, Answer, Destination, Duty, Flow, Handover, Shortage, Stage }
 import ./language { Key, Language, Page, language_for }
 import ./plan { MenuId, Phrase, Plan, QueueId, Recording, Target }
 import ./prompt { Sound }
@@ -60,10 +60,15 @@ spec fn follows_offer(flow: Flow) -> Bool {
   flow.accepted is none and destination(flow) is not some(:callback(_))
 }
 
+// Any other languages can be explained, and an offer that's made has an opening or an option.
+pub spec fn can_speak_offer(flow: Flow) -> Bool {
+  if not flow.offered.is_empty() { return can_explain_other_languages(flow) }
+  flow.stage is not :offer or opening_of(flow) is not none or can_have_callback(flow)
+}
+
 // The caller is only ever at a stage that can be spoken to them.
 pub spec fn is_consistent(flow: Flow) -> Bool {
-  can_explain_offered = flow.offered.is_empty() or can_explain_other_languages(flow)
-  follows_offer(flow) and match flow.stage {
+  follows_offer(flow) and (flow.queue is not none or not flow.is_covered) and match flow.stage {
     :ringing => flow.queue is none and not flow.is_apologizing
     :languages(_) => true
     :notice =>
@@ -71,11 +76,10 @@ pub spec fn is_consistent(flow: Flow) -> Bool {
     :question => flow.queue is none and not owes_notice(flow) and can_hear_menu(flow)
     :not_recorded =>
       flow.queue is none and not can_hear_menu(flow) and is_recorded(flow, :not_recorded)
-    :offer => flow.queue is not none and is_recorded(flow, :all_busy) and can_explain_offered
+    :offer | :holding => flow.queue is not none and can_speak_offer(flow)
     :other_languages(page) => flow.was_offered
       and can_explain_other_languages(flow)
       and any language in flow.offered { is_on_page(language, page) }
-    :holding => flow.queue is not none and can_explain_offered
     :transferred(_) => flow.queue is not none and not flow.is_apologizing
   }
 }
@@ -242,13 +246,27 @@ pub spec fn is_in_own_language(flow: Flow, sounds: [Sound]) -> Bool {
 }
 
 spec fn lacks_own_agent(flow: Flow) -> Bool {
-  every agent in flow.free_agents { flow.queue != agent.queue or flow.language != agent.language }
+  every agent in flow.free_agents {
+    not serves_caller(flow, agent.queue) or flow.language != agent.language
+  }
 }
 
-// The handover has the caller's queue and answers, and is in the language that they chose, or
-// failing that in the one that they accepted. Its agent is free, and speaks that language.
+// The front desk only takes a caller whom it covers, and only if their own queue has nobody free in
+// that language. It never gets their callback.
+spec fn is_for_right_queue(flow: Flow, handover: Handover) -> Bool {
+  if flow.queue == handover.queue { return true }
+  serves_caller(flow, handover.queue)
+    and handover.to is :agent(_)
+    and every agent in flow.free_agents {
+      flow.queue != agent.queue
+        or (handover.language is not none and handover.language != agent.language)
+    }
+}
+
+// The handover has the caller's answers, and is in the language that they chose, or failing that in
+// the one that they accepted. Its agent is free in its queue, and speaks that language.
 pub spec fn suits_caller(flow: Flow, handover: Handover) -> Bool {
-  flow.queue == handover.queue and handover.answers == flow.answers and match handover.to {
+  is_for_right_queue(flow, handover) and handover.answers == flow.answers and match handover.to {
     :agent(id) => (handover.language == flow.language
         or (handover.language is not none
           and handover.language == flow.accepted
@@ -297,29 +315,102 @@ spec fn staffed_languages(agents: [Agent], queue: QueueId?) -> [Language] {
   })
 }
 
-spec fn can_explain_other_languages(flow: Flow) -> Bool {
-  is_recorded(flow, :all_busy) and is_recorded(flow, :other_language_option)
+spec fn front_desk(flow: Flow) -> QueueId? { flow.plan.menus.first()?.person_queue }
+
+pub spec fn queue_waited_in(flow: Flow) -> QueueId? {
+  if flow.is_covered { front_desk(flow) } else { flow.queue }
 }
 
-// The offer has just the languages of the free agents in the caller's queue, or none if that option
-// can't be explained to them.
-pub spec fn free_languages(flow: Flow) -> [Language] {
-  if can_explain_other_languages(flow) {
-    staffed_languages(flow.free_agents, flow.queue)
+// Whether this is the caller's own queue, or the front desk while it covers them.
+spec fn serves_caller(flow: Flow, queue: QueueId) -> Bool {
+  flow.queue == queue or (flow.is_covered and front_desk(flow) == queue)
+}
+
+// Whether the pair is in the roster, or is a free agent's.
+spec fn has_on_duty(flow: Flow, queue: QueueId?, language: Language?) -> Bool {
+  (flow.roster is some(roster)
+      and roster.any(duty => queue == duty.queue and language == duty.language))
+    or flow.free_agents.any(agent => queue == agent.queue and language == agent.language)
+}
+
+spec fn has_anyone_on_duty(flow: Flow, queue: QueueId?) -> Bool {
+  (flow.roster is some(roster) and roster.any(duty => queue == duty.queue))
+    or flow.free_agents.any(agent => queue == agent.queue)
+}
+
+pub spec fn needs_cover(flow: Flow) -> Bool {
+  flow.roster is not none
+    and not has_anyone_on_duty(flow, flow.queue)
+    and has_anyone_on_duty(flow, front_desk(flow))
+}
+
+// The shortage by the latest reports. Anyone on duty will do for a caller with no language.
+pub spec fn current_shortage(flow: Flow) -> Shortage {
+  queue = queue_waited_in(flow)
+  if flow.roster is none { return :busy }
+  if not has_anyone_on_duty(flow, queue) { return :closed }
+  if flow.language is none or has_on_duty(flow, queue, flow.language) {
+    :busy
   } else {
-    []
+    :not_on_duty
   }
 }
 
-pub spec fn has_fresh_offer(flow: Flow) -> Bool {
-  not awaits_agent(flow) or flow.offered == free_languages(flow)
+// The languages that this roster or these agents have in this queue.
+spec fn on_duty_languages(roster: [Duty], agents: [Agent], queue: QueueId?) -> [Language] {
+  opaque
+  Language.all.filter(language => {
+    roster.any(duty => queue == duty.queue and duty.language == language)
+      or agents.any(agent => queue == agent.queue and agent.language == language)
+  })
 }
 
-// The languages are worked out when the caller begins to wait, and whenever the offer is made
-// again. In between they stay as the caller was told.
+spec fn can_have_options(flow: Flow) -> Bool {
+  flow.shortage is :not_on_duty | :closed or is_recorded(flow, :all_busy)
+}
+
+spec fn can_explain_other_languages(flow: Flow) -> Bool {
+  can_have_options(flow) and is_recorded(flow, :other_language_option)
+}
+
+// The offer has just the languages of the free agents where the caller waits, or all those on duty
+// there if their own isn't. It has none if that option can't be explained to them.
+pub spec fn other_languages(flow: Flow) -> [Language] {
+  if not can_explain_other_languages(flow) { return [] }
+
+  queue = queue_waited_in(flow)
+  match flow.shortage {
+    :busy => staffed_languages(flow.free_agents, queue)
+    :not_on_duty if flow.roster is some(roster) =>
+      on_duty_languages(roster, flow.free_agents, queue)
+    :not_on_duty | :closed => []
+  }
+}
+
+// The cover and the offer are what the latest reports call for.
+pub spec fn has_fresh_offer(flow: Flow) -> Bool {
+  (flow.queue is none or flow.is_covered == needs_cover(flow))
+    and (not awaits_agent(flow)
+      or (flow.shortage == current_shortage(flow) and flow.offered == other_languages(flow)))
+}
+
+// The cover and the offer are worked out when the caller joins a queue or comes back to it, and
+// whenever the offer is made again. In between they stay as the caller was told.
 pub spec fn tracks_offer(before: Flow, after: Flow, is_made_again: Bool) -> Bool {
-  if is_made_again or not awaits_agent(before) { return has_fresh_offer(after) }
-  not awaits_agent(after) or after.offered == before.offered
+  has_come_back =
+    not awaits_agent(before) and (awaits_agent(after) or destination(after) != destination(before))
+  if is_made_again or has_come_back or after.queue != before.queue { return has_fresh_offer(after) }
+
+  after.is_covered == before.is_covered
+    and (not awaits_agent(after)
+      or (after.shortage == before.shortage and after.offered == before.offered))
+}
+
+// Whether the key has the offer worked out again, as # does, or a language that's chosen on hold.
+pub spec fn asks_for_offer(flow: Flow, key: Key) -> Bool {
+  flow.stage is :offer | :holding
+    and not flow.is_apologizing
+    and (key == '#' or (flow.language is none and key is '1'..='8'))
 }
 
 pub spec fn is_hearing_offer(flow: Flow) -> Bool {
@@ -328,14 +419,16 @@ pub spec fn is_hearing_offer(flow: Flow) -> Bool {
 
 pub spec fn has_offer(sounds: [Sound]) -> Bool {
   any sound in sounds {
-    sound is :speech(recording) and recording.phrase is :all_busy
+    sound is :speech(recording)
+      and recording.phrase is :all_busy | :not_on_duty | :closed | :callback_option
+        | :other_language_option
   }
 }
 
-// If the caller is waiting, no free agent in their queue could talk to them.
+// If the caller is waiting, no free agent of a queue that serves them could talk to them.
 pub spec fn overlooks_no_agent(flow: Flow) -> Bool {
   not awaits_agent(flow) or every agent in flow.free_agents {
-    flow.queue != agent.queue
+    not serves_caller(flow, agent.queue)
       or (flow.language is not none
         and flow.language != agent.language
         and flow.accepted != agent.language)
@@ -351,7 +444,7 @@ pub spec fn keeps_progress(before: Flow, after: Flow) -> Bool {
 
 pub spec fn can_have_callback(flow: Flow) -> Bool {
   flow.can_call_back
-    and is_recorded(flow, :all_busy)
+    and can_have_options(flow)
     and is_recorded(flow, :callback_option)
     and is_recorded(flow, :callback_booked)
 }
@@ -433,10 +526,39 @@ pub spec fn explains_stage(flow: Flow, sounds: [Sound]) -> Bool {
     :notice => says(flow, sounds, :notice(flow.menu))
     :question => says(flow, sounds, :question(flow.menu))
     :not_recorded => says(flow, sounds, :not_recorded)
-    :offer => says(flow, sounds, :all_busy)
-      and says(flow, sounds, :callback_option) == can_have_callback(flow)
+    :offer => says(flow, sounds, :callback_option) == can_have_callback(flow)
       and says(flow, sounds, :other_language_option) != flow.offered.is_empty()
     :holding => sounds.has(:music)
     :ringing | :languages(_) | :other_languages(_) | :transferred(_) => true
   }
+}
+
+// The recording that the offer opens with, if there's one.
+spec fn opening_of(flow: Flow) -> Phrase? {
+  if flow.shortage is :closed and is_recorded(flow, :closed) { return Phrase.closed }
+  phrase: Phrase = if flow.shortage is :busy { :all_busy } else { :not_on_duty }
+  if is_recorded(flow, phrase) { phrase } else { none }
+}
+
+// Only the offer has an opening, and it's just the one for the shortage that was found.
+pub spec fn has_right_opening(flow: Flow, sounds: [Sound]) -> Bool {
+  opening = if is_hearing_offer(flow) { opening_of(flow) } else { none }
+  says(flow, sounds, :all_busy) == (opening is some(:all_busy))
+    and says(flow, sounds, :not_on_duty) == (opening is some(:not_on_duty))
+    and says(flow, sounds, :closed) == (opening is some(:closed))
+}
+
+// What the caller is told about the staff is so, by the latest reports. With no roster, "busy" only
+// means that nobody is free.
+pub spec fn tells_truth(flow: Flow, sounds: [Sound]) -> Bool {
+  has_speaker = flow.roster is none
+    or has_on_duty(flow, flow.queue, flow.language)
+    or has_on_duty(flow, queue_waited_in(flow), flow.language)
+  is_open = flow.roster is none
+    or has_anyone_on_duty(flow, flow.queue)
+    or has_anyone_on_duty(flow, front_desk(flow))
+
+  (not says(flow, sounds, :all_busy) or (has_speaker and lacks_own_agent(flow)))
+    and not (says(flow, sounds, :not_on_duty) and has_speaker)
+    and not (says(flow, sounds, :closed) and is_open)
 }
