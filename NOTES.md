@@ -38,7 +38,7 @@ There are none.
 - Accepting a language changes only which agents may answer. Prompts and a callback stay in the caller's own. Accepting another replaces it, and choosing a language with `*` withdraws it.
 - No callback is offered for a withheld number, or after one couldn't be booked.
 - After a failed transfer, that agent is passed over until the server reports them free again. Until then they only count as on duty if the roster has their pair.
-- On duty are the pairs of queue and language in the latest roster, and those of the call's free agents. A call that has had no roster takes everyone to be on duty.
+- On duty are the pairs of queue and language in the latest roster, and those of the call's free agents. A call that has had no roster takes every pair to be on duty.
 - If a caller's own queue has nobody on duty and the front desk (menu 0's queue for a person) has somebody, the desk covers them, and they wait in its queue. Otherwise they wait in their own, so they go back once it reopens. They keep their answers, languages and place.
 - A suitable free agent of either queue takes a covered caller at once. Their own language comes before an accepted one, and within a language their own queue comes first. A transfer names its agent's queue, and a callback the caller's own.
 - If the caller's language is on duty in the queue that they wait in, the offer opens with `all_busy`, and its other languages are those with a free agent there. Without that recording, the caller goes straight to hold.

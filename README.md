@@ -1,5 +1,5 @@
 # Helpline
-The call flow of a South African helpline that answers in eleven languages, as a library for a phone server in C. The server reports keys, finished prompts, silence and free agents. The library answers with **play**, **stop** and **transfer** instructions. The server keeps the audio, the lines and the timers.
+The call flow of a South African helpline that answers in eleven languages, as a library for a phone server in C. The server reports keys, finished prompts, silence, free agents and who is on duty. The library answers with **play**, **stop** and **transfer** instructions. The server keeps the audio, the lines and the timers.
 
 ## Try it
 hosts/c/server.c is a pretend phone server, which reads events and prints what it would do. Its commands are listed at its top, and its menus are in hosts/c/sample_plan.h.
@@ -20,7 +20,7 @@ test/transcripts/ has longer calls. To ship the library, build it with `release`
 | Any menu, and on hold | **0** a person, **\*** change language, **#** hear it again |
 | A list of languages | **1** isiZulu, **2** isiXhosa, **3** Afrikaans, **4** English, **5** Sepedi, **6** Setswana, **7** Sesotho, **8** Xitsonga, **9 1** siSwati, **9 2** Tshivenda, **9 3** isiNdebele |
 | Your own menus | **1** to **9**, each leading to a menu or a queue |
-| The offer, when nobody is free | **1** wait, **2** a callback, **3** the list of other languages that have a free agent |
+| The offer, when nobody is free | **1** wait, **2** a callback, **3** the list of other languages that have a free agent, or of all those on duty if the caller's own isn't |
 
 A key cuts a menu short. A menu may have a notice that has to be heard in full, and keys wait until it's over. The offer's 2 and 3 can't be pressed ahead. One silence repeats the menu, and a second leads to a person.
 
@@ -28,13 +28,15 @@ While the prompt that a key began is still playing, that same key doesn't book a
 
 A caller on hold with no language hears all eleven entries of the list and then music, over and over, with no greeting and no silence timer. A key from 1 to 9 does what \* and that key would, so they keep their queue and their place, and aren't asked the menus. Until they press one of those or \*, any free agent of their queue takes them at once, and the transfer says that no language was chosen.
 
+If the server reports a roster, the offer says whether the caller's language is busy or not on duty, or the helpline is closed. The front desk, which is menu 0's `person_queue`, then covers for a queue that has nobody on duty. NOTES.md has the rules for both.
+
 If a menu isn't recorded in the caller's language, they're offered a person or another language. If that message is missing too, they go to a person. The only recording that each language must have is its own entry in the list of languages.
 
 ## Calling it from C
 dist/c/helpline.h documents every type, and has suggested words for each recording.
 
 1. Give your menus and the recordings that you have to `helpline_Plan_new`, which checks them.
-2. For each caller, make a call with `helpline_Call_new`. Report `agents`, and then `answered`.
+2. For each caller, make a call with `helpline_Call_new`. Report `agents`, your `roster` if you keep one, and then `answered`.
 3. Pass each event to `helpline_Call_handle`. Carry out its instructions in order, and free them with `helpline_drop_InstructionList`.
 4. Free the call with `helpline_drop_Call` when the caller hangs up, or once a transfer has gone through.
 
@@ -48,13 +50,21 @@ Each prompt and transfer has a `turn`, which your reports about it repeat. A rep
 
 Calls know nothing of each other, so **sharing agents fairly is the server's job.** Whenever the free agents change, report them to every call, starting with the one that has waited longest. A caller's wait begins when `helpline_Call_queue` first gives a queue, or at their first transfer if that's sooner, since it may fail. If two calls are sent to one agent, report `transfer_failed` to the second. A call passes over a failed agent until its next `agents`, so report those after each failure, even if they haven't changed. Leave out an agent who can't be reached, or the call will try them again at once.
 
+**The roster** is every pair of queue and language that has an agent on duty, busy or free. Report it to each new call before `answered`, and all of it to every call whenever it changes, even to one that's being transferred, since that may fail. It gives no instruction, so the calls' order doesn't matter, and it takes effect when a call's offer is next worked out.
+- An empty roster isn't the same as none: with nobody free, it means closed. If you don't know who is on duty, never report one. Callers are then always told "busy", and never covered.
+- A free agent counts as on duty, so take one who signs off out of `agents` too.
+- `helpline_Call_queue` gives the queue that the caller waits in, which changes when cover begins or ends. Don't start their wait again, and go on reporting the free agents of every queue, since their own team may still take them.
+
 Threads may share a plan, but a call is for one thread at a time. Running out of memory, or passing a value that isn't of its type, such as a negative turn, aborts the process unless the call is inside `helpline_TRY`.
 
 ## What's proved
 These hold for any plan and any order of events.
-- **Language.** A caller's language is the last one whose keys they pressed in the list, or on hold while they had none. After the greeting, only their own \*, 3 or 9 opens a list, apart from the one on hold. Every recording that they hear is in that language, apart from the lists. They're only sent to a free agent of their queue who speaks it, or if there's none, who speaks one that they accepted by its own keys. If they never chose one, any free agent of the queue will do.
+- **Language.** A caller's language is the last one whose keys they pressed in the list, or on hold while they had none. After the greeting, only their own \*, 3 or 9 opens a list, apart from the one on hold. Every recording that they hear is in that language, apart from the lists. They're only sent to a free agent of their queue, or of the front desk while it covers them, who speaks it, or if there's none, who speaks one that they accepted by its own keys. If they never chose one, any free agent of the queue will do.
 - **Hold with no language.** Its prompt has every language's entry and music, and no silence timer. Each language's keys choose it there, and the caller keeps their queue. While it plays, any free agent of that queue suits them.
-- **The offer.** Its other languages are exactly those that had a free agent in the caller's queue when it was made, or none if `all_busy` or `other_language_option` isn't recorded. They stay the same until the offer is made again. The list announces exactly those, and only those can be accepted.
+- **The roster.** It replaces the last one and gives no instruction. It never changes a caller's language, accepted language or answers, or ends their call.
+- **Cover.** A caller waits at the front desk exactly if, when their offer was last worked out, there was a roster, their own queue had nobody on duty and the desk had somebody. `Call.queue` gives the queue that they wait in. The desk only takes them if their own queue has nobody free in that language. A transfer names its agent's queue, and a callback their own.
+- **A true offer.** Going by when it was worked out, an offer only says "busy" if the caller's language was on duty where they wait and none of its agents there was free, "not on duty" if it wasn't on duty there or in their own queue, and "closed" if neither their own queue nor the front desk had anybody. With no roster it only says "busy", which then just means that none was free. It has the one opening that NOTES.md gives, if that's recorded.
+- **The offer.** Its other languages are exactly those that had a free agent where the caller waits when it was worked out, or that were on duty there if their own wasn't. It has none if `other_language_option` isn't recorded, or if their language is busy and `all_busy` isn't. The cover, the opening and those languages are worked out at the moments that NOTES.md lists, and stay the same in between. The list announces exactly those languages, and only those can be accepted.
 - **Consent.** A callback is only booked, or another language accepted, by a key that arrives after the offer has begun to play. A held key does neither.
 - **Doubled keys.** While its prompt plays, the key that began it never books a callback, opens the list of other languages or accepts one. Where it stands for one of those, it changes nothing and gives no instruction. No other key is ignored in a menu or on hold, and nor is that one once the prompt has ended or been replaced by one that it didn't begin.
 - **Callbacks.** One is only booked when the caller presses 2 in the offer or on hold. The offer announces it exactly when that key is valid, which is never for a withheld number or after a failed booking.
@@ -62,8 +72,8 @@ These hold for any plan and any order of events.
 - **Menus.** A caller with no keys held only leaves the menus by choosing a queue, by 0, by silence, or because neither their menu nor `not_recorded` is recorded in their language. In that last case the offer isn't the next prompt. They're only told that a menu isn't recorded if it isn't.
 - **Notices.** A menu's question is only asked once its notice, if it has one, has played to its end in the caller's language. After that, it isn't played again in that language.
 - **A person.** After 0 in any menu, two silences with no key between them, or a failed transfer, the caller is being transferred to an agent or is waiting for one.
-- **Answers.** A caller's answers are exactly the choices that they made in your menus, less those that they withdrew by going back. No other key or event changes them, and a transfer carries them. They run from menu 0 with no gap, and lead to the caller's menu or queue. A caller who leaves the menus early is in that menu's `person_queue`. Changing language keeps the menu and the queue.
-- **No needless wait.** Nobody stays in the offer or on hold while a free agent suits them. The free agents are those of the latest report, less any to whom this call's transfer has failed since, in all of their languages.
+- **Answers.** A caller's answers are exactly the choices that they made in your menus, less those that they withdrew by going back. No other key or event changes them, and a transfer carries them. They run from menu 0 with no gap, and lead to the caller's menu or own queue. For a caller who leaves the menus early, that's the menu's `person_queue`. Changing language keeps the menu and the queue.
+- **No needless wait.** Nobody stays in the offer or on hold while a suitable agent is free in their own queue, or at the front desk while it covers them. The free agents are those of the latest report, less any to whom this call's transfer has failed since, in all of their languages.
 - **No dead line.** From pick-up to transfer, a prompt is playing or the silence timer has been asked for. No prompt is empty or names a missing recording, and one that's still playing is stopped before the next instruction. A caller who is to answer a menu is played that menu's question.
 - **Late reports.** A report about any turn but the latest changes nothing.
 - **Plans.** A plan is accepted exactly when it has a menu, each choice has its own key from 1 to 9 and leads to a queue or a menu that exists, and every language has its `language_option`.
@@ -71,8 +81,8 @@ These hold for any plan and any order of events.
 The proofs are about one call, and stop at the instructions that the library returns. They take each language's keys from the table in language.stet. No index or conversion can fail, and the only check left to run time is that a call's turn number doesn't overflow.
 
 ## What's only tested
-The order of a prompt's sounds and its extras such as the greeting and `menu_help`, where # and the end of an apology lead, when a waiting caller hears the offer and when music, that a digit on hold with no language does just what \* and that digit would, which of several suitable agents is taken, `Call.queue`, each language's keys, and the reason given for a bad plan.
+The order of a prompt's sounds and its extras such as the greeting and `menu_help`, where # and the end of an apology lead, when a waiting caller hears the offer and when music, that a digit on hold with no language does just what \* and that digit would, which of a queue's suitable agents is taken, each language's keys, and the reason given for a bad plan.
 
-Besides the examples, random callers use all eleven languages, on plans of up to five menus in which any language may lack recordings. They check that pressing ahead ends where pressing patiently does, short of answering the offer, that keys meant for the menus never book a callback or accept a language, that a menu takes just the digits that it announces, and that every instruction matches a plain version of the call flow in model.tests.
+Besides the examples, random callers use all eleven languages, on plans of up to five menus in which any language may lack recordings, with changing rosters or none. They check that pressing ahead ends where pressing patiently does, short of answering the offer, that keys meant for the menus never book a callback or accept a language, that a menu takes just the digits that it announces (and 1 in an offer with no opening), and that every instruction matches a plain version of the call flow in model.tests.
 
-The C server is tested against its transcripts, and on a random day in one queue, where nobody may be overtaken or wait while an agent is free. hosts/c/stress.c runs the library with threads, two million held keys and 100,000 agents. Nothing can check that a recording says what it should, or that your server obeys.
+The C server is tested against its transcripts, and on a random day in one queue, where nobody may be overtaken or wait while an agent is free. hosts/c/stress.c runs the library with threads, two million held keys, 100,000 agents and a roster as long. Nothing can check that a recording says what it should, or that your server obeys.
