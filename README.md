@@ -62,7 +62,7 @@ These hold for any plan and any order of events.
 - **Language.** A caller's language is the last one whose keys they pressed in the list, or on hold while they had none. After the greeting, only their own \*, 3 or 9 opens a list, apart from the one on hold. Every recording that they hear is in that language, apart from the lists. They're only sent to a free agent of their queue, or of the front desk while it covers them, who speaks it, or if there's none, who speaks one that they accepted by its own keys. If they never chose one, any free agent of the queue will do.
 - **Hold with no language.** Its prompt has every language's entry and music, and no silence timer. Each language's keys choose it there, and the caller keeps their queue. While it plays, any free agent of that queue suits them.
 - **The roster.** It replaces the last one and gives no instruction. It never changes a caller's language, accepted language or answers, or ends their call.
-- **Cover.** A caller waits at the front desk exactly if, when their offer was last worked out, there was a roster, their own queue had nobody on duty and the desk had somebody. `Call.queue` gives the queue that they wait in. The desk only takes them if their own queue has nobody free in that language. A transfer names its agent's queue, and a callback their own.
+- **Cover.** The front desk covers a caller exactly if, when their offer was last worked out, there was a roster, their own queue had nobody on duty and the desk had somebody. `Call.queue` gives the queue that they wait in. The desk only takes them if their own queue has nobody free in that language. A transfer names its agent's queue, and a callback their own.
 - **A true offer.** Going by when it was worked out, an offer only says "busy" if the caller's language was on duty where they wait and none of its agents there was free, "not on duty" if it wasn't on duty there or in their own queue, and "closed" if neither their own queue nor the front desk had anybody. With no roster it only says "busy", which then just means that none was free. It has the one opening that NOTES.md gives, if that's recorded.
 - **The offer.** Its other languages are exactly those that had a free agent where the caller waits when it was worked out, or that were on duty there if their own wasn't. It has none if `other_language_option` isn't recorded, or if their language is busy and `all_busy` isn't. The cover, the opening and those languages are worked out at the moments that NOTES.md lists, and stay the same in between. The list announces exactly those languages, and only those can be accepted.
 - **Consent.** A callback is only booked, or another language accepted, by a key that arrives after the offer has begun to play. A held key does neither.
