@@ -16,6 +16,9 @@ There are none.
 10. Hearing them on hold never makes me wait while an agent in my queue is free.
 11. An offer never tells me "busy", "not on duty" or "closed" unless that was so when it was worked out.
 12. No roster changes my language or my answers, or ends my call.
+13. No key of mine cuts the announcement short.
+14. If the announcement is recorded in my language, I get no hold music until I've heard all of it.
+15. Once I've heard all of it in a language, I never hear it in that language again.
 
 ## Other rules
 - The languages are the eleven spoken official ones. Their keys are fixed, whatever is recorded or staffed.
@@ -29,7 +32,7 @@ There are none.
 - Changing language doesn't bring back skipped menus. A caller's own queue, the one that the menus led to, never changes.
 - A caller whose language has no free agent waits, without limit, even if the helpline is closed, and is never given a language that they didn't choose.
 - An option whose recording is missing isn't offered, and its key is invalid.
-- The offer's 2 and 3 are invalid until it has first begun to play, so a held key never books a callback or accepts a language.
+- The offer's 2 and 3 are invalid until it has first begun to play, so a key that was pressed before then never books a callback or accepts a language, however long it's held.
 - A caller stays in the queue during the offer, and an agent who comes free interrupts it. While they're changing language with `*`, or have pressed 9 on hold to choose one, they aren't transferred.
 - 0 or a second silence in the offer means "wait". The offer comes round again after each stretch of music, and its keys work on hold too.
 - Only a key starts the count of silences again, so a caller who has already been silent twice goes from the offer to hold after one more.
@@ -44,3 +47,7 @@ There are none.
 - If the caller's language is on duty in the queue that they wait in, the offer opens with `all_busy`, and its other languages are those with a free agent there. Without that recording, the caller goes straight to hold.
 - If only other languages are on duty there, even an accepted one, it opens with `not_on_duty` and has them all, busy or free. If nobody is, it opens with `closed`, or failing that `not_on_duty`, and has none.
 - Those two offers don't need `all_busy`. With no opening recorded, they're just their options, and 1 still waits. With no options either, the caller goes to hold.
+- Whenever a caller would go to hold, `announcement` plays first, if it's recorded in their own language and they haven't heard it to its end in that language. It's a prompt of its own with no silence timer, and hold follows. Neither its start nor its end has the offer worked out.
+- Every key waits for the announcement's end, even 0 and `*`, and then works as it does on hold, the offer's keys included.
+- A suitable agent who comes free interrupts the announcement (rule 6), and that clears the held keys, even a `*`. If the transfer fails, it plays from its start before the next hold.
+- A held key is doubled if it's the one that began an announcement that it waited for, whatever came between, or if it's the same as the key that was used just before it. Where it would book a callback, open the list of other languages or accept one, it does nothing (rule 8), and the keys behind it are still used.
