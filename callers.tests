@@ -32,8 +32,11 @@ fn Phone.finish(edit self) {
 
 fn Phone.hears_tone(self) -> Bool { @prompt is some(prompt) and prompt.sounds.has(:tone) }
 
+// The announcement counts as one, since keys wait for it too.
 fn Phone.hears_notice(self) -> Bool {
-  @prompt is some(prompt) and prompt.sounds is [:speech(first)] and first.phrase is :notice(_)
+  @prompt is some(prompt)
+    and prompt.sounds is [:speech(first)]
+    and first.phrase is :notice(_) | :announcement
 }
 
 fn Phone.hears_languages(self) -> Bool {
@@ -41,11 +44,12 @@ fn Phone.hears_languages(self) -> Bool {
     and prompt.sounds.any(sound => sound is :speech(Recording { phrase: :language_option, .. }))
 }
 
-// Whether the caller hears the offer or music.
+// Whether the caller hears the offer, the announcement or music.
 fn Phone.is_waiting(self) -> Bool {
   @prompt is some(prompt) and prompt.sounds.any(sound => {
     sound is :music | :speech(Recording {
-      phrase: :all_busy | :not_on_duty | :closed | :callback_option | :other_language_option,
+      phrase: :all_busy | :not_on_duty | :closed | :callback_option | :other_language_option
+        | :announcement,
       ..,
     })
   })

@@ -56,6 +56,8 @@ pub type Stage =
   | offer
   // The caller is choosing another language to speak to an agent in.
   | other_languages(Page)
+  // This comes before hold. Keys are held until it's over, but an agent doesn't wait for it.
+  | announcement
   // The offer's keys still work here. A caller with no language has the languages' keys instead.
   | holding
   | transferred(Handover)
@@ -103,7 +105,8 @@ pub type Flow {
   pub readonly prompt_key: Key? = none,
   // Keys that were pressed ahead and are still to be used, oldest first.
   pub readonly held_keys: List<Key> = [],
-  pub readonly heard_notices: Set<Recording> = Set(),
+  // The notices and announcements that have played to their end.
+  pub readonly heard_in_full: Set<Recording> = Set(),
   // Every key that has been used. It takes no memory.
   pub readonly presses: ProofOnly<List<Press>> = proof_only([]),
 }
@@ -150,8 +153,15 @@ pub fn Flow.finish_prompt(edit self) -> Bool {
   }
 
   if @stage is :notice and @language is some(language) {
-    @heard_notices.add(Recording { language, phrase: :notice(@menu) })
+    @heard_in_full.add(Recording { language, phrase: :notice(@menu) })
     @enter_menu(@menu)
+    _ = @use_held_keys()
+    return true
+  }
+
+  if @stage is :announcement and @language is some(language) {
+    @heard_in_full.add(Recording { language, phrase: :announcement })
+    @stage = :holding
     _ = @use_held_keys()
     return true
   }
@@ -173,7 +183,11 @@ pub fn Flow.hear_silence(edit self) -> Bool {
 
 pub fn Flow.report_agents(edit self, agents: [Agent]) -> Bool {
   @free_agents = agents
-  @is_waiting() and @transfer_to_agent()
+  if not @is_waiting() or not @transfer_to_agent() { return false }
+
+  // Keys that were waiting for an announcement mustn't come back if the transfer fails.
+  @held_keys.clear()
+  true
 }
 
 pub fn Flow.report_roster(edit self, roster: [Duty]) -> Bool {
@@ -207,7 +221,9 @@ pub fn Flow.expects_key(self) -> Bool {
 }
 
 // Whether the caller should be given an agent as soon as there's one.
-pub fn Flow.is_waiting(self) -> Bool { @stage is :offer | :other_languages(_) | :holding }
+pub fn Flow.is_waiting(self) -> Bool {
+  @stage is :offer | :other_languages(_) | :announcement | :holding
+}
 
 pub fn Flow.waiting_queue(self) -> QueueId? {
   if @is_covered { @plan.front_desk() } else { @queue }
@@ -251,7 +267,7 @@ fn Flow.would_take_up_offer(self, key: Key) -> Bool {
 }
 
 fn Flow.takes_keys(self) -> Bool {
-  not @is_apologizing and @stage is not :ringing | :notice | :transferred(_)
+  not @is_apologizing and @stage is not :ringing | :notice | :announcement | :transferred(_)
 }
 
 // Uses keys until they run out or have to wait. Returns whether it used any.
@@ -266,7 +282,7 @@ fn Flow.use_held_keys(edit self) -> Bool {
   claim if result { has_suitable_transfer(self) and asked_for_any_callback(self) }
   claim @free_agents == old @free_agents and @roster == old @roster and identical(@plan, old @plan)
   claim @can_call_back == old @can_call_back and @was_offered == old @was_offered
-  claim identical(@heard_notices, old @heard_notices)
+  claim identical(@heard_in_full, old @heard_in_full)
   claim if overlooks_no_agent(old self) { overlooks_no_agent(self) }
   claim if has_fresh_offer(old self) { has_fresh_offer(self) }
   claim if old @held_keys is [key] { tracks_offer(old self, self, asks_for_offer(old self, key)) }
@@ -324,7 +340,7 @@ fn Flow.use_key(edit self, key: Key) {
   claim has_suitable_transfer(self)
   claim @free_agents == old @free_agents and @roster == old @roster and identical(@plan, old @plan)
   claim @can_call_back == old @can_call_back and @was_offered == old @was_offered
-  claim identical(@heard_notices, old @heard_notices)
+  claim identical(@heard_in_full, old @heard_in_full)
   claim if overlooks_no_agent(old self) { overlooks_no_agent(self) }
   claim tracks_offer(old self, self, asks_for_offer(old self, key))
   claim if is_hearing_offer(self) { has_fresh_offer(self) }
@@ -394,7 +410,7 @@ fn Flow.choose_option(edit self, key: Key) -> Bool {
     :holding if @language is none => @choose_language(:first, key)
     :offer | :holding => @choose_from_offer(key)
     :other_languages(page) => @accept_language(page, key)
-    :ringing | :notice | :not_recorded | :transferred(_) => false
+    :ringing | :notice | :not_recorded | :announcement | :transferred(_) => false
   }
 }
 
@@ -429,7 +445,7 @@ fn Flow.choose_from_offer(edit self, key: Key) -> Bool {
   proved require @queue is not none
 
   match key {
-    flow.wait_key => @stage = :holding
+    flow.wait_key => @enter_hold()
     flow.callback_key if @can_choose_callback() => {
       language = @language else never
       queue = @queue else never
@@ -451,7 +467,7 @@ fn Flow.accept_language(edit self, page: Page, key: Key) -> Bool {
   language = language_for(page, key) else return false
   if not @offered.has(language) { return false }
   @accepted = language
-  if not @transfer_to_agent() { @stage = :holding }
+  if not @transfer_to_agent() { @enter_hold() }
   true
 }
 
@@ -460,13 +476,13 @@ fn Flow.ask_again(edit self) {
     :languages(_) => @stage = :languages(:first)
     :other_languages(_) => @stage = :other_languages(:first)
     :offer | :holding => @seek_agent()
-    :ringing | :notice | :question | :not_recorded | :transferred(_) => {}
+    :ringing | :notice | :question | :not_recorded | :announcement | :transferred(_) => {}
   }
 }
 
 fn Flow.ask_for_person(edit self) {
   if @is_waiting() {
-    @stage = :holding
+    @enter_hold()
   } else {
     @enter_queue(@queue else @plan.menus[@menu].person_queue)
   }
@@ -476,7 +492,7 @@ fn Flow.enter_menu(edit self, menu: MenuId) {
   proved require menu < @plan.menus.size
 
   @menu = menu
-  owes_notice = @plan.menus[menu].has_notice and not @has_heard_notice()
+  owes_notice = @plan.menus[menu].has_notice and not @has_heard(:notice(menu))
   if owes_notice and @can_say(:notice(menu)) {
     @stage = :notice
   } else if not owes_notice and @can_say(:question(menu)) {
@@ -487,13 +503,18 @@ fn Flow.enter_menu(edit self, menu: MenuId) {
     @ask_for_person()
 
     // The caller may still be keying their way through the menus, so music comes before the offer.
-    if @stage is :offer { @stage = :holding }
+    if @stage is :offer { @enter_hold() }
   }
 }
 
-fn Flow.has_heard_notice(self) -> Bool {
+fn Flow.enter_hold(edit self) {
+  owes_announcement = @can_say(:announcement) and not @has_heard(:announcement)
+  @stage = if owes_announcement { :announcement } else { :holding }
+}
+
+fn Flow.has_heard(self, phrase: Phrase) -> Bool {
   language = @language else return false
-  @heard_notices.has(Recording { language, phrase: :notice(@menu) })
+  @heard_in_full.has(Recording { language, phrase })
 }
 
 fn Flow.enter_queue(edit self, queue: QueueId) {
@@ -513,7 +534,7 @@ fn Flow.seek_agent(edit self) {
   @shortage = @find_shortage()
   @offered = @languages_to_offer()
   has_offer = @can_say(@opening()) or @offers_callback() or not @offered.is_empty()
-  @stage = if has_offer { :offer } else { :holding }
+  if has_offer { @stage = :offer } else { @enter_hold() }
 }
 
 fn Flow.find_shortage(self) -> Shortage {

@@ -50,7 +50,7 @@ fn draw_menu(edit rng: Rng, menu_count: Size) -> Menu {
 }
 
 // Each language has anything from every phrase to nothing but its name. Some lack both of the
-// openings that only a roster calls for.
+// openings that only a roster calls for, and half have the announcement.
 fn draw_recordings(edit rng: Rng, menu_count: Size) -> List<Recording> {
   var phrases = copy sample.phrases, recordings = List<Recording>()
   for id in 0..menu_count {
@@ -61,6 +61,10 @@ fn draw_recordings(edit rng: Rng, menu_count: Size) -> List<Recording> {
   for language in Language.all {
     percent_missing = pick(edit rng, [0, 0, 0, 10, 10, 20, 50, 100])
     lacks_openings = rng.below(5) == 0
+    if rng.below(2) == 0 {
+      recordings.push(Recording { language, phrase: :announcement })
+    }
+
     for phrase in phrases {
       if lacks_openings and phrase is :not_on_duty | :closed { continue }
       if phrase is :language_option or rng.below(100) >= percent_missing {
@@ -112,12 +116,14 @@ fn Setup.draw_language_keys(self, edit rng: Rng) -> List<Key> {
 
 // One key, or the few that change or accept a language.
 pub fn Setup.draw_keys(self, edit rng: Rng) -> List<Key> {
-  match rng.below(12) {
+  match rng.below(13) {
     0 => [u8('*')] + @draw_language_keys(edit rng)
     1 | 2 => [u8('3')] + @draw_language_keys(edit rng)
     3 => @draw_language_keys(edit rng)
     4 => [pick(edit rng, "0*#".bytes)]
     5 => [pick(edit rng, "456789AD".bytes)]
+    // From the offer, these can lead through two announcements.
+    6 => [u8('1'), '*'] + @draw_language_keys(edit rng) + ['1', pick(edit rng, "123".bytes)]
     else => [pick(edit rng, "123".bytes)]
   }
 }

@@ -93,7 +93,7 @@ export fn Call.new(plan: Plan, can_call_back: Bool) -> Call {
     and result.flow.roster is none
     and result.flow.held_keys.is_empty()
     and not result.flow.was_silent
-    and result.flow.heard_notices.is_empty()
+    and result.flow.heard_in_full.is_empty()
     and result.played.is_empty()
 
   Call { flow: Flow.new(plan, can_call_back) }
@@ -177,8 +177,8 @@ export fn Call.handle(edit self, event: Event) -> List<Instruction> {
 
   // **Notices.** One counts as heard once it has played to its end, and so never plays again.
   claim every recording: Recording {
-    @flow.heard_notices.has(recording)
-      == (before.heard_notices.has(recording)
+    @flow.heard_in_full.has(recording)
+      == (before.heard_in_full.has(recording)
         or (event == :finished(old @turn)
           and before.stage is :notice
           and before.language == recording.language

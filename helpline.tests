@@ -850,3 +850,95 @@ test "a held key doesn't answer an offer that has no opening" {
   expect call.finish() == "zulu.callback_option zulu.other_language_option"
   expect call.dial("3") == "stop; english zulu.menu_help"
 }
+
+const sotho_offer = "sotho.all_busy sotho.callback_option sotho.other_language_option"
+const sotho_hold = "sotho.please_hold music"
+const sotho_list = "xhosa afrikaans tswana sotho.menu_help"
+const sotho_callback = "callback(sotho.callback_booked) of 13 in sotho [0:2]"
+
+// A caller in Sesotho who has been offered three languages, whose agents have since been taken.
+fn offered_in_sotho() -> Call {
+  var call = answered()
+  _ = call.staff([(health, :xhosa), (health, :afrikaans), (health, :tswana)])
+  expect call.dial("72") == "stop; {sotho_offer}"
+  _ = call.staff([])
+  call
+}
+
+test "the announcement comes before the first hold, by whichever key, and never again" {
+  var call = offered_in_sotho()
+  expect call.dial(each("1", "0", "50", "30", "36")) == "stop; sotho.announcement"
+  expect call.finish() == sotho_hold
+  expect call.finish() == "sotho.all_busy sotho.callback_option"
+  expect call.dial(each("1", "*71")) == "stop; {sotho_hold}"
+}
+
+test "silence leads to the announcement, which has no silence timer" {
+  var call = offered_in_sotho()
+  _ = call.stay_silent()
+  expect call.handle(:silence(call.turn)) is [_, :play(Prompt { expects_key: false, .. })]
+  expect call.report(:silence(call.turn)) == ""
+  expect call.finish() == sotho_hold
+}
+
+test "a caller whose menu or offer can't be spoken hears the announcement too" {
+  (phrases, keys) =
+    each(([Phrase.announcement, :all_busy], "1"), ([Phrase.announcement, :question(0)], "12"))
+  recordings = Language.all.map(language => Recording { language, phrase: :language_option })
+    + phrases.map(phrase => Recording { language: :zulu, phrase })
+  var call = Call.new(Plan.new(sample.menus(false), recordings), true)
+  _ = call.report(:answered)
+  expect call.dial(keys) == "stop; zulu.announcement"
+  expect call.finish() == "music"
+}
+
+test "keys wait for the announcement, and then work as they do on hold" {
+  (keys, heard) = each(
+    ("0", sotho_hold),
+    ("*", all_languages),
+    ("#", "sotho.all_busy sotho.callback_option"),
+    ("2", sotho_callback),
+    ("3", sotho_list),
+    ("52", "tone sotho.invalid_choice"),
+  )
+
+  var call = offered_in_sotho()
+  _ = call.dial("1")
+  for key in keys.bytes { expect call.report(:key(key)) == "" }
+  expect call.finish() == heard
+}
+
+test "a new language has its own announcement, which the remaining keys wait for" {
+  var call = offered_in_sotho()
+  _ = call.dial("1*60*71")
+  expect call.finish() == "tswana.announcement"
+  expect call.finish() == sotho_hold
+}
+
+test "an announcement doesn't let a held key answer an offer that never played" {
+  var call = answered(has_notices: true)
+  _ = call.dial("7212")
+  expect call.finish() == "sotho.announcement"
+  expect call.finish() == "tone sotho.invalid_choice"
+}
+
+test "neither end of the announcement has the offer or the cover worked out" {
+  var call = offered_in_sotho()
+  call.roster([(general, :english)])
+  expect call.dial("1") == "stop; sotho.announcement" and call.queue() == health
+  expect call.finish() == sotho_hold and call.queue() == health
+  expect call.dial("3") == "stop; {sotho_list}"
+}
+
+test "an agent interrupts the announcement, which is still owed if the transfer fails" {
+  var call = offered_in_sotho()
+  _ = call.dial("36" + each("", "2", "*4"))
+  announcement = call.turn
+  language = each(Language.sotho, :tswana)
+  expect call.staff([(health, :zulu)]) == ""
+  expect call.staff([(health, language)]) == "stop; agent(1) of 13 in {language} [0:2]"
+  expect call.report(:finished(announcement)) == ""
+  expect call.fail_transfer() == "sotho.all_busy sotho.callback_option"
+  expect call.dial("1") == "stop; sotho.announcement"
+  expect call.finish() == sotho_hold
+}

@@ -48,6 +48,7 @@ type Model {
   failed_agents: List<Int> = [],
   has_callback_failed: Bool = false,
   heard_notices: List<(Language?, MenuId)> = [],
+  heard_announcements: List<Language?> = [],
   keys: List<Key> = [],
   // The last key that this event has used, and the one that began the latest prompt.
   used_key: Key? = none,
@@ -72,6 +73,14 @@ fn Model.owes_notice(self) -> Bool {
 
 fn Model.is_in_notice(self) -> Bool {
   @place is :menu and @owes_notice() and @has([:notice(@menu)])
+}
+
+fn Model.is_in_announcement(self) -> Bool {
+  @place is :hold and @has([:announcement]) and not @heard_announcements.has(@language)
+}
+
+fn Model.holds_keys(self) -> Bool {
+  @place is :ringing or @is_in_notice() or @is_in_announcement()
 }
 
 fn Model.can_ask(self) -> Bool { not @owes_notice() and @has([:question(@menu)]) }
@@ -115,6 +124,7 @@ fn Model.sounds(self) -> List<Sound> {
     :menu if @can_ask() => @speech([:question(@menu), :menu_help])
     :menu => @speech([:not_recorded])
     :offer => @offer()
+    :hold if @is_in_announcement() => @speech([:announcement])
     :hold if @language is none => list + [Sound.music]
     :hold => @speech([:please_hold]) + [Sound.music]
     :ringing | :gone(_) => []
@@ -249,7 +259,7 @@ fn Model.use_key(edit self, key: Key) {
 
 fn Model.use_keys(edit self) -> Bool {
   var has_used_any = false
-  while @keys.size > 0 and @place is not :ringing and not @is_in_notice() {
+  while @keys.size > 0 and not @holds_keys() {
     key = @keys.remove(0)
     if @is_sorry or @place is :gone(_) { continue }
     @use_key(key)
@@ -273,6 +283,8 @@ fn Model.react(edit self, event: Event) -> Bool {
       if @is_in_notice() {
         @heard_notices.push((@language, @menu))
         @go_on()
+      } else if @is_in_announcement() {
+        @heard_announcements.push(@language)
       } else if @is_sorry or @place is :hold {
         @is_sorry = false
         @repeat()
@@ -308,7 +320,7 @@ fn Model.expects_key(self) -> Bool {
 
 // Tries the key on a copy, to see whether it would book, open the other languages or accept one.
 fn Model.ignores(self, key: Key) -> Bool {
-  if not @is_playing or @began_by != key { return false }
+  if not @is_playing or @holds_keys() or @began_by != key { return false }
 
   var trial = Model { ..self, accepted: none }
   trial.use_key(key)
@@ -416,6 +428,18 @@ fn rare_cases(before: Model, event: Event, after: Model) -> List<Text> {
     })
   }
 
+  if before.is_in_announcement() and before.keys.size > 0 {
+    if after.is_in_announcement() and after.keys.size > 0 {
+      cases.push("a key held through two announcements")
+    }
+
+    if after.place is :gone(_) and event is :agents(_) {
+      cases.push("held keys cleared by an agent")
+    }
+
+    if after.place is :gone(Handover { to: :callback(_), .. }) { cases.push("a held callback") }
+  }
+
   language = after.language else return cases
   if after.place is :menu and after.sounds() == after.speech([:not_recorded]) {
     cases.push("a menu missing in {language}")
@@ -443,5 +467,5 @@ test "the random calls reach the rare cases, in every language" {
     compare_call(u32(seed), (before, event, after) => seen.extend(rare_cases(before, event, after)))
   }
 
-  expect seen.size == 22 + 2 * Language.all.size
+  expect seen.size == 25 + 2 * Language.all.size
 }

@@ -51,6 +51,9 @@ pub type Phrase =
   | not_on_duty
   // "We're closed now. To wait anyway, press 1." Without this, `not_on_duty` stands in.
   | closed
+  // News for callers who wait, such as "This month's grants will be paid on the 5th." Where it's
+  // recorded, it's heard in full before hold, once in each of the caller's languages.
+  | announcement
 
 pub data Recording { language: Language, phrase: Phrase }
 

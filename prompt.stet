@@ -43,6 +43,7 @@ pub fn sounds_for(flow: Flow) -> List<Sound> {
       sounds
     }
     :other_languages(page) => announce(flow.offered, page) + say(flow, :menu_help)
+    :announcement => say(flow, :announcement)
     :holding if flow.language is none => announce(Language.all, :first) + [Sound.music]
     :holding => say(flow, :please_hold) + [Sound.music]
   }

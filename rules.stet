@@ -46,7 +46,7 @@ spec fn owes_notice(flow: Flow) -> Bool {
   language = flow.language else return false
   flow.menu < flow.plan.menus.size
     and flow.plan.menus[flow.menu].has_notice
-    and not flow.heard_notices.has(Recording { language, phrase: :notice(flow.menu) })
+    and not flow.heard_in_full.has(Recording { language, phrase: :notice(flow.menu) })
 }
 
 // Whether the next part of the caller's menu is recorded in their language.
@@ -76,7 +76,7 @@ pub spec fn is_consistent(flow: Flow) -> Bool {
     :question => flow.queue is none and not owes_notice(flow) and can_hear_menu(flow)
     :not_recorded =>
       flow.queue is none and not can_hear_menu(flow) and is_recorded(flow, :not_recorded)
-    :offer | :holding => flow.queue is not none and can_speak_offer(flow)
+    :offer | :announcement | :holding => flow.queue is not none and can_speak_offer(flow)
     :other_languages(page) => flow.was_offered
       and can_explain_other_languages(flow)
       and any language in flow.offered { is_on_page(language, page) }
@@ -484,7 +484,7 @@ pub spec fn is_valid_key(flow: Flow, key: Key) -> Bool {
     :other_languages(_) if key == '9' => flow.offered.any(language => language.page is :second)
     :other_languages(page) =>
       language_for(page, key) is some(language) and flow.offered.has(language)
-    :ringing | :notice | :not_recorded | :transferred(_) => false
+    :ringing | :notice | :not_recorded | :announcement | :transferred(_) => false
   }
 }
 
@@ -528,6 +528,7 @@ pub spec fn explains_stage(flow: Flow, sounds: [Sound]) -> Bool {
     :not_recorded => says(flow, sounds, :not_recorded)
     :offer => says(flow, sounds, :callback_option) == can_have_callback(flow)
       and says(flow, sounds, :other_language_option) != flow.offered.is_empty()
+    :announcement => sounds.size == 1 and says(flow, sounds, :announcement)
     :holding => sounds.has(:music)
     :ringing | :languages(_) | :other_languages(_) | :transferred(_) => true
   }

@@ -64,7 +64,8 @@ pub fn deep_plan() -> Plan {
   Plan.new(chain, recordings) catch e { panic("the deep plan is bad: {e}") }
 }
 
-// Every phrase is recorded in every language, except that isiZulu lacks these.
+// Every language has all of `phrases`, except that isiZulu lacks these. Only Sesotho and Setswana
+// have the announcement.
 pub fn plan(missing_in_zulu: [Phrase] = [], has_notices: Bool = false) -> Plan {
   var recordings = List<Recording>()
   for language in Language.all {
@@ -72,6 +73,10 @@ pub fn plan(missing_in_zulu: [Phrase] = [], has_notices: Bool = false) -> Plan {
       if language is :zulu and missing_in_zulu.has(phrase) { continue }
       recordings.push(Recording { language, phrase })
     }
+  }
+
+  for language in [Language.sotho, :tswana] {
+    recordings.push(Recording { language, phrase: :announcement })
   }
 
   Plan.new(menus(has_notices), recordings) catch e { panic("the sample plan is bad: {e}") }
