@@ -6,9 +6,9 @@ import ./rules {
   Press, answers_after, asked_for_any_callback, asks_for_offer, can_have_callback, can_speak_offer,
   current_shortage, destination, follows_choices, has_fresh_offer, has_suitable_transfer,
   holds_no_key_back, is_consistent, is_getting_person, is_hearing_offer, is_listening,
-  is_offered_key, is_valid_key, is_where_answers_lead, keeps_answers, keeps_progress, language_page,
-  other_languages, overlooks_no_agent, press_in, skips_no_spoken_menu, stops_at_invalid_key,
-  took_up_offer, tracks_offer, tracks_prompt_key, used_keys, uses_in_order,
+  is_offered_key, is_valid_key, is_where_answers_lead, keeps_answers, keeps_progress, keys_held,
+  language_page, other_languages, overlooks_no_agent, press_in, skips_no_spoken_menu,
+  stops_at_invalid_key, took_up_offer, tracks_offer, tracks_prompt_key, used_keys, uses_in_order,
 }
 
 pub const person_key: Key = '0'
@@ -21,6 +21,9 @@ const other_language_key: Key = '3'
 
 // The key that a caller chose in a menu. It's the same in every language.
 pub data Answer { menu: MenuId, key: Key }
+
+// A key that was pressed ahead. It's doubled if the same key began a prompt that it has waited for.
+pub data HeldKey { key: Key, is_doubled: Bool = false }
 
 // An agent who is free. List one who has several languages or queues once for each pair of them.
 pub data Agent { id: AgentId, queue: QueueId, language: Language }
@@ -104,7 +107,7 @@ pub type Flow {
   // The key that began the prompt that's playing. It's none if no key did, or once the prompt ends.
   pub readonly prompt_key: Key? = none,
   // Keys that were pressed ahead and are still to be used, oldest first.
-  pub readonly held_keys: List<Key> = [],
+  pub readonly held_keys: List<HeldKey> = [],
   // The notices and announcements that have played to their end.
   pub readonly heard_in_full: Set<Recording> = Set(),
   // Every key that has been used. It takes no memory.
@@ -133,18 +136,18 @@ pub fn Flow.press(edit self, key: Key) -> Bool {
   // gone wrong. They were meant for menus that the caller never reached.
   if @is_apologizing and key != person_key { return false }
 
-  // With no clock, a key that slipped can't be told from one that's meant again. So the key that
-  // began a prompt has to wait for its end, where a slip would hang up or change the agent.
-  if @prompt_key == key and @would_take_up_offer(key) { return false }
+  held = HeldKey { key }
+  if @ignores(held) { return false }
 
   @is_apologizing = false
-  @held_keys.push(key)
+  @held_keys.push(held)
   @use_held_keys()
 }
 
 pub fn Flow.finish_prompt(edit self) -> Bool {
   proved require is_consistent(self)
 
+  @mark_doubled_keys()
   @prompt_key = none
   if @is_apologizing {
     @is_apologizing = false
@@ -266,6 +269,19 @@ fn Flow.would_take_up_offer(self, key: Key) -> Bool {
   }
 }
 
+// With no clock, a key that slipped can't be told from one that's meant again. So the key that
+// began a prompt has to wait for its end, where a slip would hang up or change the agent.
+fn Flow.ignores(self, held: HeldKey) -> Bool {
+  (held.is_doubled or @prompt_key == held.key) and @would_take_up_offer(held.key)
+}
+
+// What a held key stands for isn't known until its turn, so a doubled one can't be dropped yet.
+fn Flow.mark_doubled_keys(edit self) {
+  for edit held in @held_keys {
+    if @prompt_key == held.key { held.is_doubled = true }
+  }
+}
+
 fn Flow.takes_keys(self) -> Bool {
   not @is_apologizing and @stage is not :ringing | :notice | :announcement | :transferred(_)
 }
@@ -274,7 +290,7 @@ fn Flow.takes_keys(self) -> Bool {
 fn Flow.use_held_keys(edit self) -> Bool {
   proved require is_consistent(self)
   claim is_consistent(self)
-  claim uses_in_order(old self, old @held_keys, self) and holds_no_key_back(self)
+  claim uses_in_order(old self, keys_held(old self), self) and holds_no_key_back(self)
   claim stops_at_invalid_key(old self, self)
   claim if follows_choices(old self) { follows_choices(self) }
   claim if keeps_answers(old self) { keeps_answers(self) }
@@ -285,9 +301,11 @@ fn Flow.use_held_keys(edit self) -> Bool {
   claim identical(@heard_in_full, old @heard_in_full)
   claim if overlooks_no_agent(old self) { overlooks_no_agent(self) }
   claim if has_fresh_offer(old self) { has_fresh_offer(self) }
-  claim if old @held_keys is [key] { tracks_offer(old self, self, asks_for_offer(old self, key)) }
+  claim if old @held_keys is [HeldKey { key, is_doubled: false }] {
+    tracks_offer(old self, self, asks_for_offer(old self, key))
+  }
 
-  claim if is_listening(old self) and old @held_keys is [key] {
+  claim if is_listening(old self) and old @held_keys is [HeldKey { key, is_doubled: false }] {
     @presses == old @presses + [press_in(old self, key)]
       and @is_apologizing != is_valid_key(old self, key)
       and (is_offered_key(old self, key) or not took_up_offer(old self, self))
@@ -310,14 +328,15 @@ fn Flow.use_held_keys(edit self) -> Bool {
   var used = 0
   while used < @held_keys.size and @takes_keys() {
     // The keys so far were used once each, in order.
-    invariant used_keys(self) == used_keys(old self) + @held_keys[..used]
+    invariant used_keys(self) == used_keys(old self) + keys_held(self)[..used]
 
     // None of them came after an invalid one.
     invariant stops_at_invalid_key(old self, self)
     invariant if used == 0 { identical(self, old self) } else { @stage is not :ringing }
     invariant if used > 0 { @presses[old @presses.size].stage == old @stage }
 
-    @use_key(@held_keys[used])
+    held = @held_keys[used]
+    if not @ignores(held) { @use_key(held.key) }
     used += 1
   }
 

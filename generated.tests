@@ -76,6 +76,12 @@ fn draw_recordings(edit rng: Rng, menu_count: Size) -> List<Recording> {
   recordings
 }
 
+// This favors the two whose keys are also the offer's, where a doubled key matters.
+fn draw_language(edit rng: Rng) -> Language {
+  if rng.below(4) == 0 { return pick(edit rng, [Language.xhosa, :afrikaans]) }
+  pick(edit rng, Language.all)
+}
+
 pub fn Setup.draw(edit rng: Rng) -> Setup {
   menu_count = 1 + rng.below(5)
   Setup {
@@ -83,7 +89,7 @@ pub fn Setup.draw(edit rng: Rng) -> Setup {
     recordings: draw_recordings(edit rng, menu_count),
     can_call_back: rng.below(4) > 0,
     has_rosters: rng.below(3) > 0,
-    languages: List.filled_by(3, _ => pick(edit rng, Language.all)),
+    languages: List.filled_by(3, _ => draw_language(edit rng)),
   }
 }
 
@@ -153,11 +159,16 @@ pub fn Setup.draw_steps(self, edit rng: Rng) -> List<Step> {
   var steps = @draw_first_keys(edit rng).map(key => Step.press(key))
   while steps.size < 66 {
     if @has_rosters and rng.below(10) == 0 { steps.push(:roster(@draw_roster(edit rng))) }
-    match rng.below(12) {
+    match rng.below(13) {
       0..=2 => steps.push(:finish)
       3 | 4 => steps.push(:silence)
       5 => steps.push(:staff(@draw_agents(edit rng)))
       6 | 7 => steps.push(:fail_transfer)
+      // The offered agents are taken just as the caller accepts one.
+      8 => {
+        steps += [Step.press('3'), :staff([]), :finish]
+        steps += @draw_language_keys(edit rng).map(key => Step.press(key))
+      }
       else => steps += @draw_keys(edit rng).map(key => Step.press(key))
     }
   }

@@ -13,9 +13,9 @@ import ./rules {
   explains_stage, follows_choices, has_offer, has_right_opening, holds_no_key_back, is_consistent,
   is_getting_person, is_hearing_offer, is_in_menu, is_in_own_language, is_listed, is_listening,
   is_offered_key, is_playable, is_valid_key, is_where_answers_lead, keeps_answers, keeps_progress,
-  language_page, last_key_used, overlooks_no_agent, press_in, queue_waited_in, skips_no_spoken_menu,
-  stage_before_keys, stops_at_invalid_key, suits_caller, tells_truth, took_up_offer, tracks_offer,
-  tracks_prompt_key, uses_in_order,
+  keys_held, language_page, last_key_used, overlooks_no_agent, press_in, queue_waited_in,
+  skips_no_spoken_menu, stage_before_keys, stops_at_invalid_key, suits_caller, tells_truth,
+  took_up_offer, tracks_offer, tracks_prompt_key, uses_in_order,
 }
 
 // Numbers a call's prompts and transfers, so that a late report about an earlier one can be
@@ -158,9 +158,9 @@ export fn Call.handle(edit self, event: Event) -> List<Instruction> {
   // **Keys ahead.** Any other key goes behind those that are held, and is used at once in a menu or
   // on hold. During an apology, only 0 counts.
   claim if event is :key(key) and not is_doubled and (key == '0' or not before.is_apologizing) {
-    uses_in_order(before, before.held_keys + [key], @flow)
+    uses_in_order(before, keys_held(before) + [key], @flow)
   } else {
-    uses_in_order(before, before.held_keys, @flow)
+    uses_in_order(before, keys_held(before), @flow)
   }
 
   claim if event is :key(key) and not is_doubled and is_listening(before) {

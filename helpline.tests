@@ -942,3 +942,60 @@ test "an agent interrupts the announcement, which is still owed if the transfer 
   expect call.dial("1") == "stop; sotho.announcement"
   expect call.finish() == sotho_hold
 }
+
+test "the key that began the announcement takes nothing from the offer until that has ended" {
+  (key, taken) = each(("2", sotho_callback), ("3", sotho_list))
+  var call = offered_in_sotho()
+  _ = call.dial("3")
+  _ = call.finish()
+  expect call.dial(key) == "sotho.announcement"
+  expect call.dial(each("", key, "1") + key) == ""
+  expect call.finish() == sotho_hold
+  expect call.dial(key) == "stop; {taken}"
+}
+
+test "the key that began the announcement still counts where it takes nothing from the offer" {
+  var call = offered_in_sotho()
+  _ = call.dial("32" + each("*2", "2*2"))
+  expect call.finish() == "xhosa.all_busy xhosa.callback_option"
+}
+
+test "a key that's doubled during the announcement does no more than it would on hold" {
+  (keys, heard) =
+    each(("33", sotho_list), ("322", sotho_hold), ("*22", "xhosa.all_busy xhosa.callback_option"))
+
+  var call = offered_in_sotho()
+  _ = call.dial("1{keys}")
+  expect call.finish() == heard
+  expect call.dial(keys.last_bytes(1)) == ""
+}
+
+test "a doubled key stays doubled through a second announcement, and a new press of it doesn't" {
+  var call = offered_in_sotho()
+  _ = call.dial("32*612")
+  expect call.finish() == "tswana.announcement"
+  (keys, heard) = each(
+    ("", "tswana.please_hold music"),
+    ("2", "callback(tswana.callback_booked) of 13 in tswana [0:2]"),
+  )
+
+  _ = call.dial(keys)
+  expect call.finish() == heard
+}
+
+test "any four keys end in the same place, whether they're pressed during the announcement or after" {
+  var hasty = offered_in_sotho()
+  _ = hasty.staff([(health, :afrikaans)])
+  _ = hasty.stay_silent()
+  expect hasty.stay_silent() == "sotho.announcement"
+  var patient = copy hasty
+  var heard = patient.finish()
+  for _ in 0..4 {
+    key = each("123*#".bytes)
+    expect hasty.report(:key(key)) == ""
+    if patient.handle(:key(key)).last() is some(last) { heard = describe([last]) }
+  }
+
+  expect hasty.finish() == heard
+  expect hasty.staff([(health, :xhosa)]) == patient.staff([(health, :xhosa)])
+}

@@ -49,7 +49,8 @@ type Model {
   has_callback_failed: Bool = false,
   heard_notices: List<(Language?, MenuId)> = [],
   heard_announcements: List<Language?> = [],
-  keys: List<Key> = [],
+  // Each has the keys that began the prompts which it has waited for.
+  keys: List<(Key, List<Key?>)> = [],
   // The last key that this event has used, and the one that began the latest prompt.
   used_key: Key? = none,
   began_by: Key? = none,
@@ -260,8 +261,9 @@ fn Model.use_key(edit self, key: Key) {
 fn Model.use_keys(edit self) -> Bool {
   var has_used_any = false
   while @keys.size > 0 and not @holds_keys() {
-    key = @keys.remove(0)
+    (key, waited_for) = @keys.remove(0)
     if @is_sorry or @place is :gone(_) { continue }
+    if (waited_for.has(key) or @used_key == key) and @takes_from_offer(key) { continue }
     @use_key(key)
     has_used_any = true
   }
@@ -275,7 +277,7 @@ fn Model.react(edit self, event: Event) -> Bool {
     :answered if @place is :ringing => @place = :changing_language
     :key(key) => {
       if key == '0' { @is_sorry = false }
-      @keys.push(key)
+      @keys.push((key, if @holds_keys() { [@began_by] } else { [] }))
       return false
     }
     :finished(turn) if turn == @turn => {
@@ -318,10 +320,12 @@ fn Model.expects_key(self) -> Bool {
   not @is_sorry and not @is_in_notice() and @place is not :ringing | :hold | :gone(_)
 }
 
-// Tries the key on a copy, to see whether it would book, open the other languages or accept one.
 fn Model.ignores(self, key: Key) -> Bool {
-  if not @is_playing or @holds_keys() or @began_by != key { return false }
+  @is_playing and not @holds_keys() and @began_by == key and @takes_from_offer(key)
+}
 
+// Tries the key on a copy, to see whether it would book, open the other languages or accept one.
+fn Model.takes_from_offer(self, key: Key) -> Bool {
   var trial = Model { ..self, accepted: none }
   trial.use_key(key)
   trial.place is :gone(Handover { to: :callback(_), .. })
@@ -340,6 +344,7 @@ fn Model.handle(edit self, event: Event) -> List<Instruction> {
   stop: List<Instruction> = if @is_playing { [:stop(@turn)] } else { [] }
   @turn += 1
   @began_by = @used_key
+  for edit held in @keys { held.1.push(@began_by) }
   @is_playing = @place is not :gone(_)
   if @place is :gone(handover) {
     return stop + [Instruction.transfer(Transfer { turn: @turn, handover })]
@@ -433,6 +438,13 @@ fn rare_cases(before: Model, event: Event, after: Model) -> List<Text> {
       cases.push("a key held through two announcements")
     }
 
+    if event is :finished(_)
+        and before.keys is [(key, _), ..]
+        and before.began_by == key
+        and before.takes_from_offer(key) {
+      cases.push("a doubled {Char(key)} held for the announcement")
+    }
+
     if after.place is :gone(_) and event is :agents(_) {
       cases.push("held keys cleared by an agent")
     }
@@ -467,5 +479,5 @@ test "the random calls reach the rare cases, in every language" {
     compare_call(u32(seed), (before, event, after) => seen.extend(rare_cases(before, event, after)))
   }
 
-  expect seen.size == 25 + 2 * Language.all.size
+  expect seen.size == 27 + 2 * Language.all.size
 }

@@ -106,6 +106,7 @@ pub spec fn holds_no_key_back(flow: Flow) -> Bool {
   flow.held_keys.is_empty() or flow.stage is :ringing | :notice
 }
 
+pub spec fn keys_held(flow: Flow) -> [Key] { flow.held_keys.map(held => held.key) }
 pub spec fn used_keys(flow: Flow) -> [Key] { flow.presses.map(press => press.key) }
 
 // The last key that an event used, which began whatever prompt came of it.
@@ -133,7 +134,7 @@ pub spec fn uses_in_order(before: Flow, keys: [Key], after: Flow) -> Bool {
     and if after.is_apologizing or after.stage is :transferred(_) {
       after.held_keys.is_empty()
     } else {
-      after.held_keys == keys[count..]
+      keys_held(after) == keys[count..]
     }
 }
 
