@@ -12,8 +12,11 @@ enum { GENERAL, PAYMENTS, CARDS, HEALTH };
 enum { LANGUAGE_COUNT = helpline_Language_ndebele + 1 };
 
 // A real server would look for the file. Here siSwati lacks `closed`, Tshivenda lacks that, `not_on_duty`
-// and menu 1, and isiNdebele has only its name.
+// and menu 1, and isiNdebele has only its name. Only Sesotho and Setswana have the announcement.
 static bool is_recorded(helpline_Language language, helpline_Phrase phrase) {
+  if (phrase.kind == helpline_Phrase_announcement) {
+    return language == helpline_Language_sotho || language == helpline_Language_tswana;
+  }
   if (language == helpline_Language_ndebele) return phrase.kind == helpline_Phrase_language_option;
   if (language == helpline_Language_swati) return phrase.kind != helpline_Phrase_closed;
   if (phrase.kind == helpline_Phrase_not_on_duty || phrase.kind == helpline_Phrase_closed) {
@@ -52,6 +55,7 @@ static helpline_Plan sample_plan(void) {
     {.kind = helpline_Phrase_please_hold},
     {.kind = helpline_Phrase_not_on_duty},
     {.kind = helpline_Phrase_closed},
+    {.kind = helpline_Phrase_announcement},
   };
   helpline_Recording recordings[LANGUAGE_COUNT * COUNT(phrases)];
   size_t count = 0;

@@ -33,6 +33,7 @@ static const char *const phrase_names[] = {
   [helpline_Phrase_please_hold] = "please_hold",
   [helpline_Phrase_not_on_duty] = "not_on_duty",
   [helpline_Phrase_closed] = "closed",
+  [helpline_Phrase_announcement] = "announcement",
 };
 
 typedef struct {

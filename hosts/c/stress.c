@@ -85,6 +85,24 @@ static void hold_a_stuck_key(void) {
   helpline_drop_Call(&line.call);
 }
 
+// The stuck key is the 2 that accepted isiXhosa, which on hold would book a callback.
+static void hold_a_stuck_key_for_the_announcement(void) {
+  helpline_Agent agent = {.id = 7, .queue = HEALTH, .language = helpline_Language_xhosa};
+  Line line = pick_up(&agent, 1);
+  press(&line, "72");
+  finish(&line);
+  report(&line, (helpline_Event){.kind = helpline_Event_agents, .agents = {NULL, 0, 0}});
+  press(&line, "32");
+
+  line.instruction_count = 0;
+  for (int i = 0; i < STUCK_KEYS; i++) press(&line, "2");
+  finish(&line);
+  expect(line.agent == -1 && line.instruction_count == 1, "a stuck key only leads to hold");
+  report(&line, (helpline_Event){.kind = helpline_Event_agents, .agents = {&agent, 1, 0}});
+  expect(line.agent == 7, "a caller with a stuck key is still waiting");
+  helpline_drop_Call(&line.call);
+}
+
 static void search_many_agents(void) {
   static helpline_Agent agents[AGENTS];
   for (int i = 0; i < AGENTS; i++) {
@@ -120,6 +138,7 @@ int main(void) {
   plan = sample_plan();
   call_from_threads();
   hold_a_stuck_key();
+  hold_a_stuck_key_for_the_announcement();
   search_many_agents();
   search_a_long_roster();
   helpline_drop_Plan(&plan);
