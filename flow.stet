@@ -3,12 +3,14 @@
 import ./language { Key, Language, Page, language_for, second_page_key }
 import ./plan { MenuId, Phrase, Plan, QueueId, Recording }
 import ./rules {
-  Press, answers_after, asked_for_any_callback, asks_for_offer, can_have_callback, can_speak_offer,
-  current_shortage, destination, follows_choices, has_fresh_offer, has_suitable_transfer,
-  holds_no_key_back, is_consistent, is_getting_person, is_hearing_offer, is_listening,
-  is_offered_key, is_valid_key, is_where_answers_lead, keeps_answers, keeps_progress, keys_held,
-  language_page, other_languages, overlooks_no_agent, press_in, skips_no_spoken_menu,
-  stops_at_invalid_key, took_up_offer, tracks_offer, tracks_prompt_key, used_keys, uses_in_order,
+  Press, Taken, answers_after, asked_for_any_callback, asks_for_offer, can_have_callback,
+  can_speak_offer, current_shortage, destination, follows_choices, has_fresh_offer,
+  has_suitable_transfer, held_past_prompt, holds_no_key_back, is_consistent, is_getting_person,
+  is_hearing_offer, is_ignored, is_listening, is_offered_key, is_valid_key, is_where_answers_lead,
+  keeps_answers, keeps_progress, keys_renewed_offer, language_page, obeys_key, other_languages,
+  overlooks_no_agent, owes_announcement, press_in, renews_offer, skips_no_spoken_menu,
+  stops_at_invalid_key, taken_keys, takes_in_order, took_up_offer, tracks_offer, tracks_prompt_key,
+  uses_taken_keys,
 }
 
 pub const person_key: Key = '0'
@@ -22,7 +24,8 @@ const other_language_key: Key = '3'
 // The key that a caller chose in a menu. It's the same in every language.
 pub data Answer { menu: MenuId, key: Key }
 
-// A key that was pressed ahead. It's doubled if the same key began a prompt that it has waited for.
+// A key that was pressed ahead. It's doubled if the same key began an announcement that it waited
+// for.
 pub data HeldKey { key: Key, is_doubled: Bool = false }
 
 // An agent who is free. List one who has several languages or queues once for each pair of them.
@@ -112,6 +115,8 @@ pub type Flow {
   pub readonly heard_in_full: Set<Recording> = Set(),
   // Every key that has been used. It takes no memory.
   pub readonly presses: ProofOnly<List<Press>> = proof_only([]),
+  // The same, along with the held keys that were ignored. It takes no memory either.
+  pub readonly taken: ProofOnly<List<Taken>> = proof_only([]),
 }
   claim @menu < @plan.menus.size
 
@@ -122,6 +127,7 @@ pub fn Flow.new(plan: Plan, can_call_back: Bool) -> Flow { Flow { plan, can_call
 
 pub fn Flow.answer(edit self) -> Bool {
   proved require is_consistent(self)
+  claim is_consistent(self)
 
   if @stage is not :ringing { return false }
   @stage = :languages(:first)
@@ -131,6 +137,7 @@ pub fn Flow.answer(edit self) -> Bool {
 
 pub fn Flow.press(edit self, key: Key) -> Bool {
   proved require is_consistent(self)
+  claim is_consistent(self)
 
   // Keys arrive one at a time, so those that come during an apology are the rest of a run that has
   // gone wrong. They were meant for menus that the caller never reached.
@@ -146,8 +153,11 @@ pub fn Flow.press(edit self, key: Key) -> Bool {
 
 pub fn Flow.finish_prompt(edit self) -> Bool {
   proved require is_consistent(self)
+  claim is_consistent(self)
+  claim if holds_no_key_back(old self) { holds_no_key_back(self) }
+  claim if uses_taken_keys(old self) { uses_taken_keys(self) }
 
-  @mark_doubled_keys()
+  if @stage is :announcement { @mark_doubled_keys() }
   @prompt_key = none
   if @is_apologizing {
     @is_apologizing = false
@@ -175,6 +185,8 @@ pub fn Flow.finish_prompt(edit self) -> Bool {
 }
 
 pub fn Flow.hear_silence(edit self) -> Bool {
+  claim if is_consistent(old self) { is_consistent(self) }
+
   if not @expects_key() { return false }
   @prompt_key = none
 
@@ -185,6 +197,8 @@ pub fn Flow.hear_silence(edit self) -> Bool {
 }
 
 pub fn Flow.report_agents(edit self, agents: [Agent]) -> Bool {
+  claim if is_consistent(old self) { is_consistent(self) }
+
   @free_agents = agents
   if not @is_waiting() or not @transfer_to_agent() { return false }
 
@@ -201,6 +215,8 @@ pub fn Flow.report_roster(edit self, roster: [Duty]) -> Bool {
 }
 
 pub fn Flow.fail_transfer(edit self) -> Bool {
+  claim if is_consistent(old self) { is_consistent(self) }
+
   :transferred(handover) = @stage else return false
   match handover.to {
     :agent(id) => @free_agents.retain(agent => agent.id != id)
@@ -214,6 +230,8 @@ pub fn Flow.fail_transfer(edit self) -> Bool {
 // Notes that the caller is about to hear their stage's prompt. Held keys can take them through
 // stages whose prompts never play.
 pub fn Flow.begin_prompt(edit self) {
+  claim if is_consistent(old self) { is_consistent(self) }
+
   if @stage is :offer and not @is_apologizing { @was_offered = true }
 }
 
@@ -272,11 +290,16 @@ fn Flow.would_take_up_offer(self, key: Key) -> Bool {
 // With no clock, a key that slipped can't be told from one that's meant again. So the key that
 // began a prompt has to wait for its end, where a slip would hang up or change the agent.
 fn Flow.ignores(self, held: HeldKey) -> Bool {
+  claim if is_consistent(self) { result == is_ignored(self, held) }
+
   (held.is_doubled or @prompt_key == held.key) and @would_take_up_offer(held.key)
 }
 
 // What a held key stands for isn't known until its turn, so a doubled one can't be dropped yet.
 fn Flow.mark_doubled_keys(edit self) {
+  claim @held_keys == held_past_prompt(old self)
+  claim identical(self, Flow { ..old self, held_keys: @held_keys })
+
   for edit held in @held_keys {
     if @prompt_key == held.key { held.is_doubled = true }
   }
@@ -286,11 +309,30 @@ fn Flow.takes_keys(self) -> Bool {
   not @is_apologizing and @stage is not :ringing | :notice | :announcement | :transferred(_)
 }
 
-// Uses keys until they run out or have to wait. Returns whether it used any.
+// Uses keys until they run out or have to wait. Returns whether any had its turn.
 fn Flow.use_held_keys(edit self) -> Bool {
   proved require is_consistent(self)
+  spec only_key = if old @held_keys is [held] and not is_ignored(old self, held) {
+    held.key
+  } else {
+    none
+  }
+
   claim is_consistent(self)
-  claim uses_in_order(old self, keys_held(old self), self) and holds_no_key_back(self)
+  claim takes_in_order(old self, old @held_keys, self) and holds_no_key_back(self)
+  claim if uses_taken_keys(old self) { uses_taken_keys(self) }
+  claim if not result or only_key is not none or not old @was_offered {
+    @taken.size - old @taken.size == @presses.size - old @presses.size
+  }
+
+  claim if result and destination(self) is some(:callback(_)) {
+    (old @held_keys).has(HeldKey { key: '2' })
+  }
+
+  claim if @accepted is some(language) and old @accepted != language {
+    (old @held_keys).has(HeldKey { key: language.key })
+  }
+
   claim stops_at_invalid_key(old self, self)
   claim if follows_choices(old self) { follows_choices(self) }
   claim if keeps_answers(old self) { keeps_answers(self) }
@@ -301,42 +343,66 @@ fn Flow.use_held_keys(edit self) -> Bool {
   claim identical(@heard_in_full, old @heard_in_full)
   claim if overlooks_no_agent(old self) { overlooks_no_agent(self) }
   claim if has_fresh_offer(old self) { has_fresh_offer(self) }
-  claim if old @held_keys is [HeldKey { key, is_doubled: false }] {
-    tracks_offer(old self, self, asks_for_offer(old self, key))
+  claim if old @stage is :holding {
+    tracks_offer(old self, self, keys_renewed_offer(old self, self))
   }
 
-  claim if is_listening(old self) and old @held_keys is [HeldKey { key, is_doubled: false }] {
-    @presses == old @presses + [press_in(old self, key)]
-      and @is_apologizing != is_valid_key(old self, key)
-      and (is_offered_key(old self, key) or not took_up_offer(old self, self))
-      and (key != '9' or language_page(old self) is none or @stage is :languages(:second))
-      and (key != '0' or is_getting_person(self))
-      and (key == '0' or skips_no_spoken_menu(old self, self))
-      and ((key != '*' and old @stage is :question) or keeps_progress(old self, self))
-  }
+  claim if only_key is some(key) { tracks_offer(old self, self, asks_for_offer(old self, key)) }
+
+  claim if is_listening(old self) and only_key is some(key) { obeys_key(old self, key, self) }
 
   claim result == (is_listening(old self) and not (old @held_keys).is_empty())
-  claim result == (@presses.size > old @presses.size)
-  claim if result and is_hearing_offer(self) { has_fresh_offer(self) }
-  claim if result { tracks_prompt_key(old self, self) }
-  claim if result {
-    @stage is not :ringing and not @was_silent and @presses[old @presses.size].stage == old @stage
+
+  claim if @presses.size > old @presses.size {
+    result
+      and tracks_prompt_key(old self, self)
+      and (not is_hearing_offer(self) or has_fresh_offer(self))
+      and @stage is not :ringing
+      and not @was_silent
+      and @presses[old @presses.size].stage == old @stage
   } else {
-    identical(self, Flow { ..old self, held_keys: @held_keys })
+    identical(self, Flow { ..old self, held_keys: @held_keys, taken: @taken })
   }
 
   var used = 0
   while used < @held_keys.size and @takes_keys() {
-    // The keys so far were used once each, in order.
-    invariant used_keys(self) == used_keys(old self) + keys_held(self)[..used]
+    // The keys so far had their turn once each, in order.
+    invariant taken_keys(self) == taken_keys(old self) + @held_keys[..used]
 
     // None of them came after an invalid one.
     invariant stops_at_invalid_key(old self, self)
-    invariant if used == 0 { identical(self, old self) } else { @stage is not :ringing }
-    invariant if used > 0 { @presses[old @presses.size].stage == old @stage }
+    invariant if @presses.size > old @presses.size {
+      @stage is not :ringing and @presses[old @presses.size].stage == old @stage
+    } else {
+      identical(self, Flow { ..old self, taken: @taken })
+    }
 
+    invariant if used == 0 { identical(self, old self) }
+    invariant @taken.size == old @taken.size + used
+    invariant old @presses.size <= @presses.size <= old @presses.size + used
+    invariant if @accepted is some(language) and old @accepted != language {
+      @held_keys.has(HeldKey { key: language.key })
+    }
+
+    invariant if old @stage is :holding { @queue == old @queue }
+    invariant if old @stage is :holding {
+      tracks_offer(old self, self, keys_renewed_offer(old self, self))
+    }
+
+    invariant if used > 0 and only_key is some(key) {
+      obeys_key(old self, key, self) and tracks_offer(old self, self, asks_for_offer(old self, key))
+    }
+
+    spec start = self
     held = @held_keys[used]
-    if not @ignores(held) { @use_key(held.key) }
+    @taken = proof_only(@taken + [Taken { held, is_ignored: is_ignored(self, held) }])
+    if not @ignores(held) {
+      @use_key(held.key)
+      prove @presses[start.presses.size] == press_in(start, held.key)
+      prove keys_renewed_offer(old self, self)
+        == (keys_renewed_offer(old self, start) or renews_offer(press_in(start, held.key)))
+    }
+
     used += 1
   }
 
@@ -352,7 +418,7 @@ fn Flow.use_held_keys(edit self) -> Bool {
 fn Flow.use_key(edit self, key: Key) {
   proved require is_consistent(self) and is_listening(self)
   claim is_consistent(self) and @stage is not :ringing and not @was_silent
-  claim @held_keys == old @held_keys
+  claim @held_keys == old @held_keys and @taken == old @taken
   claim tracks_prompt_key(old self, self)
   claim @presses == old @presses + [press_in(old self, key)]
   claim if follows_choices(old self) { follows_choices(self) }
@@ -362,6 +428,10 @@ fn Flow.use_key(edit self, key: Key) {
   claim identical(@heard_in_full, old @heard_in_full)
   claim if overlooks_no_agent(old self) { overlooks_no_agent(self) }
   claim tracks_offer(old self, self, asks_for_offer(old self, key))
+  claim if old @stage is :languages(_) and old @queue is not none {
+    (@stage is :languages(_)) != renews_offer(press_in(old self, key))
+  }
+
   claim if is_hearing_offer(self) { has_fresh_offer(self) }
   claim if has_fresh_offer(old self) { has_fresh_offer(self) }
 
@@ -379,6 +449,7 @@ fn Flow.use_key(edit self, key: Key) {
 
   // **Consent.**
   claim if took_up_offer(old self, self) { is_offered_key(old self, key) }
+  claim if @accepted is some(language) and old @accepted != language { key == language.key }
 
   // **Callbacks.**
   claim (destination(self) is some(:callback(_)))
@@ -542,11 +613,14 @@ fn Flow.enter_queue(edit self, queue: QueueId) {
 }
 
 fn Flow.seek_agent(edit self) {
-  claim @stage is :offer | :holding or destination(self) is some(:agent(_))
+  claim @stage is :offer | :announcement | :holding or destination(self) is some(:agent(_))
   claim has_fresh_offer(self) and overlooks_no_agent(self) and has_suitable_transfer(self)
   claim @is_apologizing == (old @is_apologizing and @is_waiting())
   claim @prompt_key == if @is_waiting() { old @prompt_key } else { none }
   claim if @is_waiting() { can_speak_offer(self) }
+  claim if @stage is :announcement | :holding {
+    owes_announcement(self) == (@stage is :announcement)
+  }
 
   @is_covered = not @is_on_duty(@queue, none) and @is_on_duty(@plan.front_desk(), none)
   if @transfer_to_agent() { return }

@@ -4,18 +4,19 @@
 // A panic would end the phone server, and every call on it.
 must only panic explicitly
 
-import ./flow { Agent, Duty, Flow, Handover }
+import ./flow { Agent, Duty, Flow, Handover, HeldKey }
 import ./language { Key, Language }
 import ./plan { Plan, QueueId, Recording }
 import ./prompt { Sound, sounds_for }
 import ./rules {
   announces_listed_languages, asked_for_any_callback, asks_for_offer, awaits_agent, destination,
-  explains_stage, follows_choices, has_offer, has_right_opening, holds_no_key_back, is_consistent,
-  is_getting_person, is_hearing_offer, is_in_menu, is_in_own_language, is_listed, is_listening,
-  is_offered_key, is_playable, is_valid_key, is_where_answers_lead, keeps_answers, keeps_progress,
-  keys_held, language_page, last_key_used, overlooks_no_agent, press_in, queue_waited_in,
-  skips_no_spoken_menu, stage_before_keys, stops_at_invalid_key, suits_caller, tells_truth,
-  took_up_offer, tracks_offer, tracks_prompt_key, uses_in_order,
+  explains_stage, follows_choices, has_offer, has_right_opening, held_past_prompt,
+  holds_no_key_back, is_consistent, is_getting_person, is_hearing_offer, is_in_menu,
+  is_in_own_language, is_listed, is_listening, is_offered_key, is_playable, is_valid_key,
+  is_where_answers_lead, keeps_answers, keeps_progress, keys_renewed_offer, language_page,
+  last_key_used, overlooks_no_agent, plays_announcement_once, press_in, queue_waited_in,
+  skips_no_spoken_menu, stage_before_keys, stops_at_invalid_key, suits_caller, takes_in_order,
+  tells_truth, took_up_offer, tracks_offer, tracks_prompt_key, uses_taken_keys,
 }
 
 // Numbers a call's prompts and transfers, so that a late report about an earlier one can be
@@ -66,7 +67,7 @@ pub type Call {
   // Every sound that the server has been told to play. It takes no memory.
   played: ProofOnly<List<Sound>> = proof_only([]),
 }
-  claim is_consistent(@flow) and holds_no_key_back(@flow)
+  claim is_consistent(@flow) and holds_no_key_back(@flow) and uses_taken_keys(@flow)
   // **Language.** Nothing but the caller's own keys decides it.
   claim follows_choices(@flow)
   // **Answers.** Nothing but the caller's own keys adds one or takes one away.
@@ -102,6 +103,7 @@ export fn Call.new(plan: Plan, can_call_back: Bool) -> Call {
 // Returns what the server has to do about the event, in order. That may be nothing.
 export fn Call.handle(edit self, event: Event) -> List<Instruction> {
   spec before = old @flow
+  spec ends_announcement = event == :finished(old @turn) and before.stage is :announcement
 
   claim identical(@flow.plan, before.plan)
 
@@ -115,17 +117,30 @@ export fn Call.handle(edit self, event: Event) -> List<Instruction> {
   }
 
   // **Consent.** A callback or another language is only taken by a key that arrives after the
-  // caller has been offered it.
+  // caller has been offered it. It may have waited for the announcement, if it isn't doubled.
   claim if @flow.accepted is some(language) and before.accepted != language {
-    event == :key(language.key)
-      and before.stage is :other_languages(_)
-      and is_listed(before, language)
-      and has_offer(old @played)
+    has_offer(old @played)
+      and before.prompt_key != language.key
+      and if ends_announcement {
+        before.held_keys.has(HeldKey { key: language.key })
+      } else {
+        event == :key(language.key)
+          and before.stage is :other_languages(_)
+          and is_listed(before, language)
+      }
   }
 
   claim if destination(@flow) is some(:callback(_)) and not result.is_empty() {
-    event == :key('2') and has_offer(old @played)
+    has_offer(old @played)
+      and before.prompt_key != '2'
+      and if ends_announcement {
+        before.held_keys.has(HeldKey { key: '2' })
+      } else {
+        event == :key('2')
+      }
   }
+
+  claim if has_offer(@played) and not has_offer(old @played) { @flow.held_keys.is_empty() }
 
   claim @played
     == if result.last() is some(:play(prompt)) { old @played + prompt.sounds } else { old @played }
@@ -158,10 +173,16 @@ export fn Call.handle(edit self, event: Event) -> List<Instruction> {
   // **Keys ahead.** Any other key goes behind those that are held, and is used at once in a menu or
   // on hold. During an apology, only 0 counts.
   claim if event is :key(key) and not is_doubled and (key == '0' or not before.is_apologizing) {
-    uses_in_order(before, keys_held(before) + [key], @flow)
+    takes_in_order(before, before.held_keys + [HeldKey { key }], @flow)
+  } else if ends_announcement {
+    takes_in_order(before, held_past_prompt(before), @flow)
   } else {
-    uses_in_order(before, keys_held(before), @flow)
+    takes_in_order(before, before.held_keys, @flow)
   }
+
+  // Only a key that has waited for the announcement can be ignored when its turn comes.
+  claim ends_announcement
+    or @flow.taken.size - before.taken.size == @flow.presses.size - before.presses.size
 
   claim if event is :key(key) and not is_doubled and is_listening(before) {
     @flow.presses == before.presses + [press_in(before, key)]
@@ -175,15 +196,27 @@ export fn Call.handle(edit self, event: Event) -> List<Instruction> {
     skips_no_spoken_menu(before, @flow)
   }
 
-  // **Notices.** One counts as heard once it has played to its end, and so never plays again.
+  // **Notices and the announcement.** One counts as heard once it has played to its end, and so
+  // never plays again.
   claim every recording: Recording {
     @flow.heard_in_full.has(recording)
       == (before.heard_in_full.has(recording)
         or (event == :finished(old @turn)
-          and before.stage is :notice
+          and before.stage is :notice | :announcement
           and before.language == recording.language
-          and recording.phrase == :notice(before.menu)))
+          and recording.phrase
+            == if ends_announcement { :announcement } else { :notice(before.menu) }))
   }
+
+  // **The announcement.** Music never comes before all of it, and it never comes again.
+  claim if result.last() is some(:play(prompt)) { plays_announcement_once(@flow, prompt.sounds) }
+
+  // Nothing but a free agent cuts it short, and hold follows it.
+  claim if before.stage is :announcement and not result.is_empty() {
+    ends_announcement or event is :agents(_)
+  }
+
+  claim if ends_announcement { stage_before_keys(before, @flow) is :holding }
 
   // **A person.** 0 works in every menu, on hold, and during an apology.
   claim if event is :key('0') and before.stage is not :ringing | :notice | :transferred(_) {
@@ -240,12 +273,16 @@ export fn Call.handle(edit self, event: Event) -> List<Instruction> {
 
   // **Cover and the offer.** They go by who was on duty and free when they were worked out. For a
   // caller who is already waiting, that's when a key asks for it, or after music or an apology,
-  // even if hold follows.
+  // even if hold follows. The announcement's end only does so by the keys that waited for it.
   spec is_made_again = (event is :key(key) and asks_for_offer(before, key))
     or (event == :finished(old @turn)
       and before.stage is :offer | :holding
       and not is_hearing_offer(before))
-  claim tracks_offer(before, @flow, is_made_again)
+  claim tracks_offer(
+    before,
+    @flow,
+    is_made_again or (ends_announcement and keys_renewed_offer(before, @flow)),
+  )
 
   // **A true offer.** What it says of the staff is so, unless a silence is repeating it.
   claim if result.last() is some(:play(prompt)) {
@@ -271,10 +308,13 @@ export fn Call.handle(edit self, event: Event) -> List<Instruction> {
   claim if before.stage is :transferred(_) { result.is_empty() == (failed is none) }
 
   // **No dead line.** Picking up the line begins the call, and an apology ends with its prompt.
-  // If cover begins then, the front desk may take the caller at once.
+  // If cover begins then, the front desk may take the caller at once. If there's no longer an offer
+  // to make, the announcement may be next.
   claim if event is :answered { @flow.stage is not :ringing }
   claim if event == :finished(old @turn) and before.is_apologizing {
-    is_listening(@flow) or (@flow.is_covered and not before.is_covered and is_getting_person(@flow))
+    is_listening(@flow)
+      or @flow.stage is :announcement
+      or (@flow.is_covered and not before.is_covered and is_getting_person(@flow))
   }
 
   // The server is told of every move. It never has two prompts playing, or one during a transfer.
@@ -332,8 +372,9 @@ export fn Call.handle(edit self, event: Event) -> List<Instruction> {
   @turn += 1
   @is_playing = @flow.stage is not :transferred(_)
 
-  prove is_consistent(@flow)  // The claims about the prompt rest on this.
+  prove is_consistent(@flow)
   @flow.begin_prompt()
+  prove is_consistent(@flow)  // The claims about the prompt rest on this.
   next = instruction_for(@flow, @turn)
   if next is :play(prompt) { @played = proof_only(@played + prompt.sounds) }
   instructions.push(next)

@@ -881,15 +881,28 @@ test "silence leads to the announcement, which has no silence timer" {
   expect call.finish() == sotho_hold
 }
 
-test "a caller whose menu or offer can't be spoken hears the announcement too" {
-  (phrases, keys) =
-    each(([Phrase.announcement, :all_busy], "1"), ([Phrase.announcement, :question(0)], "12"))
+// IsiZulu has these phrases, and the other languages have just their names.
+fn answered_with_only(phrases: [Phrase]) -> Call {
   recordings = Language.all.map(language => Recording { language, phrase: :language_option })
     + phrases.map(phrase => Recording { language: :zulu, phrase })
   var call = Call.new(Plan.new(sample.menus(false), recordings), true)
   _ = call.report(:answered)
+  call
+}
+
+test "a caller whose menu or offer can't be spoken hears the announcement too" {
+  (phrases, keys) =
+    each(([Phrase.announcement, :all_busy], "1"), ([Phrase.announcement, :question(0)], "12"))
+  var call = answered_with_only(phrases)
   expect call.dial(keys) == "stop; zulu.announcement"
   expect call.finish() == "music"
+}
+
+test "an apology leads to the announcement if there's no longer an offer to make" {
+  var call = answered_with_only([:announcement, :question(0), :all_busy])
+  expect call.dial("127") == "stop; tone"
+  call.roster([])
+  expect call.finish() == "zulu.announcement"
 }
 
 test "keys wait for the announcement, and then work as they do on hold" {

@@ -5,7 +5,7 @@ import ./language { Language, Page }
 import ./plan { Phrase, Recording }
 import ./rules {
   announces_listed_languages, explains_stage, has_right_opening, is_consistent, is_in_own_language,
-  is_on_page, is_playable,
+  is_on_page, is_playable, plays_announcement_once,
 }
 
 pub type Sound =
@@ -23,6 +23,7 @@ pub fn sounds_for(flow: Flow) -> List<Sound> {
   claim announces_listed_languages(flow, result)
   claim has_right_opening(flow, result)
   claim if is_consistent(flow) { explains_stage(flow, result) }
+  claim if is_consistent(flow) { plays_announcement_once(flow, result) }
   claim if is_consistent(flow) and flow.stage is not :ringing | :transferred(_) {
     is_playable(flow, result)
   }

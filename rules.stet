@@ -1,7 +1,7 @@
 // The terms that the claims use. Nothing here runs, and none of it calls the flow's own helpers, so
 // that a slip in one of those can't change the rule too.
 
-import ./flow { Agent, Answer, Destination, Duty, Flow, Handover, Shortage, Stage }
+import ./flow { Agent, Answer, Destination, Duty, Flow, Handover, HeldKey, Shortage, Stage }
 import ./language { Key, Language, Page, language_for }
 import ./plan { MenuId, Phrase, Plan, QueueId, Recording, Target }
 import ./prompt { Sound }
@@ -27,6 +27,9 @@ pub spec fn press_in(flow: Flow, key: Key) -> Press {
   }
 }
 
+// A key whose turn came, and whether it was then ignored or used.
+pub data Taken { held: HeldKey, is_ignored: Bool }
+
 // The page of the list of all languages that the caller is choosing from, if they are. On hold with
 // no language, it's the first.
 pub spec fn language_page(flow: Flow) -> Page? {
@@ -47,6 +50,13 @@ spec fn owes_notice(flow: Flow) -> Bool {
   flow.menu < flow.plan.menus.size
     and flow.plan.menus[flow.menu].has_notice
     and not flow.heard_in_full.has(Recording { language, phrase: :notice(flow.menu) })
+}
+
+// Whether the announcement is recorded in the caller's language, and they have yet to hear it all.
+pub spec fn owes_announcement(flow: Flow) -> Bool {
+  language = flow.language else return false
+  is_recorded(flow, :announcement)
+    and not flow.heard_in_full.has(Recording { language, phrase: :announcement })
 }
 
 // Whether the next part of the caller's menu is recorded in their language.
@@ -76,7 +86,12 @@ pub spec fn is_consistent(flow: Flow) -> Bool {
     :question => flow.queue is none and not owes_notice(flow) and can_hear_menu(flow)
     :not_recorded =>
       flow.queue is none and not can_hear_menu(flow) and is_recorded(flow, :not_recorded)
-    :offer | :announcement | :holding => flow.queue is not none and can_speak_offer(flow)
+    :offer => flow.queue is not none and can_speak_offer(flow)
+    :announcement => flow.queue is not none
+      and can_speak_offer(flow)
+      and owes_announcement(flow)
+      and not flow.is_apologizing
+    :holding => flow.queue is not none and can_speak_offer(flow) and not owes_announcement(flow)
     :other_languages(page) => flow.was_offered
       and can_explain_other_languages(flow)
       and any language in flow.offered { is_on_page(language, page) }
@@ -86,7 +101,8 @@ pub spec fn is_consistent(flow: Flow) -> Bool {
 
 // Whether the caller has been asked to press a key.
 pub spec fn is_in_menu(flow: Flow) -> Bool {
-  flow.stage is not :ringing | :notice | :holding | :transferred(_) and not flow.is_apologizing
+  flow.stage is not :ringing | :notice | :announcement | :holding | :transferred(_)
+    and not flow.is_apologizing
 }
 
 // There's something to hear, and the server has every recording in it.
@@ -101,13 +117,30 @@ pub spec fn is_listening(flow: Flow) -> Bool {
   is_in_menu(flow) or (flow.stage is :holding and not flow.is_apologizing)
 }
 
-// A key is only held while the line rings or a notice plays.
+// A key is only held while the line rings, or a notice or the announcement plays.
 pub spec fn holds_no_key_back(flow: Flow) -> Bool {
-  flow.held_keys.is_empty() or flow.stage is :ringing | :notice
+  flow.held_keys.is_empty() or flow.stage is :ringing | :notice | :announcement
 }
 
-pub spec fn keys_held(flow: Flow) -> [Key] { flow.held_keys.map(held => held.key) }
-pub spec fn used_keys(flow: Flow) -> [Key] { flow.presses.map(press => press.key) }
+// The held keys as they are once the prompt ends, when any that's the same as its key is doubled.
+pub spec fn held_past_prompt(flow: Flow) -> [HeldKey] {
+  flow.held_keys.map(held => HeldKey {
+    key: held.key,
+    is_doubled: held.is_doubled or flow.prompt_key == held.key,
+  })
+}
+
+pub spec fn is_ignored(flow: Flow, held: HeldKey) -> Bool {
+  (held.is_doubled or flow.prompt_key == held.key) and is_offered_key(flow, held.key)
+}
+
+pub spec fn taken_keys(flow: Flow) -> [HeldKey] { flow.taken.map(taken => taken.held) }
+
+// Every key whose turn came was used then, unless it was ignored.
+pub spec fn uses_taken_keys(flow: Flow) -> Bool {
+  flow.presses.map(press => press.key)
+    == flow.taken.filter(taken => not taken.is_ignored).map(taken => taken.held.key)
+}
 
 // The last key that an event used, which began whatever prompt came of it.
 pub spec fn last_key_used(before: Flow, after: Flow) -> Key? {
@@ -125,16 +158,16 @@ pub spec fn stage_before_keys(before: Flow, after: Flow) -> Stage {
   after.presses.get(before.presses.size)?.stage else after.stage
 }
 
-// The first few of `keys` were used, once each and in order. The rest are still held, unless an
-// invalid choice or a transfer has cleared them.
-pub spec fn uses_in_order(before: Flow, keys: [Key], after: Flow) -> Bool {
-  count = after.presses.size - before.presses.size
+// The first few of `keys` had their turn, once each and in order. The rest are still held, unless
+// an invalid choice or a transfer has cleared them.
+pub spec fn takes_in_order(before: Flow, keys: [HeldKey], after: Flow) -> Bool {
+  count = after.taken.size - before.taken.size
   0 <= count <= keys.size
-    and used_keys(after) == used_keys(before) + keys[..count]
+    and taken_keys(after) == taken_keys(before) + keys[..count]
     and if after.is_apologizing or after.stage is :transferred(_) {
       after.held_keys.is_empty()
     } else {
-      keys_held(after) == keys[count..]
+      after.held_keys == keys[count..]
     }
 }
 
@@ -297,15 +330,15 @@ pub spec fn has_suitable_transfer(flow: Flow) -> Bool {
 // The caller is being put through to an agent, or is waiting for one.
 pub spec fn is_getting_person(flow: Flow) -> Bool {
   not flow.is_apologizing and match flow.stage {
-    :offer | :holding => true
+    :offer | :announcement | :holding => true
     :transferred(handover) => handover.to is :agent(_)
     else => false
   }
 }
 
-// Whether the caller is in the offer or on hold.
+// Whether the caller is in the offer, the announcement or hold.
 pub spec fn awaits_agent(flow: Flow) -> Bool {
-  flow.stage is :offer | :other_languages(_) | :holding
+  flow.stage is :offer | :other_languages(_) | :announcement | :holding
 }
 
 // The languages that these agents speak in this queue.
@@ -414,6 +447,18 @@ pub spec fn asks_for_offer(flow: Flow, key: Key) -> Bool {
     and (key == '#' or (flow.language is none and key is '1'..='8'))
 }
 
+// Whether any of the keys that a waiting caller has just used had the offer worked out again, by
+// asking for it or by leaving the list of languages.
+pub spec fn keys_renewed_offer(before: Flow, after: Flow) -> Bool {
+  any at in before.presses.size..after.presses.size { renews_offer(after.presses[at]) }
+}
+
+pub spec fn renews_offer(press: Press) -> Bool {
+  (press.stage is :offer | :holding and press.key == '#')
+    or (press.stage is :languages(_) and press.key == '0')
+    or (press.language_page is some(page) and language_for(page, press.key) is not none)
+}
+
 pub spec fn is_hearing_offer(flow: Flow) -> Bool {
   flow.stage is :offer and not flow.is_apologizing
 }
@@ -489,6 +534,17 @@ pub spec fn is_valid_key(flow: Flow, key: Key) -> Bool {
   }
 }
 
+// Just this key was used, and it did what it stands for.
+pub spec fn obeys_key(before: Flow, key: Key, after: Flow) -> Bool {
+  after.presses == before.presses + [press_in(before, key)]
+    and after.is_apologizing != is_valid_key(before, key)
+    and (is_offered_key(before, key) or not took_up_offer(before, after))
+    and (key != '9' or language_page(before) is none or after.stage is :languages(:second))
+    and (key != '0' or is_getting_person(after))
+    and (key == '0' or skips_no_spoken_menu(before, after))
+    and ((key != '*' and before.stage is :question) or keeps_progress(before, after))
+}
+
 // Whether the key stands for a callback, the list of other languages or one of those languages.
 pub spec fn is_offered_key(flow: Flow, key: Key) -> Bool {
   is_valid_key(flow, key) and match flow.stage {
@@ -532,6 +588,15 @@ pub spec fn explains_stage(flow: Flow, sounds: [Sound]) -> Bool {
     :announcement => sounds.size == 1 and says(flow, sounds, :announcement)
     :holding => sounds.has(:music)
     :ringing | :languages(_) | :other_languages(_) | :transferred(_) => true
+  }
+}
+
+// There's no music while the announcement is owed, and it's only played while it is.
+pub spec fn plays_announcement_once(flow: Flow, sounds: [Sound]) -> Bool {
+  if owes_announcement(flow) {
+    not sounds.has(:music)
+  } else {
+    not says(flow, sounds, :announcement)
   }
 }
 
