@@ -22,9 +22,11 @@ test/transcripts/ has longer calls. To ship the library, build it with `release`
 | Your own menus | **1** to **9**, each leading to a menu or a queue |
 | The offer, when nobody is free | **1** wait, **2** a callback, **3** the list of other languages that have a free agent, or of all those on duty if the caller's own isn't |
 
-A key cuts a menu short. A menu may have a notice that has to be heard in full, and keys wait until it's over. The offer's 2 and 3 can't be pressed ahead. One silence repeats the menu, and a second leads to a person.
+A key cuts a menu short. A menu may have a notice that has to be heard in full, and keys wait until it's over. The offer's 2 and 3 can't be pressed ahead of the first offer. One silence repeats the menu, and a second leads to a person.
 
 While the prompt that a key began is still playing, that same key doesn't book a callback, open the list of other languages or accept one of them, on hold or anywhere else. Where it would have, it does nothing, and the prompt plays on. If held keys led to the prompt, the last one used began it. A prompt that no key led to, such as one after a silence, an apology, music or a failed transfer, takes every key at once. The library has no clock, so this has a limit: a different stray key still counts, and a caller who does mean the same key again has to let the prompt end.
+
+If `announcement` is recorded in a caller's language, it plays before their first hold in that language, with no silence timer. Every key waits until it's over, even 0 and \*, and then works as it does on hold. The rule above goes for those keys too, so a caller whose 2 began the announcement can't book a callback until it has ended. A suitable agent who comes free doesn't wait for it. If that transfer fails, it plays from its start before the next hold.
 
 A caller on hold with no language hears all eleven entries of the list and then music, over and over, with no greeting and no silence timer. A key from 1 to 9 does what \* and that key would, so they keep their queue and their place, and aren't asked the menus. Until they press one of those or \*, any free agent of their queue takes them at once, and the transfer says that no language was chosen.
 
@@ -65,15 +67,16 @@ These hold for any plan and any order of events.
 - **Cover.** The front desk covers a caller exactly if, when their offer was last worked out, there was a roster, their own queue had nobody on duty and the desk had somebody. `Call.queue` gives the queue that they wait in. The desk only takes them if their own queue has nobody free in that language. A transfer names its agent's queue, and a callback their own.
 - **A true offer.** Going by when it was worked out, an offer only says "busy" if the caller's language was on duty where they wait and none of its agents there was free, "not on duty" if it wasn't on duty there or in their own queue, and "closed" if neither their own queue nor the front desk had anybody. With no roster it only says "busy", which then just means that none was free. It has the one opening that NOTES.md gives, if that's recorded.
 - **The offer.** Its other languages are exactly those that had a free agent where the caller waits when it was worked out, or that were on duty there if their own wasn't. It has none if `other_language_option` isn't recorded, or if their language is busy and `all_busy` isn't. The cover, the opening and those languages are worked out at the moments that NOTES.md lists, and stay the same in between. The list announces exactly those languages, and only those can be accepted.
-- **Consent.** A callback is only booked, or another language accepted, by a key that arrives after the offer has begun to play. A held key does neither.
-- **Doubled keys.** While its prompt plays, the key that began it never books a callback, opens the list of other languages or accepts one. Where it stands for one of those, it changes nothing and gives no instruction. No other key is ignored in a menu or on hold, and nor is that one once the prompt has ended or been replaced by one that it didn't begin.
+- **Consent.** A callback is only booked, or another language accepted, by a key that arrives after the offer has begun to play. A held key does neither, unless it came after that and was waiting for the announcement.
+- **Doubled keys.** While its prompt plays, the key that began it never books a callback, opens the list of other languages or accepts one. Where it stands for one of those, it changes nothing and gives no instruction. No other key is ignored in a menu or on hold, and nor is that one once the prompt has ended or been replaced by one that it didn't begin. A key that waited for the announcement is ignored in its turn exactly if it then stands for one of those, and is the key that began an announcement that it waited for or the one used just before it.
 - **Callbacks.** One is only booked when the caller presses 2 in the offer or on hold. The offer announces it exactly when that key is valid, which is never for a withheld number or after a failed booking.
-- **Keys ahead.** Apart from those doubled keys, keys are used once and in order, and are held only while the line rings or a notice plays. An invalid choice or a transfer clears the rest, and during the apology every key but 0 is dropped. A key is invalid exactly when it stands for nothing where the caller is.
+- **Keys ahead.** Apart from those doubled keys, keys are used once and in order, and are held only while the line rings, or a notice or the announcement plays. An invalid choice or a transfer clears the rest, and during the apology every key but 0 is dropped. A key is invalid exactly when it stands for nothing where the caller is.
 - **Menus.** A caller with no keys held only leaves the menus by choosing a queue, by 0, by silence, or because neither their menu nor `not_recorded` is recorded in their language. In that last case the offer isn't the next prompt. They're only told that a menu isn't recorded if it isn't.
 - **Notices.** A menu's question is only asked once its notice, if it has one, has played to its end in the caller's language. After that, it isn't played again in that language.
+- **The announcement.** Only a free agent cuts it short, and no key does. A caller whose language has it gets no music until it has played to its end in that language, and after that it's never played in that language again. It's a prompt of its own with no silence timer, and hold follows, where any held keys are used. Neither its start nor its end has the offer worked out, though a key that waited for it may.
 - **A person.** After 0 in any menu, two silences with no key between them, or a failed transfer, the caller is being transferred to an agent or is waiting for one.
 - **Answers.** A caller's answers are exactly the choices that they made in your menus, less those that they withdrew by going back. No other key or event changes them, and a transfer carries them. They run from menu 0 with no gap, and lead to the caller's menu or own queue. For a caller who leaves the menus early, that's the menu's `person_queue`. Changing language keeps the menu and the queue.
-- **No needless wait.** Nobody stays in the offer or on hold while a suitable agent is free in their own queue, or at the front desk while it covers them. The free agents are those of the latest report, less any to whom this call's transfer has failed since, in all of their languages.
+- **No needless wait.** Nobody stays in the offer, in the announcement or on hold while a suitable agent is free in their own queue, or at the front desk while it covers them. The free agents are those of the latest report, less any to whom this call's transfer has failed since, in all of their languages.
 - **No dead line.** From pick-up to transfer, a prompt is playing or the silence timer has been asked for. No prompt is empty or names a missing recording, and one that's still playing is stopped before the next instruction. A caller who is to answer a menu is played that menu's question.
 - **Late reports.** A report about any turn but the latest changes nothing.
 - **Plans.** A plan is accepted exactly when it has a menu, each choice has its own key from 1 to 9 and leads to a queue or a menu that exists, and every language has its `language_option`.
@@ -81,7 +84,7 @@ These hold for any plan and any order of events.
 The proofs are about one call, and stop at the instructions that the library returns. They take each language's keys from the table in language.stet. No index or conversion can fail, and the only check left to run time is that a call's turn number doesn't overflow.
 
 ## What's only tested
-The order of a prompt's sounds and its extras such as the greeting and `menu_help`, where # and the end of an apology lead, when a waiting caller hears the offer and when music, that a digit on hold with no language does just what \* and that digit would, which of a queue's suitable agents is taken, each language's keys, and the reason given for a bad plan.
+The order of a prompt's sounds and its extras such as the greeting and `menu_help`, where # and the end of an apology lead, when a waiting caller hears the offer and when music, that a digit on hold with no language does just what \* and that digit would, that keys which waited for the announcement end just where they would have on hold, which of a queue's suitable agents is taken, each language's keys, and the reason given for a bad plan.
 
 Besides the examples, random callers use all eleven languages, on plans of up to five menus in which any language may lack recordings, with changing rosters or none. They check that pressing ahead ends where pressing patiently does, short of answering the offer, that keys meant for the menus never book a callback or accept a language, that a menu takes just the digits that it announces (and 1 in an offer with no opening), and that every instruction matches a plain version of the call flow in model.tests.
 
