@@ -128,6 +128,8 @@ pub fn Flow.new(plan: Plan, can_call_back: Bool) -> Flow { Flow { plan, can_call
 pub fn Flow.answer(edit self) -> Bool {
   proved require is_consistent(self)
   claim is_consistent(self)
+  claim if holds_no_key_back(old self) { holds_no_key_back(self) }
+  claim if uses_taken_keys(old self) { uses_taken_keys(self) }
 
   if @stage is not :ringing { return false }
   @stage = :languages(:first)
@@ -138,6 +140,8 @@ pub fn Flow.answer(edit self) -> Bool {
 pub fn Flow.press(edit self, key: Key) -> Bool {
   proved require is_consistent(self)
   claim is_consistent(self)
+  claim if holds_no_key_back(old self) { holds_no_key_back(self) }
+  claim if uses_taken_keys(old self) { uses_taken_keys(self) }
 
   // Keys arrive one at a time, so those that come during an apology are the rest of a run that has
   // gone wrong. They were meant for menus that the caller never reached.
@@ -186,6 +190,7 @@ pub fn Flow.finish_prompt(edit self) -> Bool {
 
 pub fn Flow.hear_silence(edit self) -> Bool {
   claim if is_consistent(old self) { is_consistent(self) }
+  claim if holds_no_key_back(old self) { holds_no_key_back(self) }
 
   if not @expects_key() { return false }
   @prompt_key = none
@@ -198,6 +203,7 @@ pub fn Flow.hear_silence(edit self) -> Bool {
 
 pub fn Flow.report_agents(edit self, agents: [Agent]) -> Bool {
   claim if is_consistent(old self) { is_consistent(self) }
+  claim if holds_no_key_back(old self) { holds_no_key_back(self) }
 
   @free_agents = agents
   if not @is_waiting() or not @transfer_to_agent() { return false }
@@ -216,6 +222,7 @@ pub fn Flow.report_roster(edit self, roster: [Duty]) -> Bool {
 
 pub fn Flow.fail_transfer(edit self) -> Bool {
   claim if is_consistent(old self) { is_consistent(self) }
+  claim if holds_no_key_back(old self) { holds_no_key_back(self) }
 
   :transferred(handover) = @stage else return false
   match handover.to {

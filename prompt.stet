@@ -4,8 +4,8 @@ import ./flow { Flow }
 import ./language { Language, Page }
 import ./plan { Phrase, Recording }
 import ./rules {
-  announces_listed_languages, explains_stage, has_right_opening, is_consistent, is_in_own_language,
-  is_on_page, is_playable, plays_announcement_once,
+  announces_listed_languages, explains_stage, has_offer, has_right_opening, is_consistent,
+  is_hearing_offer, is_in_own_language, is_on_page, is_playable, plays_announcement_once,
 }
 
 pub type Sound =
@@ -22,6 +22,7 @@ pub fn sounds_for(flow: Flow) -> List<Sound> {
   claim is_in_own_language(flow, result)
   claim announces_listed_languages(flow, result)
   claim has_right_opening(flow, result)
+  claim if is_consistent(flow) { has_offer(result) == is_hearing_offer(flow) }
   claim if is_consistent(flow) { explains_stage(flow, result) }
   claim if is_consistent(flow) { plays_announcement_once(flow, result) }
   claim if is_consistent(flow) and flow.stage is not :ringing | :transferred(_) {
