@@ -169,16 +169,10 @@ pub fn Flow.finish_prompt(edit self) -> Bool {
     return true
   }
 
-  if @stage is :notice and @language is some(language) {
-    @heard_in_full.add(Recording { language, phrase: :notice(@menu) })
-    @enter_menu(@menu)
-    _ = @use_held_keys()
-    return true
-  }
-
-  if @stage is :announcement and @language is some(language) {
-    @heard_in_full.add(Recording { language, phrase: :announcement })
-    @stage = :holding
+  if @stage is :notice | :announcement and @language is some(language) {
+    phrase: Phrase = if @stage is :notice { :notice(@menu) } else { :announcement }
+    @heard_in_full.add(Recording { language, phrase })
+    if @stage is :notice { @enter_menu(@menu) } else { @stage = :holding }
     _ = @use_held_keys()
     return true
   }
