@@ -84,7 +84,7 @@ These hold for any plan and any order of events.
 The proofs are about one call, and stop at the instructions that the library returns. They take each language's keys from the table in language.stet. No index or conversion can fail, and the only check left to run time is that a call's turn number doesn't overflow.
 
 ## What's only tested
-The order of a prompt's sounds and its extras such as the greeting and `menu_help`, where # and the end of an apology lead, when a waiting caller hears the offer and when music, that a digit on hold with no language does just what \* and that digit would, that keys which waited for the announcement end just where they would have on hold, which of a queue's suitable agents is taken, each language's keys, and the reason given for a bad plan.
+The order of a prompt's sounds and its extras such as the greeting and `menu_help`, where # and the end of an apology lead, when a waiting caller hears the offer and when music, that a digit on hold with no language does just what \* and that digit would, that keys which waited for the announcement end just where they would have on hold (unless one is the key that began it), which of a queue's suitable agents is taken, each language's keys, and the reason given for a bad plan.
 
 Besides the examples, random callers use all eleven languages, on plans of up to five menus in which any language may lack recordings, with changing rosters or none. They check that pressing ahead ends where pressing patiently does, short of answering the offer, that keys meant for the menus never book a callback or accept a language, that a menu takes just the digits that it announces (and 1 in an offer with no opening), and that every instruction matches a plain version of the call flow in model.tests.
 
