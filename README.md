@@ -60,23 +60,30 @@ Calls know nothing of each other, so **sharing agents fairly is the server's job
 Threads may share a plan, but a call is for one thread at a time. Running out of memory, or passing a value that isn't of its type, such as a negative turn, aborts the process unless the call is inside `helpline_TRY`.
 
 ## What's proved
-These hold for any plan and any order of events.
-- **Language.** A caller's language is the last one whose keys they pressed in the list, or on hold while they had none. After the greeting, only their own \*, 3 or 9 opens a list, apart from the one on hold. Every recording that they hear is in that language, apart from the lists. They're only sent to a free agent of their queue, or of the front desk while it covers them, who speaks it, or if there's none, who speaks one that they accepted by its own keys. If they never chose one, any free agent of the queue will do.
+These hold for any plan and any order of events. A *held* key is one that's waiting for the pick-up, a notice or the announcement. A *suitable* agent speaks the caller's language, or one that they accepted.
+
+The rules go by the keys that were used, and leave out any that were ignored, dropped or cleared. So they don't prove that a caller gets what they keyed in. In particular, the keys behind an ignored one can accept a language that the caller didn't mean, which REVIEWS.md has as a bug.
+- **Language.** A caller's language is the last one that they chose by its keys, in the list or on hold while they had none. After the greeting, only their own \*, 3 or 9 opens a list, apart from the one on hold. Every recording that they hear is in their language, apart from the lists.
+- **The agent.** A caller is only sent to a free agent of their queue, or of the front desk while it covers them. That agent speaks their language, or if none does, one that they accepted. If they never chose a language, any will do.
 - **Hold with no language.** Its prompt has every language's entry and music, and no silence timer. Each language's keys choose it there, and the caller keeps their queue. While it plays, any free agent of that queue suits them.
 - **The roster.** It replaces the last one and gives no instruction. It never changes a caller's language, accepted language or answers, or ends their call.
 - **Cover.** The front desk covers a caller exactly if, when their offer was last worked out, there was a roster, their own queue had nobody on duty and the desk had somebody. `Call.queue` gives the queue that they wait in. The desk only takes them if their own queue has nobody free in that language. A transfer names its agent's queue, and a callback their own.
-- **A true offer.** Going by when it was worked out, an offer only says "busy" if the caller's language was on duty where they wait and none of its agents there was free, "not on duty" if it wasn't on duty there or in their own queue, and "closed" if neither their own queue nor the front desk had anybody. With no roster it only says "busy", which then just means that none was free. It has the one opening that NOTES.md gives, if that's recorded.
+- **A true offer.** An offer opens with the one recording that NOTES.md gives, if that's recorded, and what it says was true when it was worked out:
+  - "Busy": the caller's language was on duty where they wait, and none of its agents there was free. With no roster, this is the only opening, and just means that none was free.
+  - "Not on duty": their language wasn't on duty there or in their own queue.
+  - "Closed": neither their own queue nor the front desk had anybody.
 - **The offer.** Its other languages are exactly those that had a free agent where the caller waits when it was worked out, or that were on duty there if their own wasn't. It has none if `other_language_option` isn't recorded, or if their language is busy and `all_busy` isn't. The cover, the opening and those languages are worked out at the moments that NOTES.md lists, and stay the same in between. The list announces exactly those languages, and only those can be accepted.
-- **Consent.** A callback is only booked, or another language accepted, by a key that arrives after the offer has begun to play. A held key does neither, unless it came after that and was waiting for the announcement.
-- **Doubled keys.** While its prompt plays, the key that began it never books a callback, opens the list of other languages or accepts one. Where it stands for one of those, it changes nothing and gives no instruction. No other key is ignored in a menu or on hold, and nor is that one once the prompt has ended or been replaced by one that it didn't begin. A key that waited for the announcement is ignored in its turn exactly if it then stands for one of those, and is the key that began an announcement that it waited for or the one used just before it.
+- **Consent.** A callback is only booked, or another language accepted, by a key that arrives after the call's first offer has begun to play. The caller may not have heard that option, or the latest offer. A held key only does either if it was waiting for the announcement.
+- **Doubled keys.** While its prompt plays, the key that began it never takes up the offer: it doesn't book a callback, open the list of other languages or accept one. Where it would have, it does nothing. No other key is ignored in a menu or on hold, and that one counts again once the prompt is over.
+- **Doubled keys in the announcement.** A key that waited for it is ignored exactly if it would take up the offer, and is the same as either the key used just before it or one that began an announcement that it waited for.
 - **Callbacks.** One is only booked when the caller presses 2 in the offer or on hold. The offer announces it exactly when that key is valid, which is never for a withheld number or after a failed booking.
-- **Keys ahead.** Apart from those doubled keys, keys are used once and in order, and are held only while the line rings, or a notice or the announcement plays. An invalid choice or a transfer clears the rest, and during the apology every key but 0 is dropped. A key is invalid exactly when it stands for nothing where the caller is.
-- **Menus.** A caller with no keys held only leaves the menus by choosing a queue, by 0, by silence, or because neither their menu nor `not_recorded` is recorded in their language. In that last case the offer isn't the next prompt. They're only told that a menu isn't recorded if it isn't.
-- **Notices.** A menu's question is only asked once its notice, if it has one, has played to its end in the caller's language. After that, it isn't played again in that language.
+- **Keys ahead.** Apart from those doubled keys, keys are used once and in order. They're held only while the line rings, or a notice or the announcement plays. An invalid choice or a transfer clears the rest, and during the apology every key but 0 is dropped. A key is invalid exactly when it stands for nothing where the caller is.
+- **Menus.** A caller with no keys held only leaves the menus by choosing a queue, by 0, by silence, or because neither their menu nor `not_recorded` is recorded in their language. In that last case the offer isn't the next prompt. `not_recorded` only takes the place of a menu that isn't recorded.
+- **Notices.** A caller can't answer a menu until its notice, if it has one, has played to its end in their language. After that, they're never made to wait for it again in that language.
 - **The announcement.** Only a free agent cuts it short, and no key does. A caller whose language has it gets no music until it has played to its end in that language, and after that it's never played in that language again. It's a prompt of its own with no silence timer, and hold follows, where any held keys are used. Neither its start nor its end has the offer worked out, though a key that waited for it may.
-- **A person.** After 0 in any menu, two silences with no key between them, or a failed transfer, the caller is being transferred to an agent or is waiting for one.
+- **A person.** After 0 in any menu, two silences with no key between them, or a failed transfer, the caller is being transferred to an agent or is waiting for one. A held 0 has to wait its turn, and is lost if a key ahead of it is invalid.
 - **Answers.** A caller's answers are exactly the choices that they made in your menus, less those that they withdrew by going back. No other key or event changes them, and a transfer carries them. They run from menu 0 with no gap, and lead to the caller's menu or own queue. For a caller who leaves the menus early, that's the menu's `person_queue`. Changing language keeps the menu and the queue.
-- **No needless wait.** Nobody stays in the offer, in the announcement or on hold while a suitable agent is free in their own queue, or at the front desk while it covers them. The free agents are those of the latest report, less any to whom this call's transfer has failed since, in all of their languages.
+- **No needless wait.** Nobody stays in the offer, in the announcement or on hold while a suitable agent is free in their own queue, or at the front desk while it covers them. A caller in the list of all languages, after \* or a 9 on hold, isn't transferred until they leave it. The free agents are those of the latest report, less any to whom this call's transfer has failed since, in all of their languages.
 - **No dead line.** From pick-up to transfer, a prompt is playing or the silence timer has been asked for. No prompt is empty or names a missing recording, and one that's still playing is stopped before the next instruction. A caller who is to answer a menu is played that menu's question.
 - **Late reports.** A report about any turn but the latest changes nothing.
 - **Plans.** A plan is accepted exactly when it has a menu, each choice has its own key from 1 to 9 and leads to a queue or a menu that exists, and every language has its `language_option`.
@@ -84,7 +91,12 @@ These hold for any plan and any order of events.
 The proofs are about one call, and stop at the instructions that the library returns. They take each language's keys from the table in language.stet. No index or conversion can fail, and the only check left to run time is that a call's turn number doesn't overflow.
 
 ## What's only tested
-The order of a prompt's sounds and its extras such as the greeting and `menu_help`, where # and the end of an apology lead, when a waiting caller hears the offer and when music, that a digit on hold with no language does just what \* and that digit would, that keys which waited for the announcement end just where they would have on hold (unless one is the key that began it), which of a queue's suitable agents is taken, each language's keys, and the reason given for a bad plan.
+- That a notice, a question or `not_recorded` plays only in its own prompt, so that a notice is heard just once and before its question.
+- The order of a prompt's sounds, and its extras such as the greeting and `menu_help`.
+- Where # and the end of an apology lead, and when a waiting caller hears the offer and when music.
+- That a digit on hold with no language does just what \* and that digit would.
+- That keys which waited for the announcement end just where they would have on hold, unless one is the key that began it.
+- Which of a queue's suitable agents is taken, each language's keys, and the reason given for a bad plan.
 
 Besides the examples, random callers use all eleven languages, on plans of up to five menus in which any language may lack recordings, with changing rosters or none. They check that pressing ahead ends where pressing patiently does, short of answering the offer, that keys meant for the menus never book a callback or accept a language, that a menu takes just the digits that it announces (and 1 in an offer with no opening), and that every instruction matches a plain version of the call flow in model.tests.
 
