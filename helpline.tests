@@ -1012,3 +1012,11 @@ test "any four keys end in the same place, whether they're pressed during the an
   expect hasty.finish() == heard
   expect hasty.staff([(health, :xhosa)]) == patient.staff([(health, :xhosa)])
 }
+
+test "the keys behind one that's ignored after the announcement are cleared, even 0 and *" {
+  var call = offered_in_sotho()
+  _ = call.dial("133" + each("2", "6", "0", "*", "5"))
+  expect call.finish() == sotho_list
+  expect call.staff([(health, :xhosa), (health, :tswana)]) == ""
+  expect call.dial("#") == "stop; {sotho_list}"
+}
