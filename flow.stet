@@ -9,8 +9,8 @@ import ./rules {
   is_hearing_offer, is_ignored, is_listening, is_offered_key, is_valid_key, is_where_answers_lead,
   keeps_answers, keeps_progress, keys_renewed_offer, language_page, obeys_key, other_languages,
   overlooks_no_agent, owes_announcement, press_in, renews_offer, skips_no_spoken_menu,
-  stops_at_invalid_key, taken_keys, takes_in_order, took_up_offer, tracks_offer, tracks_prompt_key,
-  uses_taken_keys,
+  stops_at_ignored_key, stops_at_invalid_key, taken_keys, takes_in_order, took_up_offer,
+  tracks_offer, tracks_prompt_key, uses_taken_keys,
 }
 
 pub const person_key: Key = '0'
@@ -334,7 +334,7 @@ fn Flow.use_held_keys(edit self) -> Bool {
     (old @held_keys).has(HeldKey { key: language.key })
   }
 
-  claim stops_at_invalid_key(old self, self)
+  claim stops_at_invalid_key(old self, self) and stops_at_ignored_key(old self, self)
   claim if follows_choices(old self) { follows_choices(self) }
   claim if keeps_answers(old self) { keeps_answers(self) }
   claim if is_where_answers_lead(old self) { is_where_answers_lead(self) }

@@ -15,8 +15,8 @@ import ./rules {
   is_in_own_language, is_listed, is_listening, is_offered_key, is_playable, is_valid_key,
   is_where_answers_lead, keeps_answers, keeps_progress, keys_renewed_offer, language_page,
   last_key_used, overlooks_no_agent, plays_announcement_once, press_in, queue_waited_in,
-  skips_no_spoken_menu, stage_before_keys, stops_at_invalid_key, suits_caller, takes_in_order,
-  tells_truth, took_up_offer, tracks_offer, tracks_prompt_key, uses_taken_keys,
+  skips_no_spoken_menu, stage_before_keys, stops_at_ignored_key, stops_at_invalid_key, suits_caller,
+  takes_in_order, tells_truth, took_up_offer, tracks_offer, tracks_prompt_key, uses_taken_keys,
 }
 
 // Numbers a call's prompts and transfers, so that a late report about an earlier one can be
@@ -189,7 +189,7 @@ export fn Call.handle(edit self, event: Event) -> List<Instruction> {
       and @flow.is_apologizing != is_valid_key(before, key)
   }
 
-  claim stops_at_invalid_key(before, @flow)
+  claim stops_at_invalid_key(before, @flow) and stops_at_ignored_key(before, @flow)
 
   // **Menus.** Only one that can't be spoken is skipped, and the offer never takes its place.
   claim if event is not :key('0') | :silence(_) and before.held_keys.is_empty() {

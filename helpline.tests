@@ -996,17 +996,21 @@ test "a doubled key stays doubled through a second announcement, and a new press
   expect call.finish() == heard
 }
 
-test "any four keys end in the same place, whether they're pressed during the announcement or after" {
+test "any four keys in the announcement end where they would on hold, up to one that's ignored" {
   var hasty = offered_in_sotho()
   _ = hasty.staff([(health, :afrikaans)])
   _ = hasty.stay_silent()
   expect hasty.stay_silent() == "sotho.announcement"
   var patient = copy hasty
-  var heard = patient.finish()
+  var heard = patient.finish(), has_stopped = false
   for _ in 0..4 {
     key = each("123*#".bytes)
     expect hasty.report(:key(key)) == ""
-    if patient.handle(:key(key)).last() is some(last) { heard = describe([last]) }
+    if has_stopped { continue }
+    match patient.handle(:key(key)).last() {
+      some(last) => heard = describe([last])
+      none => has_stopped = true
+    }
   }
 
   expect hasty.finish() == heard

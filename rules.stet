@@ -179,6 +179,14 @@ pub spec fn stops_at_invalid_key(before: Flow, after: Flow) -> Bool {
   }
 }
 
+// The keys that were used have no gap, which could join two that were never pressed together. So
+// no key has its turn after one that was ignored, and none is kept for later.
+pub spec fn stops_at_ignored_key(before: Flow, after: Flow) -> Bool {
+  every at in before.taken.size..after.taken.size {
+    if after.taken[at].is_ignored { at == after.taken.size - 1 and after.held_keys.is_empty() }
+  }
+}
+
 // The language whose key the caller last pressed in the list of all languages.
 pub spec fn chosen_language(presses: [Press]) -> Language? {
   press = presses.last() else return none
