@@ -5,7 +5,7 @@ There are none.
 
 ## Rules that always hold
 1. I'm never moved to another language without choosing it, by a recording or by an agent.
-2. The keys that I press ahead are used once and in order, and are cleared after an invalid choice.
+2. The keys that I press ahead are used once and in order, and are cleared after an invalid choice or an ignored key.
 3. Pressing 0 gets me a person from every menu.
 4. If I stay silent, I get a person too.
 5. Changing my language doesn't lose my answers.
@@ -19,6 +19,7 @@ There are none.
 13. No key of mine cuts the announcement short.
 14. If the announcement is recorded in my language, I get no hold music until I've heard all of it.
 15. Once I've heard all of it in a language, I never hear it in that language again.
+16. No key that I pressed behind an ignored one during the announcement is ever used.
 
 ## Other rules
 - The languages are the eleven spoken official ones. Their keys are fixed, whatever is recorded or staffed.
@@ -50,4 +51,4 @@ There are none.
 - Whenever a caller would go to hold, `announcement` plays first, if it's recorded in their own language and they haven't heard it to its end in that language. It's a prompt of its own with no silence timer, and hold follows. Neither its start nor its end has the offer worked out.
 - Every key waits for the announcement's end, even 0 and `*`, and then works as it does on hold, the offer's keys included.
 - A suitable agent who comes free interrupts the announcement (rule 6), and that clears the held keys, even a `*`. If the transfer fails, it plays from its start before the next hold.
-- A held key is doubled if it's the one that began an announcement that it waited for, whatever came between, or if it's the same as the key that was used just before it. Where it would book a callback, open the list of other languages or accept one, it does nothing (rule 8), and the keys behind it are still used.
+- A held key is doubled if it's the one that began an announcement that it waited for, whatever came between, or if it's the same as the key that was used just before it. Where it would book a callback, open the list of other languages or accept one, it's ignored (rule 8), and all the keys held behind it are cleared, even 0 and `*`, with no apology. The keys ahead of it still count.

@@ -365,13 +365,18 @@ fn Flow.use_held_keys(edit self) -> Bool {
     identical(self, Flow { ..old self, held_keys: @held_keys, taken: @taken })
   }
 
-  var used = 0
-  while used < @held_keys.size and @takes_keys() {
+  var used = 0, has_ignored = false
+  while used < @held_keys.size and @takes_keys() and not has_ignored {
     // The keys so far had their turn once each, in order.
     invariant taken_keys(self) == taken_keys(old self) + @held_keys[..used]
 
-    // None of them came after an invalid one.
+    // None of them came after an invalid one, or an ignored one.
     invariant stops_at_invalid_key(old self, self)
+    invariant if has_ignored { used > 0 }
+    invariant every at in old @taken.size..@taken.size {
+      @taken[at].is_ignored == (has_ignored and at == @taken.size - 1)
+    }
+
     invariant if @presses.size > old @presses.size {
       @stage is not :ringing and @presses[old @presses.size].stage == old @stage
     } else {
@@ -397,7 +402,8 @@ fn Flow.use_held_keys(edit self) -> Bool {
     spec start = self
     held = @held_keys[used]
     @taken = proof_only(@taken + [Taken { held, is_ignored: is_ignored(self, held) }])
-    if not @ignores(held) {
+    has_ignored = @ignores(held)
+    if not has_ignored {
       @use_key(held.key)
       prove @presses[start.presses.size] == press_in(start, held.key)
       prove keys_renewed_offer(old self, self)
@@ -407,7 +413,8 @@ fn Flow.use_held_keys(edit self) -> Bool {
     used += 1
   }
 
-  if @is_apologizing or @stage is :transferred(_) {
+  // The keys behind an ignored one were meant for where it would have led.
+  if has_ignored or @is_apologizing or @stage is :transferred(_) {
     @held_keys.clear()
   } else {
     @held_keys.remove_range(0, used)

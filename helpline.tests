@@ -969,8 +969,14 @@ test "the key that began the announcement takes nothing from the offer until tha
 
 test "the key that began the announcement still counts where it takes nothing from the offer" {
   var call = offered_in_sotho()
-  _ = call.dial("32" + each("*2", "2*2"))
-  expect call.finish() == "xhosa.all_busy xhosa.callback_option"
+  (keys, heard) = each(
+    ("*2", "xhosa.all_busy xhosa.callback_option"),
+    ("*22", "xhosa.all_busy xhosa.callback_option"),
+    ("2*2", sotho_hold),
+  )
+
+  _ = call.dial("32{keys}")
+  expect call.finish() == heard
 }
 
 test "a key that's doubled during the announcement does no more than it would on hold" {
@@ -984,15 +990,17 @@ test "a key that's doubled during the announcement does no more than it would on
 }
 
 test "a doubled key stays doubled through a second announcement, and a new press of it doesn't" {
-  var call = offered_in_sotho()
-  _ = call.dial("32*612")
-  expect call.finish() == "tswana.announcement"
-  (keys, heard) = each(
-    ("", "tswana.please_hold music"),
-    ("2", "callback(tswana.callback_booked) of 13 in tswana [0:2]"),
+  (in_first, in_second, heard) = each(
+    ("2", "", "tswana.please_hold music"),
+    ("", "2", "callback(tswana.callback_booked) of 13 in tswana [0:2]"),
+    // The new press is behind the doubled one, and so is cleared.
+    ("2", "2", "tswana.please_hold music"),
   )
 
-  _ = call.dial(keys)
+  var call = offered_in_sotho()
+  _ = call.dial("32*61{in_first}")
+  expect call.finish() == "tswana.announcement"
+  _ = call.dial(in_second)
   expect call.finish() == heard
 }
 

@@ -263,7 +263,11 @@ fn Model.use_keys(edit self) -> Bool {
   while @keys.size > 0 and not @holds_keys() {
     (key, waited_for) = @keys.remove(0)
     if @is_sorry or @place is :gone(_) { continue }
-    if (waited_for.has(key) or @used_key == key) and @takes_from_offer(key) { continue }
+    if (waited_for.has(key) or @used_key == key) and @takes_from_offer(key) {
+      @keys.clear()
+      break
+    }
+
     @use_key(key)
     has_used_any = true
   }
@@ -443,6 +447,7 @@ fn rare_cases(before: Model, event: Event, after: Model) -> List<Text> {
         and before.began_by == key
         and before.takes_from_offer(key) {
       cases.push("a doubled {Char(key)} held for the announcement")
+      if before.keys.size > 1 { cases.push("keys held behind a doubled one") }
     }
 
     if after.place is :gone(_) and event is :agents(_) {
@@ -479,5 +484,5 @@ test "the random calls reach the rare cases, in every language" {
     compare_call(u32(seed), (before, event, after) => seen.extend(rare_cases(before, event, after)))
   }
 
-  expect seen.size == 27 + 2 * Language.all.size
+  expect seen.size == 28 + 2 * Language.all.size
 }

@@ -159,16 +159,16 @@ pub spec fn stage_before_keys(before: Flow, after: Flow) -> Stage {
 }
 
 // The first few of `keys` had their turn, once each and in order. The rest are still held, unless
-// an invalid choice or a transfer has cleared them.
+// an ignored key, an invalid choice or a transfer has cleared them.
 pub spec fn takes_in_order(before: Flow, keys: [HeldKey], after: Flow) -> Bool {
   count = after.taken.size - before.taken.size
+  is_cleared = (count > 0 and after.taken[after.taken.size - 1].is_ignored)
+    or after.is_apologizing
+    or after.stage is :transferred(_)
+
   0 <= count <= keys.size
     and taken_keys(after) == taken_keys(before) + keys[..count]
-    and if after.is_apologizing or after.stage is :transferred(_) {
-      after.held_keys.is_empty()
-    } else {
-      after.held_keys == keys[count..]
-    }
+    and if is_cleared { after.held_keys.is_empty() } else { after.held_keys == keys[count..] }
 }
 
 // If several keys were used at once, only the last can have been invalid, and then it's apologized
