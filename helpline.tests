@@ -1032,3 +1032,23 @@ test "the keys behind one that's ignored after the announcement are cleared, eve
   expect call.staff([(health, :xhosa), (health, :tswana)]) == ""
   expect call.dial("#") == "stop; {sotho_list}"
 }
+
+// A caller who is hearing an apology, after which a list has every language of the keys 1 to 4.
+fn apologizing_before_list() -> Call {
+  var call = answered()
+  _ = call.staff([Language.zulu, :xhosa, :afrikaans, :english].map(language => (health, language)))
+
+  // These are at the greeting, after *, on hold with no language, and in the offer's list.
+  expect call.dial(each("94", "8*94", "0A", "8235")).starts_with("stop; tone")
+  call
+}
+
+test "after a 9 that an apology dropped, a 1, 2 or 3 is invalid once, in each list" {
+  var call = apologizing_before_list()
+  expect call.dial(each("9", "19")) == ""
+  list = call.finish()
+  key = each("1", "2", "3")
+  expect call.dial(key).starts_with("stop; tone")
+  expect call.finish() == list
+  expect not call.dial(key).contains("tone")
+}
