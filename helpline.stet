@@ -449,3 +449,30 @@ pub fn language_can_be_chosen_on_hold(take call: Call, language: Language) -> Pr
     not has_yet_to_choose or (call.flow.language == language and call.flow.queue == before.queue)
   )
 }
+
+// **Language.** If an apology ends between a language's two keys, the second neither chooses nor
+// accepts a language while the next prompt plays. The server may make any two reports in between,
+// such as an agent who cuts the apology off, and that transfer's failure.
+pub fn split_keys_choose_nothing(
+  take call: Call,
+  language: Language,
+  first: Event,
+  second: Event,
+) -> ProofOnly<Bool> {
+  claim result
+
+  if first is :key(_) or second is :key(_) { return proof_only(true) }
+  spec is_split = call.flow.is_apologizing and language.page is :second
+  spec apology = call.turn
+
+  _ = call.handle(:key('9'))
+  _ = call.handle(first)
+  spec next_prompt = apology + if destination(call.flow) is none { 1 } else { 2 }
+  _ = call.handle(second)
+  spec is_in_next_prompt = call.is_playing and call.turn == next_prompt
+  spec before = call.flow
+
+  _ = call.handle(:key(language.key))
+  spec has_chosen = call.flow.language != before.language or call.flow.accepted != before.accepted
+  proof_only(not (is_split and is_in_next_prompt and has_chosen))
+}
