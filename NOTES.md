@@ -1,7 +1,7 @@
 # Notes
 
 ## Open questions
-There are none.
+- Should a 9 that came just before an apology also make the next 1, 2 or 3 invalid? That's a 9 which was itself the invalid choice, or was cleared behind one. Today it doesn't: the owner's rule names a 9 pressed during the apology, and this caller has heard all of it between their two keys.
 
 ## Rules that always hold
 1. I'm never moved to another language without choosing it, by a recording or by an agent.
@@ -20,12 +20,14 @@ There are none.
 14. If the announcement is recorded in my language, I get no hold music until I've heard all of it.
 15. Once I've heard all of it in a language, I never hear it in that language again.
 16. No key that I pressed behind an ignored one during the announcement is ever used.
+17. If an apology drops the 9 of a language's two keys and then ends, the second never chooses a language while the next prompt plays.
 
 ## Other rules
 - The languages are the eleven spoken official ones. Their keys are fixed, whatever is recorded or staffed.
 - Any key that a menu doesn't list is an invalid choice, including A to D. The apology is a tone and a message, and then the menu begins again. Invalid choices alone never lead to a person.
 - A 0 that's pressed during a notice waits its turn, like any other key.
 - A held 0 is cleared with the rest after an invalid choice. One that's pressed during the apology works at once.
+- If the last key pressed during an apology was 9, and the next prompt lists languages, a 1, 2 or 3 that's the caller's next key is an invalid choice while that prompt plays. That goes for both lists and for hold with no language, where it's an exception to rule 9. If an agent cuts the apology off and the transfer fails, the next prompt is the one after the failure.
 - A menu's notice is heard once in each language. If it's missing in a language, the menu counts as not recorded there.
 - Each menu names the queue for its 0 and its silence. Before the first menu, that's menu 0's queue.
 - A choice that leads back to an earlier menu withdraws that menu's answer, and all the later ones.

@@ -130,14 +130,17 @@ fn announced_digits(prompt: Prompt, menus: [Menu], is_after_nine: Bool) -> Text 
   digits.join("")
 }
 
-test "a menu takes the digits that it announces, and no others" (seed: u32) {
+test "a menu takes just the digits that it announces, less a list's 1 to 3 after a dropped 9" (
+  seed: u32,
+) {
   var rng = random.new(seed)
   setup = Setup.draw(edit rng)
   var phone = Phone.new(setup, setup.draw_agents(edit rng), setup.draw_first_roster(edit rng))
   phone.report(:answered)
-  var is_after_nine = false
+  var is_after_nine = false, is_after_dropped_nine = false
   for step in setup.draw_steps(edit rng) {
     turn = phone.prompt?.turn
+    was_apology = phone.hears_tone()
     match step {
       :press(key) => phone.report(:key(key))
       :finish => phone.finish()
@@ -150,13 +153,23 @@ test "a menu takes the digits that it announces, and no others" (seed: u32) {
     }
 
     phone.hear_notices()
+    if step is :press(key) {
+      is_after_dropped_nine = was_apology and key == '9'
+    } else if not was_apology
+        and turn is not none
+        and (step is :finish or turn != phone.prompt?.turn) {
+      is_after_dropped_nine = false
+    }
+
     prompt = phone.prompt else continue
     if turn != prompt.turn and step is not :silence { is_after_nine = step is :press('9') }
     if not prompt.expects_key { continue }
     for digit in "123456789".bytes {
       var other = copy phone
       other.report(:key(digit))
-      expect other.hears_tone() != announced_digits(prompt, setup.menus, is_after_nine).has(digit)
+      is_announced = announced_digits(prompt, setup.menus, is_after_nine).has(digit)
+      is_split = is_after_dropped_nine and phone.hears_languages() and digit <= '3'
+      expect other.hears_tone() == (not is_announced or is_split)
     }
   }
 }

@@ -107,6 +107,8 @@ pub type Flow {
   pub readonly was_silent: Bool = false,
   // Whether the caller is being told that their last key was invalid.
   pub readonly is_apologizing: Bool = false,
+  // Whether their last key was a 9 that an apology dropped. It lapses when the next prompt ends.
+  pub readonly has_dropped_nine: Bool = false,
   // The key that began the prompt that's playing. It's none if no key did, or once the prompt ends.
   pub readonly prompt_key: Key? = none,
   // Keys that were pressed ahead and are still to be used, oldest first.
@@ -142,17 +144,25 @@ pub fn Flow.press(edit self, key: Key) -> Bool {
   claim is_consistent(self)
   claim if holds_no_key_back(old self) { holds_no_key_back(self) }
   claim if uses_taken_keys(old self) { uses_taken_keys(self) }
+  claim if old @is_apologizing and key != '0' {
+    identical(self, Flow { ..old self, has_dropped_nine: key == '9' })
+  }
 
   // Keys arrive one at a time, so those that come during an apology are the rest of a run that has
   // gone wrong. They were meant for menus that the caller never reached.
-  if @is_apologizing and key != person_key { return false }
+  if @is_apologizing and key != person_key {
+    @has_dropped_nine = key == second_page_key
+    return false
+  }
 
   held = HeldKey { key }
   if @ignores(held) { return false }
 
   @is_apologizing = false
   @held_keys.push(held)
-  @use_held_keys()
+  has_moved = @use_held_keys()
+  @has_dropped_nine = false
+  has_moved
 }
 
 pub fn Flow.finish_prompt(edit self) -> Bool {
@@ -169,6 +179,7 @@ pub fn Flow.finish_prompt(edit self) -> Bool {
     return true
   }
 
+  @has_dropped_nine = false
   if @stage is :notice | :announcement and @language is some(language) {
     phrase: Phrase = if @stage is :notice { :notice(@menu) } else { :announcement }
     @heard_in_full.add(Recording { language, phrase })
@@ -188,6 +199,7 @@ pub fn Flow.hear_silence(edit self) -> Bool {
 
   if not @expects_key() { return false }
   @prompt_key = none
+  @has_dropped_nine = false
 
   // The first silence repeats the very same prompt, so that a slow key still means what it did.
   if @was_silent { @ask_for_person() }
@@ -200,7 +212,11 @@ pub fn Flow.report_agents(edit self, agents: [Agent]) -> Bool {
   claim if holds_no_key_back(old self) { holds_no_key_back(self) }
 
   @free_agents = agents
+  was_apologizing = @is_apologizing
   if not @is_waiting() or not @transfer_to_agent() { return false }
+
+  // If this cuts off an apology, the prompt after it is the one that follows a failed transfer.
+  if not was_apologizing { @has_dropped_nine = false }
 
   // Keys that were waiting for an announcement mustn't come back if the transfer fails.
   @held_keys.clear()
@@ -283,7 +299,8 @@ fn Flow.would_take_up_offer(self, key: Key) -> Bool {
   match @stage {
     :offer | :holding if key == callback_key => @can_choose_callback()
     :offer | :holding if key == other_language_key => @can_choose_other_language()
-    :other_languages(page) => language_for(page, key) is some(language) and @offered.has(language)
+    :other_languages(page) =>
+      @keyed_language(page, key) is some(language) and @offered.has(language)
     else => false
   }
 }
@@ -512,13 +529,20 @@ fn Flow.choose_option(edit self, key: Key) -> Bool {
   }
 }
 
+// After a dropped 9, a key that could be a language's second stands for none. With no clock, it
+// can't be told from one that's meant by itself.
+fn Flow.keyed_language(self, page: Page, key: Key) -> Language? {
+  if @has_dropped_nine and language_for(:second, key) is not none { return none }
+  language_for(page, key)
+}
+
 fn Flow.choose_language(edit self, page: Page, key: Key) -> Bool {
   if key == second_page_key {
     @stage = :languages(:second)
     return true
   }
 
-  @language = language_for(page, key) else return false
+  @language = @keyed_language(page, key) else return false
   @accepted = none
   if @queue is none { @enter_menu(@menu) } else { @seek_agent() }
   true
@@ -562,7 +586,7 @@ fn Flow.accept_language(edit self, page: Page, key: Key) -> Bool {
     return true
   }
 
-  language = language_for(page, key) else return false
+  language = @keyed_language(page, key) else return false
   if not @offered.has(language) { return false }
   @accepted = language
   if not @transfer_to_agent() { @enter_hold() }

@@ -169,6 +169,11 @@ pub fn Setup.draw_steps(self, edit rng: Rng) -> List<Step> {
         steps += [Step.press('3'), :staff([]), :finish]
         steps += @draw_language_keys(edit rng).map(key => Step.press(key))
       }
+      // An apology ends between a language's two keys.
+      9 if rng.below(2) == 0 => {
+        steps += @draw_keys(edit rng).map(key => Step.press(key))
+        steps += [Step.press('A'), :press('9'), :finish, :press(pick(edit rng, "123".bytes))]
+      }
       else => steps += @draw_keys(edit rng).map(key => Step.press(key))
     }
   }

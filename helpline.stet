@@ -79,6 +79,12 @@ pub type Call {
   claim if is_hearing_offer(@flow) { @flow.was_offered }
   // **Doubled keys.** Every key counts again once the prompt has ended.
   claim @flow.prompt_key is none or (@is_playing and @flow.stage is not :ringing | :transferred(_))
+  // **A dropped 9.** It doesn't outlast the next key, or the end of the next prompt.
+  claim if @flow.has_dropped_nine {
+    (@flow.is_apologizing or @flow.prompt_key is none)
+      and @flow.stage is not :ringing
+      and (@is_playing or @flow.stage is :transferred(_))
+  }
   // **Callbacks.**
   claim asked_for_any_callback(@flow)
   // **No needless wait.**
@@ -94,6 +100,7 @@ export fn Call.new(plan: Plan, can_call_back: Bool) -> Call {
     and result.flow.roster is none
     and result.flow.held_keys.is_empty()
     and not result.flow.was_silent
+    and not result.flow.has_dropped_nine
     and result.flow.heard_in_full.is_empty()
     and result.played.is_empty()
 
@@ -158,8 +165,25 @@ export fn Call.handle(edit self, event: Event) -> List<Instruction> {
     @flow.stage is :languages(:second)
   }
 
+  // **A dropped 9.** It's remembered through the apology, any transfers, and the next prompt.
+  claim @flow.has_dropped_nine
+    == if event is :key(key) {
+      before.is_apologizing and key == '9'
+    } else {
+      before.has_dropped_nine
+        and (before.is_apologizing or not old @is_playing or (@is_playing and result.is_empty()))
+    }
+
+  claim if event is :key(key) and key != '0' and before.is_apologizing { result.is_empty() }
+  claim if event is :key('1'..='3') and before.has_dropped_nine {
+    @flow.language == before.language and @flow.accepted == before.accepted
+  }
+
   // **Doubled keys.** One that would take up the offer does nothing at all.
-  spec is_doubled = event is :key(key) and before.prompt_key == key and is_offered_key(before, key)
+  spec is_doubled = event is :key(key)
+    and not before.is_apologizing
+    and before.prompt_key == key
+    and is_offered_key(before, key)
   claim if is_doubled { result.is_empty() and identical(self, old self) }
   claim if event is :key(key) and took_up_offer(before, @flow) { is_offered_key(before, key) }
 
@@ -435,13 +459,15 @@ pub fn doubled_key_takes_nothing(
 }
 
 // **Language.** On hold with no language, each language's keys choose it, and the caller keeps
-// their queue.
+// their queue. The exception is a 1, 2 or 3 by itself after a dropped 9.
 pub fn language_can_be_chosen_on_hold(take call: Call, language: Language) -> ProofOnly<Bool> {
   claim result
 
   spec before = call.flow
-  spec has_yet_to_choose =
-    before.stage is :holding and before.language is none and not before.is_apologizing
+  spec has_yet_to_choose = before.stage is :holding
+    and before.language is none
+    and not before.is_apologizing
+    and not (before.has_dropped_nine and language is :zulu | :xhosa | :afrikaans)
 
   if language.page is :second { _ = call.handle(:key('9')) }
   _ = call.handle(:key(language.key))

@@ -56,6 +56,9 @@ type Model {
   began_by: Key? = none,
   silences: Int = 0,
   is_sorry: Bool = false,
+  // How many prompts have begun, and which of them was an apology that had the last key, if a 9.
+  prompts: Int = 0,
+  nine_during: Int? = none,
 }
 
 fn Model.speech(self, phrases: [Phrase]) -> List<Sound> {
@@ -194,6 +197,15 @@ fn Model.go_on(edit self) {
   }
 }
 
+// Whether this is a 1, 2 or 3 in a list that's still playing, after an apology whose last key
+// was 9.
+fn Model.refuses(self, key: Key) -> Bool {
+  key is '1' | '2' | '3'
+    and @is_playing
+    and @nine_during == @prompts - 1
+    and @sounds().any(sound => sound is :speech(Recording { phrase: :language_option, .. }))
+}
+
 fn Model.pick_language(edit self, key: Key) {
   if key == '9' and @listed().any(((keys, _)) => keys.size == 2) {
     @prefix = "9"
@@ -241,9 +253,13 @@ fn Model.repeat(edit self) {
 
 fn Model.use_key(edit self, key: Key) {
   @silences = 0
-  if @place is :hold and @language is none and key is '1'..='9' { @use_key('*') }
+  if @place is :hold and @language is none and key is '1'..='9' and not @refuses(key) {
+    @use_key('*')
+  }
+
   @used_key = key
   match (key, @place) {
+    _ if @refuses(key) => @is_sorry = true
     ('0', _) => @get_person()
     ('*', _) => (@place, @prefix) = (:changing_language, "")
     ('#', _) => @repeat()
@@ -325,7 +341,11 @@ fn Model.expects_key(self) -> Bool {
 }
 
 fn Model.ignores(self, key: Key) -> Bool {
-  @is_playing and not @holds_keys() and @began_by == key and @takes_from_offer(key)
+  @is_playing
+    and not @is_sorry
+    and not @holds_keys()
+    and @began_by == key
+    and @takes_from_offer(key)
 }
 
 // Tries the key on a copy, to see whether it would book, open the other languages or accept one.
@@ -340,9 +360,14 @@ fn Model.takes_from_offer(self, key: Key) -> Bool {
 fn Model.handle(edit self, event: Event) -> List<Instruction> {
   if event is :key(key) and @ignores(key) { return [] }
 
+  is_nine_in_apology = event is :key('9') and @is_sorry
   @used_key = none
   has_reacted = @react(event)
   has_used_keys = @use_keys()
+  if event is :key(_) {
+    @nine_during = if is_nine_in_apology { @prompts } else { none }
+  }
+
   if not has_reacted and not has_used_keys { return [] }
 
   stop: List<Instruction> = if @is_playing { [:stop(@turn)] } else { [] }
@@ -354,6 +379,7 @@ fn Model.handle(edit self, event: Event) -> List<Instruction> {
     return stop + [Instruction.transfer(Transfer { turn: @turn, handover })]
   }
 
+  @prompts += 1
   if @sounds() == @offer() { @has_played_offer = true }
   stop + [Instruction.play(Prompt { turn: @turn, sounds: @sounds(), expects_key: @expects_key() })]
 }
@@ -406,6 +432,7 @@ fn rare_cases(before: Model, event: Event, after: Model) -> List<Text> {
     cases.push("a doubled {Char(key)} at {before.place}")
   }
 
+  if event is :key(key) and before.refuses(key) { cases.push("a split key at {before.place}") }
   if after.turn == before.turn { return cases }
 
   if 0 < after.answers.size < before.answers.size { cases.push("back to a later menu") }
@@ -484,5 +511,5 @@ test "the random calls reach the rare cases, in every language" {
     compare_call(u32(seed), (before, event, after) => seen.extend(rare_cases(before, event, after)))
   }
 
-  expect seen.size == 28 + 2 * Language.all.size
+  expect seen.size == 31 + 2 * Language.all.size
 }

@@ -187,13 +187,16 @@ pub spec fn stops_at_ignored_key(before: Flow, after: Flow) -> Bool {
   }
 }
 
-// The language whose key the caller last pressed in the list of all languages.
+// The language whose key this was in the list of all languages, unless it was refused.
+spec fn language_chosen_by(press: Press) -> Language? {
+  page = press.language_page else return none
+  if press.is_valid { language_for(page, press.key) } else { none }
+}
+
+// The language that the caller last chose.
 pub spec fn chosen_language(presses: [Press]) -> Language? {
   press = presses.last() else return none
-  if press.language_page is some(page) and language_for(page, press.key) is some(language) {
-    return language
-  }
-
+  if language_chosen_by(press) is some(language) { return language }
   chosen_language(presses[..presses.size - 1])
 }
 
@@ -201,8 +204,9 @@ pub spec fn chosen_language(presses: [Press]) -> Language? {
 // language since. A key that was refused doesn't count.
 pub spec fn accepted_language(presses: [Press]) -> Language? {
   press = presses.last() else return none
-  if press.language_page is some(page) and language_for(page, press.key) is not none { return none }
+  if language_chosen_by(press) is not none { return none }
   if press.stage is :other_languages(page)
+      and press.is_valid
       and language_for(page, press.key) is some(language)
       and press.offered.has(language) {
     return language
@@ -452,7 +456,7 @@ pub spec fn tracks_offer(before: Flow, after: Flow, is_made_again: Bool) -> Bool
 pub spec fn asks_for_offer(flow: Flow, key: Key) -> Bool {
   flow.stage is :offer | :holding
     and not flow.is_apologizing
-    and (key == '#' or (flow.language is none and key is '1'..='8'))
+    and (key == '#' or (flow.language is none and key is '1'..='8' and not is_split_key(flow, key)))
 }
 
 // Whether any of the keys that a waiting caller has just used had the offer worked out again, by
@@ -464,7 +468,7 @@ pub spec fn keys_renewed_offer(before: Flow, after: Flow) -> Bool {
 pub spec fn renews_offer(press: Press) -> Bool {
   (press.stage is :offer | :holding and press.key == '#')
     or (press.stage is :languages(_) and press.key == '0')
-    or (press.language_page is some(page) and language_for(page, press.key) is not none)
+    or language_chosen_by(press) is not none
 }
 
 pub spec fn is_hearing_offer(flow: Flow) -> Bool {
@@ -525,8 +529,16 @@ pub spec fn announces_listed_languages(flow: Flow, sounds: [Sound]) -> Bool {
   }
 }
 
+// Whether the caller is in a list of languages, and this may be the key after a 9 that was dropped.
+pub spec fn is_split_key(flow: Flow, key: Key) -> Bool {
+  flow.has_dropped_nine
+    and key is '1'..='3'
+    and (language_page(flow) is not none or flow.stage is :other_languages(_))
+}
+
 // Whether the key stands for something where the caller is.
 pub spec fn is_valid_key(flow: Flow, key: Key) -> Bool {
+  if is_split_key(flow, key) { return false }
   key is '0' | '*' | '#' or match flow.stage {
     :languages(page) => key == '9' or language_for(page, key) is not none
     :question => flow.menu < flow.plan.menus.size
