@@ -1103,3 +1103,24 @@ test "a dropped 9 outlasts a transfer that cuts off its apology, and not one tha
   expect call.fail_transfer() == "{all_languages} music"
   expect call.dial("1") == if cuts_off_list { "stop; {offer}" } else { "stop; tone" }
 }
+
+test "a caller whose menu can't be spoken hears music before the offer, even if a transfer fails" {
+  var recordings = Language.all.map(language => Recording { language, phrase: :language_option })
+  for phrase in sample.phrases {
+    if phrase is :question(1) | :not_recorded | :not_on_duty | :closed { continue }
+    recordings.push(Recording { language: :venda, phrase })
+  }
+
+  // Only menu 0 has a notice, as in the sample server's plan.
+  menus = [sample.menus(has_notices: true)[0], sample.menus(has_notices: false)[1]]
+  var call = Call.new(Plan.new(menus, recordings), true)
+  _ = call.staff([(grants, :venda)])
+  _ = call.report(:answered)
+  _ = call.dial("92")
+  _ = call.finish()
+  expect call.dial("1") == "stop; agent(1) of 11 in venda [0:1]"
+  expect call.fail_transfer() == "venda.please_hold music"
+  expect call.dial("2") == "stop; tone venda.invalid_choice"
+  expect call.finish() == "venda.please_hold music"
+  expect call.finish() == "venda.all_busy venda.callback_option"
+}
