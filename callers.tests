@@ -59,6 +59,20 @@ fn Phone.hear_notices(edit self) {
   while @hears_notice() { @finish() }
 }
 
+// Fails a transfer, ends an apology or a notice, or stays silent in a menu. Music plays on, and so
+// does the list of languages.
+fn Phone.go_on_without_key(edit self) {
+  if @transfer is some(transfer) {
+    @report(:transfer_failed(transfer.turn))
+  } else if @hears_tone() or @hears_notice() {
+    @finish()
+  } else if @prompt is some(prompt) and prompt.expects_key and not @hears_languages() {
+    turn = prompt.turn
+    @finish()
+    @report(:silence(turn))
+  }
+}
+
 test "pressing keys ahead ends where pressing them patiently does, up to the first invalid one" (
   seed: u32,
 ) {
@@ -106,6 +120,21 @@ test "keys for the menus never answer the offer, whichever recordings are missin
       expect phone.transfer?.handover.to is not some(:callback(_))
 
       // Once in a queue, the caller never gets as far as a list of languages.
+      expect phone.call.queue() is none or phone.is_waiting() or phone.hears_tone()
+    }
+  }
+}
+
+test "nor do they when the caller is slow, a transfer fails or an apology ends" (seed: u32) {
+  var rng = random.new(seed)
+  setup = Setup.draw(edit rng)
+  for _ in 0..10 {
+    var phone = Phone.new(setup, setup.draw_agents(edit rng), setup.draw_first_roster(edit rng))
+    phone.report(:answered)
+    for key in setup.draw_route(edit rng) {
+      for _ in 0..rng.below(4) { phone.go_on_without_key() }
+      phone.report(:key(key))
+      expect phone.transfer?.handover.to is not some(:callback(_))
       expect phone.call.queue() is none or phone.is_waiting() or phone.hears_tone()
     }
   }

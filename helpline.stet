@@ -147,7 +147,15 @@ export fn Call.handle(edit self, event: Event) -> List<Instruction> {
       }
   }
 
-  claim if has_offer(@played) and not has_offer(old @played) { @flow.held_keys.is_empty() }
+  // Only the caller's own key, or the music's end, begins their first offer, and no key is held
+  // then.
+  claim if has_offer(@played) and not has_offer(old @played) {
+    @flow.held_keys.is_empty()
+      and (@flow.presses.size > before.presses.size
+        or (event == :finished(old @turn)
+          and before.stage is :holding
+          and not before.is_apologizing))
+  }
 
   claim @played
     == if result.last() is some(:play(prompt)) { old @played + prompt.sounds } else { old @played }
