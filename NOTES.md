@@ -21,6 +21,7 @@
 15. Once I've heard all of it in a language, I never hear it in that language again.
 16. No key that I pressed behind an ignored one during the announcement is ever used.
 17. If an apology drops the 9 of a language's two keys and then ends, the second never chooses a language while the next prompt plays.
+18. Only my own key, or the music's end, begins my first offer.
 
 ## Other rules
 - The languages are the eleven spoken official ones. Their keys are fixed, whatever is recorded or staffed.
@@ -35,6 +36,7 @@
 - Changing language doesn't bring back skipped menus. A caller's own queue, the one that the menus led to, never changes.
 - A caller whose language has no free agent waits, without limit, even if the helpline is closed, and is never given a language that they didn't choose.
 - An option whose recording is missing isn't offered, and its key is invalid.
+- A call's first offer never comes straight after a failed transfer, a silence or an apology. The caller goes to hold instead, unless a suitable agent is free, and the offer follows the music or `#`.
 - The offer's 2 and 3 are invalid until it has first begun to play, so a key that was pressed before then never books a callback or accepts a language, however long it's held.
 - A caller stays in the queue during the offer, and an agent who comes free interrupts it. While they're changing language with `*`, or have pressed 9 on hold to choose one, they aren't transferred.
 - 0 or a second silence in the offer means "wait". The offer comes round again after each stretch of music, and its keys work on hold too.

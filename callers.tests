@@ -103,8 +103,15 @@ test "pressing keys ahead ends where pressing them patiently does, up to the fir
   for _ in 0..2 {
     expect hasty.prompt?.sounds == patient.prompt?.sounds
     expect hasty.transfer?.handover == patient.transfer?.handover
+    was_apology = patient.hears_tone()
     hasty.finish()
     patient.finish()
+
+    // Only the patient caller can have had an offer yet, so the other gets hold in place of this
+    // one.
+    if was_apology and patient.is_waiting() and patient.prompt?.expects_key == true {
+      patient.report(:key('1'))
+    }
   }
 }
 

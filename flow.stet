@@ -176,6 +176,7 @@ pub fn Flow.finish_prompt(edit self) -> Bool {
   if @is_apologizing {
     @is_apologizing = false
     @ask_again()
+    @put_off_first_offer()
     return true
   }
 
@@ -202,7 +203,11 @@ pub fn Flow.hear_silence(edit self) -> Bool {
   @has_dropped_nine = false
 
   // The first silence repeats the very same prompt, so that a slow key still means what it did.
-  if @was_silent { @ask_for_person() }
+  if @was_silent {
+    @ask_for_person()
+    @put_off_first_offer()
+  }
+
   @was_silent = true
   true
 }
@@ -241,6 +246,7 @@ pub fn Flow.fail_transfer(edit self) -> Bool {
   }
 
   @seek_agent()
+  @put_off_first_offer()
   true
 }
 
@@ -623,10 +629,14 @@ fn Flow.enter_menu(edit self, menu: MenuId) {
     @stage = :not_recorded
   } else {
     @ask_for_person()
-
-    // The caller may still be keying their way through the menus, so music comes before the offer.
-    if @stage is :offer { @enter_hold() }
+    @put_off_first_offer()
   }
+}
+
+// A caller who didn't ask for what comes next may still be keying their way through the menus, so
+// music comes before their first offer.
+fn Flow.put_off_first_offer(edit self) {
+  if @stage is :offer and not @was_offered { @enter_hold() }
 }
 
 fn Flow.enter_hold(edit self) {

@@ -69,6 +69,7 @@ fn answered(missing_in_zulu: [Phrase] = [], has_notices: Bool = false) -> Call {
 
 const all_languages = "zulu xhosa afrikaans english sepedi tswana sotho tsonga swati venda ndebele"
 const offer = "zulu.all_busy zulu.callback_option"
+const hold = "zulu.please_hold music"
 
 test "a caller chooses a language, answers the menus and holds" {
   var call = Call.new(sample.plan(), true)
@@ -160,7 +161,7 @@ test "after a failed transfer the next agent is tried, and then the caller waits
   _ = call.dial("12")
   expect call.fail_transfer() == "agent(2) of 13 in zulu [0:2]"
   expect call.report(:transfer_failed(call.turn - 1)) == ""
-  expect call.fail_transfer() == offer
+  expect call.fail_transfer() == hold
   expect call.fail_transfer() == ""
   expect call.queue() == health
 }
@@ -172,7 +173,7 @@ test "an agent whose transfer failed is passed over in every language, until rep
     Agent { id: 7, queue: general, language: :english },
   ]
   (keys, language, waiting) =
-    each(("10", "zulu", offer), ("0", "any language", "{all_languages} music"))
+    each(("10", "zulu", hold), ("0", "any language", "{all_languages} music"))
 
   _ = call.report(:agents(bilingual))
   expect call.dial(keys) == "stop; agent(7) of 10 in {language} []"
@@ -518,6 +519,7 @@ test "a key that's repeated during a notice doesn't book a callback that was nev
   var call = answered(has_notices: true)
   _ = call.dial("12" + each("2", "12", "02", "#2", "*12"))
   expect call.finish() == "tone zulu.invalid_choice"
+  expect call.finish() == hold
   expect call.finish() == offer
   expect call.dial("2") == "stop; callback(zulu.callback_booked) of 13 in zulu [0:2]"
 }
@@ -527,6 +529,7 @@ test "held keys don't accept a language that was never offered" {
   _ = call.staff([(health, :afrikaans)])
   _ = call.dial("1233")
   expect call.report(:answered) == "tone zulu.invalid_choice"
+  expect call.finish() == hold
   expect call.finish() == "{offer} zulu.other_language_option"
   expect call.dial("3") == "stop; afrikaans zulu.menu_help"
   _ = call.finish()
@@ -538,6 +541,7 @@ test "keys that were meant for a menu which can't be spoken don't answer the off
   _ = call.staff([(grants, :english)])
   heard = "11{each("2", "34")}".bytes.map(key => call.report(:key(key)))
   expect heard[2] == "stop; tone zulu.invalid_choice"
+  expect call.finish() == hold
   expect call.finish() == "{offer} zulu.other_language_option"
 }
 
@@ -756,7 +760,8 @@ test "an agent whose transfer failed is only on duty if the roster says so" {
     expect call.fail_transfer() == "agent(2) of 10 in zulu [0:2]"
   } else {
     call.roster([(health, :zulu)])
-    expect call.fail_transfer() == offer and call.queue() == health
+    expect call.fail_transfer() == hold and call.queue() == health
+    expect call.finish() == offer
   }
 }
 
@@ -847,6 +852,7 @@ test "a held key doesn't answer an offer that has no opening" {
   call.roster([(health, :english)])
   _ = call.dial("12" + each("2", "34"))
   expect call.finish() == "tone zulu.invalid_choice"
+  expect call.finish() == hold
   expect call.finish() == "zulu.callback_option zulu.other_language_option"
   expect call.dial("3") == "stop; english zulu.menu_help"
 }
@@ -1123,4 +1129,33 @@ test "a caller whose menu can't be spoken hears music before the offer, even if 
   expect call.dial("2") == "stop; tone venda.invalid_choice"
   expect call.finish() == "venda.please_hold music"
   expect call.finish() == "venda.all_busy venda.callback_option"
+}
+
+test "a first offer that's put off has the announcement before its hold, and the cover worked out" {
+  var call = answered(has_notices: true)
+  _ = call.staff([(health, :sotho)])
+  _ = call.dial("7")
+  _ = call.finish()
+  heard = match each("failed transfer", "silence", "apology") {
+    "failed transfer" => {
+      _ = call.dial("2")
+      call.roster([(general, :sotho)])
+      call.fail_transfer()
+    }
+    "silence" => {
+      _ = (call.dial("1"), call.finish(), call.stay_silent())
+      call.roster([(general, :sotho)])
+      call.stay_silent()
+    }
+    else => {
+      _ = call.dial("112")
+      expect call.finish() == "tone sotho.invalid_choice"
+      call.roster([(general, :sotho)])
+      call.finish()
+    }
+  }
+
+  expect heard == "sotho.announcement" and call.queue() == general
+  expect call.finish() == sotho_hold
+  expect call.finish() == "sotho.all_busy sotho.callback_option"
 }

@@ -361,8 +361,10 @@ fn Model.handle(edit self, event: Event) -> List<Instruction> {
   if event is :key(key) and @ignores(key) { return [] }
 
   is_nine_in_apology = event is :key('9') and @is_sorry
+  is_unasked = event is :transfer_failed(_) | :silence(_) or (event is :finished(_) and @is_sorry)
   @used_key = none
   has_reacted = @react(event)
+  if has_reacted and is_unasked and @place is :offer and not @has_played_offer { @place = :hold }
   has_used_keys = @use_keys()
   if event is :key(_) {
     @nine_during = if is_nine_in_apology { @prompts } else { none }
