@@ -395,9 +395,9 @@ fn Flow.use_held_keys(edit self) -> Bool {
 
     // None of them came after an invalid one, or an ignored one.
     invariant stops_at_invalid_key(old self, self)
-    invariant if has_ignored { used > 0 }
+    invariant if has_ignored { used > 0 and @taken[@taken.size - 1].is_ignored }
     invariant every at in old @taken.size..@taken.size {
-      @taken[at].is_ignored == (has_ignored and at == @taken.size - 1)
+      if @taken[at].is_ignored { has_ignored and at == @taken.size - 1 }
     }
 
     invariant if @presses.size > old @presses.size {

@@ -83,7 +83,7 @@ pub type Call {
   claim if @flow.has_dropped_nine {
     (@flow.is_apologizing or @flow.prompt_key is none)
       and @flow.stage is not :ringing
-      and (@is_playing or @flow.stage is :transferred(_))
+      and @is_playing != (@flow.stage is :transferred(_))
   }
   // **Callbacks.**
   claim asked_for_any_callback(@flow)

@@ -61,7 +61,8 @@ pub spec fn owes_announcement(flow: Flow) -> Bool {
 
 // Whether the next part of the caller's menu is recorded in their language.
 spec fn can_hear_menu(flow: Flow) -> Bool {
-  is_recorded(flow, if owes_notice(flow) { :notice(flow.menu) } else { :question(flow.menu) })
+  if owes_notice(flow) { return is_recorded(flow, :notice(flow.menu)) }
+  is_recorded(flow, :question(flow.menu))
 }
 
 // The offer comes after the menus, and before any callback or other language.
