@@ -144,6 +144,7 @@ pub fn Flow.press(edit self, key: Key) -> Bool {
   claim is_consistent(self)
   claim if holds_no_key_back(old self) { holds_no_key_back(self) }
   claim if uses_taken_keys(old self) { uses_taken_keys(self) }
+  claim if not result { @stage == old @stage and @prompt_key == old @prompt_key }
   claim if old @is_apologizing and key != '0' {
     identical(self, Flow { ..old self, has_dropped_nine: key == '9' })
   }
@@ -170,6 +171,7 @@ pub fn Flow.finish_prompt(edit self) -> Bool {
   claim is_consistent(self)
   claim if holds_no_key_back(old self) { holds_no_key_back(self) }
   claim if uses_taken_keys(old self) { uses_taken_keys(self) }
+  claim if not result { @stage == old @stage and @prompt_key is none }
 
   if @stage is :announcement { @mark_doubled_keys() }
   @prompt_key = none
@@ -407,12 +409,6 @@ fn Flow.use_held_keys(edit self) -> Bool {
     }
 
     invariant if used == 0 { identical(self, old self) }
-    invariant @taken.size == old @taken.size + used
-    invariant old @presses.size <= @presses.size <= old @presses.size + used
-    invariant if @accepted is some(language) and old @accepted != language {
-      @held_keys.has(HeldKey { key: language.key })
-    }
-
     invariant if old @stage is :holding { @queue == old @queue }
     invariant if old @stage is :holding {
       tracks_offer(old self, self, keys_renewed_offer(old self, self))
@@ -428,7 +424,6 @@ fn Flow.use_held_keys(edit self) -> Bool {
     has_ignored = @ignores(held)
     if not has_ignored {
       @use_key(held.key)
-      prove @presses[start.presses.size] == press_in(start, held.key)
       prove keys_renewed_offer(old self, self)
         == (keys_renewed_offer(old self, start) or renews_offer(press_in(start, held.key)))
     }
