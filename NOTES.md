@@ -27,7 +27,7 @@
 - The languages are the eleven spoken official ones. Their keys are fixed, whatever is recorded or staffed.
 - Any key that a menu doesn't list is an invalid choice, including A to D. The apology is a tone and a message, and then the menu begins again. Invalid choices alone never lead to a person.
 - A 0 that's pressed during a notice waits its turn, like any other key.
-- A held 0 is cleared with the rest after an invalid choice. One that's pressed during the apology works at once.
+- A held 0 is cleared with the rest after an invalid choice or an ignored key. One that's pressed during the apology works at once.
 - If the last key pressed during an apology was 9, and the next prompt lists languages, a 1, 2 or 3 that's the caller's next key is an invalid choice while that prompt plays. That goes for both lists and for hold with no language, where it's an exception to rule 9. If an agent cuts the apology off and the transfer fails, the next prompt is the one after the failure.
 - A menu's notice is heard once in each language. If it's missing in a language, the menu counts as not recorded there.
 - Each menu names the queue for its 0 and its silence. Before the first menu, that's menu 0's queue.

@@ -132,7 +132,9 @@ test "keys for the menus never answer the offer, whichever recordings are missin
   }
 }
 
-test "nor do they when the caller is slow, a transfer fails or an apology ends" (seed: u32) {
+test "keys for the menus never answer the offer after a silence, an apology or a failed transfer" (
+  seed: u32,
+) {
   var rng = random.new(seed)
   setup = Setup.draw(edit rng)
   for _ in 0..10 {
