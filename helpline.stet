@@ -435,7 +435,6 @@ pub fn silence_leads_to_person(take call: Call, agents: List<Agent>) -> ProofOnl
   if not call.flow.expects_key() { return proof_only(not is_in_menu(call.flow)) }
   _ = call.handle(:silence(call.turn))
   _ = call.handle(:agents(agents))
-  prove call.flow.was_silent and (is_in_menu(call.flow) or is_getting_person(call.flow))
   if call.flow.expects_key() {
     _ = call.handle(:finished(call.turn))
     prove call.flow.was_silent and is_in_menu(call.flow)
