@@ -41,6 +41,7 @@ If a menu isn't recorded in the caller's language, they're offered a person or a
 ## Limits
 - A key that arrives just after the prompt has changed answers the new prompt. Once an offer has begun, a late 2 can still book a callback.
 - After a doubled key that wasn't held, the next key counts by itself: 3 3 1 in the offer accepts isiZulu.
+- Only a 9 that's pressed during an apology makes the next 1, 2 or 3 invalid. One that was itself the invalid choice, or was cleared behind one, refuses nothing, so the 1 of a 9 1 for siSwati can then choose or accept isiZulu.
 - A language with only its name recorded gets nothing but music while it waits.
 - The server has to report all of a free agent's queues and languages together, or two calls may be sent to that agent.
 
