@@ -9,11 +9,12 @@ compile() {
     -pthread -o "dist/$1"
 }
 
-# A transcript has the server's input, after "> ", and all that it should print.
+# A transcript begins with what it shows, after "# ". Then it has the server's input, after "> ",
+# and all that it should print.
 compile server
-for transcript in test/transcripts/*.txt; do
+for transcript in test/transcripts/*/*.txt; do
   sed -n 's/^> //p' "$transcript" | dist/server > dist/printed.txt
-  diff -u "$transcript" dist/printed.txt
+  grep -v '^# ' "$transcript" | diff -u --label "$transcript" - dist/printed.txt
 done
 
 awk -f test/random_day.awk > dist/day.txt

@@ -1,15 +1,0 @@
-> call 1
-line 1: play greeting zulu/option xhosa/option afrikaans/option english/option sepedi/option tswana/option sotho/option tsonga/option swati/option venda/option ndebele/option
-> keys 1 72
-line 1: stop
-line 1: play sotho/notice0
-> finished 1
-line 1: play sotho/all_busy sotho/callback_option
-> keys 1 1
-line 1: stop
-line 1: play sotho/announcement
-> keys 1 52
-> finished 1
-line 1: play tone sotho/invalid_choice
-> finished 1
-line 1: play sotho/all_busy sotho/callback_option

@@ -1,43 +1,0 @@
-> call 1
-line 1: play greeting zulu/option xhosa/option afrikaans/option english/option sepedi/option tswana/option sotho/option tsonga/option swati/option venda/option ndebele/option
-> keys 1 94
-line 1: stop
-line 1: play swati/option venda/option ndebele/option
-line 1: stop
-line 1: play tone
-> keys 1 9
-> finished 1
-line 1: play greeting zulu/option xhosa/option afrikaans/option english/option sepedi/option tswana/option sotho/option tsonga/option swati/option venda/option ndebele/option
-> keys 1 1
-line 1: stop
-line 1: play tone
-> hangup 1
-> call 1
-line 1: play greeting zulu/option xhosa/option afrikaans/option english/option sepedi/option tswana/option sotho/option tsonga/option swati/option venda/option ndebele/option
-> keys 1 94
-line 1: stop
-line 1: play swati/option venda/option ndebele/option
-line 1: stop
-line 1: play tone
-> keys 1 9
-> finished 1
-line 1: play greeting zulu/option xhosa/option afrikaans/option english/option sepedi/option tswana/option sotho/option tsonga/option swati/option venda/option ndebele/option
-> keys 1 91
-line 1: stop
-line 1: play swati/option venda/option ndebele/option
-line 1: stop
-line 1: play swati/notice0
-> hangup 1
-> call 1
-line 1: play greeting zulu/option xhosa/option afrikaans/option english/option sepedi/option tswana/option sotho/option tsonga/option swati/option venda/option ndebele/option
-> keys 1 94
-line 1: stop
-line 1: play swati/option venda/option ndebele/option
-line 1: stop
-line 1: play tone
-> keys 1 9
-> finished 1
-line 1: play greeting zulu/option xhosa/option afrikaans/option english/option sepedi/option tswana/option sotho/option tsonga/option swati/option venda/option ndebele/option
-> finished 1
-> keys 1 1
-line 1: play zulu/notice0

@@ -1,0 +1,26 @@
+# A failed transfer leads to hold and not to the first offer. A later offer follows one at once.
+> free 7 health zulu
+> call 1
+line 1: play greeting zulu/option xhosa/option afrikaans/option english/option sepedi/option tswana/option sotho/option tsonga/option swati/option venda/option ndebele/option
+> keys 1 1
+line 1: stop
+line 1: play zulu/notice0
+> finished 1
+line 1: play zulu/question0 zulu/menu_help
+> keys 1 2
+line 1: stop
+line 1: transfer to agent 7, for health in zulu, menu 0 = 2
+> failed 1
+line 1: play zulu/please_hold music
+> keys 1 2
+line 1: stop
+line 1: play tone zulu/invalid_choice
+> finished 1
+line 1: play zulu/please_hold music
+> finished 1
+line 1: play zulu/all_busy zulu/callback_option
+> free 8 health zulu
+line 1: stop
+line 1: transfer to agent 8, for health in zulu, menu 0 = 2
+> failed 1
+line 1: play zulu/all_busy zulu/callback_option
