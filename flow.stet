@@ -77,6 +77,11 @@ pub type Shortage =
   // Nobody is.
   | closed
 
+// When a caller who has yet to hear the offer gets it. One who didn't ask for what comes next may
+// still be keying their way through the menus, and those keys mustn't answer it. So it only comes
+// at once after their own key, or at the music's end.
+type FirstOffer = at_once | after_music
+
 pub type Flow {
   pub readonly plan: Plan,
   pub readonly can_call_back: Bool,
@@ -177,8 +182,7 @@ pub fn Flow.finish_prompt(edit self) -> Bool {
   @prompt_key = none
   if @is_apologizing {
     @is_apologizing = false
-    @ask_again()
-    @put_off_first_offer()
+    @ask_again(:after_music)
     return true
   }
 
@@ -192,7 +196,7 @@ pub fn Flow.finish_prompt(edit self) -> Bool {
   }
 
   if @stage is not :holding { return false }
-  @seek_agent()
+  @seek_agent(:at_once)
   true
 }
 
@@ -205,11 +209,7 @@ pub fn Flow.hear_silence(edit self) -> Bool {
   @has_dropped_nine = false
 
   // The first silence repeats the very same prompt, so that a slow key still means what it did.
-  if @was_silent {
-    @ask_for_person()
-    @put_off_first_offer()
-  }
-
+  if @was_silent { @ask_for_person(:after_music) }
   @was_silent = true
   true
 }
@@ -247,8 +247,7 @@ pub fn Flow.fail_transfer(edit self) -> Bool {
     :callback(_) => @can_call_back = false
   }
 
-  @seek_agent()
-  @put_off_first_offer()
+  @seek_agent(:after_music)
   true
 }
 
@@ -508,9 +507,9 @@ fn Flow.choose(edit self, key: Key) -> Bool {
   proved require is_consistent(self)
 
   match key {
-    flow.person_key => @ask_for_person()
+    flow.person_key => @ask_for_person(:at_once)
     flow.language_key => @stage = :languages(:first)
-    flow.repeat_key => @ask_again()
+    flow.repeat_key => @ask_again(:at_once)
     else => return @choose_option(key)
   }
 
@@ -545,7 +544,7 @@ fn Flow.choose_language(edit self, page: Page, key: Key) -> Bool {
 
   @language = @keyed_language(page, key) else return false
   @accepted = none
-  if @queue is none { @enter_menu(@menu) } else { @seek_agent() }
+  if @queue is none { @enter_menu(@menu) } else { @seek_agent(:at_once) }
   true
 }
 
@@ -558,7 +557,7 @@ fn Flow.choose_answer(edit self, key: Key) -> Bool {
       if @answers.find_where(answer => answer.menu == next) is some(at) { @answers.truncate(at) }
       @enter_menu(next)
     }
-    :queue(queue) => @enter_queue(queue)
+    :queue(queue) => @enter_queue(queue, :at_once)
   }
 
   true
@@ -594,20 +593,20 @@ fn Flow.accept_language(edit self, page: Page, key: Key) -> Bool {
   true
 }
 
-fn Flow.ask_again(edit self) {
+fn Flow.ask_again(edit self, first_offer: FirstOffer) {
   match @stage {
     :languages(_) => @stage = :languages(:first)
     :other_languages(_) => @stage = :other_languages(:first)
-    :offer | :holding => @seek_agent()
+    :offer | :holding => @seek_agent(first_offer)
     :ringing | :notice | :question | :not_recorded | :announcement | :transferred(_) => {}
   }
 }
 
-fn Flow.ask_for_person(edit self) {
+fn Flow.ask_for_person(edit self, first_offer: FirstOffer) {
   if @is_waiting() {
     @enter_hold()
   } else {
-    @enter_queue(@queue else @plan.menus[@menu].person_queue)
+    @enter_queue(@queue else @plan.menus[@menu].person_queue, first_offer)
   }
 }
 
@@ -623,15 +622,8 @@ fn Flow.enter_menu(edit self, menu: MenuId) {
   } else if @can_say(:not_recorded) {
     @stage = :not_recorded
   } else {
-    @ask_for_person()
-    @put_off_first_offer()
+    @ask_for_person(:after_music)
   }
-}
-
-// A caller who didn't ask for what comes next may still be keying their way through the menus, so
-// music comes before their first offer.
-fn Flow.put_off_first_offer(edit self) {
-  if @stage is :offer and not @was_offered { @enter_hold() }
 }
 
 fn Flow.enter_hold(edit self) {
@@ -644,17 +636,19 @@ fn Flow.has_heard(self, phrase: Phrase) -> Bool {
   @heard_in_full.has(Recording { language, phrase })
 }
 
-fn Flow.enter_queue(edit self, queue: QueueId) {
+fn Flow.enter_queue(edit self, queue: QueueId, first_offer: FirstOffer) {
   @queue = queue
-  @seek_agent()
+  @seek_agent(first_offer)
 }
 
-fn Flow.seek_agent(edit self) {
+// Works out the cover and the offer, and takes the caller to an agent, the offer or hold.
+fn Flow.seek_agent(edit self, first_offer: FirstOffer) {
   claim @stage is :offer | :announcement | :holding or destination(self) is some(:agent(_))
   claim has_fresh_offer(self) and overlooks_no_agent(self) and has_suitable_transfer(self)
   claim @is_apologizing == (old @is_apologizing and @is_waiting())
   claim @prompt_key == if @is_waiting() { old @prompt_key } else { none }
   claim if @is_waiting() { can_speak_offer(self) }
+  claim if @stage is :offer { @was_offered or first_offer is :at_once }
   claim if @stage is :announcement | :holding {
     owes_announcement(self) == (@stage is :announcement)
   }
@@ -664,7 +658,8 @@ fn Flow.seek_agent(edit self) {
   @shortage = @find_shortage()
   @offered = @languages_to_offer()
   has_offer = @can_say(@opening()) or @offers_callback() or not @offered.is_empty()
-  if has_offer { @stage = :offer } else { @enter_hold() }
+  may_offer = @was_offered or first_offer is :at_once
+  if has_offer and may_offer { @stage = :offer } else { @enter_hold() }
 }
 
 fn Flow.find_shortage(self) -> Shortage {
