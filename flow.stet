@@ -112,7 +112,7 @@ pub type Flow {
   pub readonly was_silent: Bool = false,
   // Whether the caller is being told that their last key was invalid.
   pub readonly is_apologizing: Bool = false,
-  // Whether their last key was a 9 that an apology dropped. It lapses when the next prompt ends.
+  // Whether their last key was a 9 that an apology dropped. Only `press` and `end_prompt` write it.
   pub readonly has_dropped_nine: Bool = false,
   // The key that began the prompt that's playing. It's none if no key did, or once the prompt ends.
   pub readonly prompt_key: Key? = none,
@@ -156,19 +156,28 @@ pub fn Flow.press(edit self, key: Key) -> Bool {
 
   // Keys arrive one at a time, so those that come during an apology are the rest of a run that has
   // gone wrong. They were meant for menus that the caller never reached.
-  if @is_apologizing and key != person_key {
-    @has_dropped_nine = key == second_page_key
-    return false
+  is_dropped = @is_apologizing and key != person_key
+  var has_moved = false
+  if not is_dropped and not @ignores(HeldKey { key }) {
+    @is_apologizing = false
+    @held_keys.push(HeldKey { key })
+    has_moved = @use_held_keys()
   }
 
-  held = HeldKey { key }
-  if @ignores(held) { return false }
-
-  @is_apologizing = false
-  @held_keys.push(held)
-  has_moved = @use_held_keys()
-  @has_dropped_nine = false
+  // This comes last, since the key that has just been used may have followed a dropped 9.
+  @has_dropped_nine = is_dropped and key == second_page_key
   has_moved
+}
+
+// Ends what only lasts as long as a prompt. Every way that one ends calls this, apart from a key.
+fn Flow.end_prompt(edit self) {
+  // A dropped 9 outlasts its apology, and lapses with the next prompt, even if transfers come
+  // first.
+  if not @is_apologizing { @has_dropped_nine = false }
+  @is_apologizing = false
+
+  if @stage is :announcement { @mark_doubled_keys() }
+  @prompt_key = none
 }
 
 pub fn Flow.finish_prompt(edit self) -> Bool {
@@ -178,25 +187,32 @@ pub fn Flow.finish_prompt(edit self) -> Bool {
   claim if uses_taken_keys(old self) { uses_taken_keys(self) }
   claim if not result { @stage == old @stage and @prompt_key is none }
 
-  if @stage is :announcement { @mark_doubled_keys() }
-  @prompt_key = none
-  if @is_apologizing {
-    @is_apologizing = false
+  was_apology = @is_apologizing
+  @end_prompt()
+  if was_apology {
     @ask_again(:after_music)
     return true
   }
 
-  @has_dropped_nine = false
-  if @stage is :notice | :announcement and @language is some(language) {
-    phrase: Phrase = if @stage is :notice { :notice(@menu) } else { :announcement }
-    @heard_in_full.add(Recording { language, phrase })
-    if @stage is :notice { @enter_menu(@menu) } else { @stage = :holding }
-    _ = @use_held_keys()
-    return true
+  match @stage {
+    :notice => {
+      @note_heard(:notice(@menu))
+      @enter_menu(@menu)
+    }
+    :announcement => {
+      @note_heard(:announcement)
+      @stage = :holding
+    }
+    :holding => {
+      @seek_agent(:at_once)
+      return true
+    }
+    else => return false
   }
 
-  if @stage is not :holding { return false }
-  @seek_agent(:at_once)
+  // A notice and the announcement share this call, since with one for each, `Call.handle` is much
+  // harder to prove.
+  _ = @use_held_keys()
   true
 }
 
@@ -205,8 +221,7 @@ pub fn Flow.hear_silence(edit self) -> Bool {
   claim if holds_no_key_back(old self) { holds_no_key_back(self) }
 
   if not @expects_key() { return false }
-  @prompt_key = none
-  @has_dropped_nine = false
+  @end_prompt()
 
   // The first silence repeats the very same prompt, so that a slow key still means what it did.
   if @was_silent { @ask_for_person(:after_music) }
@@ -219,11 +234,8 @@ pub fn Flow.report_agents(edit self, agents: [Agent]) -> Bool {
   claim if holds_no_key_back(old self) { holds_no_key_back(self) }
 
   @free_agents = agents
-  was_apologizing = @is_apologizing
   if not @is_waiting() or not @transfer_to_agent() { return false }
-
-  // If this cuts off an apology, the prompt after it is the one that follows a failed transfer.
-  if not was_apologizing { @has_dropped_nine = false }
+  @end_prompt()
 
   // Keys that were waiting for an announcement mustn't come back if the transfer fails.
   @held_keys.clear()
@@ -631,6 +643,13 @@ fn Flow.enter_hold(edit self) {
   @stage = if owes_announcement { :announcement } else { :holding }
 }
 
+fn Flow.note_heard(edit self, phrase: Phrase) {
+  proved require @language is not none
+
+  language = @language else never
+  @heard_in_full.add(Recording { language, phrase })
+}
+
 fn Flow.has_heard(self, phrase: Phrase) -> Bool {
   language = @language else return false
   @heard_in_full.has(Recording { language, phrase })
@@ -645,7 +664,7 @@ fn Flow.enter_queue(edit self, queue: QueueId, first_offer: FirstOffer) {
 fn Flow.seek_agent(edit self, first_offer: FirstOffer) {
   claim @stage is :offer | :announcement | :holding or destination(self) is some(:agent(_))
   claim has_fresh_offer(self) and overlooks_no_agent(self) and has_suitable_transfer(self)
-  claim @is_apologizing == (old @is_apologizing and @is_waiting())
+  claim @is_apologizing == old @is_apologizing
   claim @prompt_key == if @is_waiting() { old @prompt_key } else { none }
   claim if @is_waiting() { can_speak_offer(self) }
   claim if @stage is :offer { @was_offered or first_offer is :at_once }
@@ -696,7 +715,6 @@ fn Flow.transfer_to_agent(edit self) -> Bool {
 }
 
 fn Flow.transfer(edit self, to: Destination, queue: QueueId, language: Language?) {
-  @is_apologizing = false
   @prompt_key = none
   @stage = :transferred(Handover { to, queue, language, answers: @answers })
 }
