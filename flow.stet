@@ -3,14 +3,14 @@
 import ./language { Key, Language, Page, language_for, second_page_key }
 import ./plan { MenuId, Phrase, Plan, QueueId, Recording }
 import ./rules {
-  Press, Taken, answers_after, asked_for_any_callback, asks_for_offer, can_have_callback,
-  can_speak_offer, current_shortage, destination, follows_choices, has_fresh_offer,
-  has_suitable_transfer, held_past_prompt, holds_no_key_back, is_consistent, is_getting_person,
-  is_hearing_offer, is_ignored, is_listening, is_offered_key, is_valid_key, is_where_answers_lead,
-  keeps_answers, keeps_progress, keys_renewed_offer, language_page, obeys_key, other_languages,
-  overlooks_no_agent, owes_announcement, press_in, renews_offer, skips_no_spoken_menu,
-  stops_at_ignored_key, stops_at_invalid_key, taken_keys, takes_in_order, took_up_offer,
-  tracks_offer, tracks_prompt_key, uses_taken_keys,
+  Press, accepts_only_keyed_language, answers_after, asked_for_any_callback, asks_for_offer,
+  can_have_callback, can_speak_offer, current_shortage, destination, follows_choices,
+  has_fresh_offer, has_suitable_transfer, held_past_prompt, holds_no_key_back, is_consistent,
+  is_getting_person, is_hearing_offer, is_ignored, is_listening, is_offered_key, is_valid_key,
+  is_where_answers_lead, keeps_answers, keeps_progress, keys_renewed_offer, language_page,
+  obeys_key, other_languages, overlooks_no_agent, owes_announcement, press_in, renews_offer,
+  skips_no_spoken_menu, stops_at_invalid_key, takes_in_order, took_up_offer, tracks_offer,
+  tracks_prompt_key, used_keys, uses_no_doubled_key,
 }
 
 pub const person_key: Key = '0'
@@ -122,8 +122,6 @@ pub type Flow {
   pub readonly heard_in_full: Set<Recording> = Set(),
   // Every key that has been used. It takes no memory.
   pub readonly presses: ProofOnly<List<Press>> = proof_only([]),
-  // The same, along with the held keys that were ignored. It takes no memory either.
-  pub readonly taken: ProofOnly<List<Taken>> = proof_only([]),
 }
   claim @menu < @plan.menus.size
 
@@ -136,7 +134,6 @@ pub fn Flow.answer(edit self) -> Bool {
   proved require is_consistent(self)
   claim is_consistent(self)
   claim if holds_no_key_back(old self) { holds_no_key_back(self) }
-  claim if uses_taken_keys(old self) { uses_taken_keys(self) }
 
   if @stage is not :ringing { return false }
   @stage = :languages(:first)
@@ -148,17 +145,25 @@ pub fn Flow.press(edit self, key: Key) -> Bool {
   proved require is_consistent(self)
   claim is_consistent(self)
   claim if holds_no_key_back(old self) { holds_no_key_back(self) }
-  claim if uses_taken_keys(old self) { uses_taken_keys(self) }
   claim if not result { @stage == old @stage and @prompt_key == old @prompt_key }
+  claim if not result and holds_no_key_back(old self) { @is_apologizing == old @is_apologizing }
   claim if old @is_apologizing and key != '0' {
     identical(self, Flow { ..old self, has_dropped_nine: key == '9' })
+  }
+
+  claim if is_listening(old self) and holds_no_key_back(old self) {
+    if is_ignored(old self, HeldKey { key }) {
+      not result and identical(self, Flow { ..old self, has_dropped_nine: false })
+    } else {
+      result and obeys_key(old self, key, self)
+    }
   }
 
   // Keys arrive one at a time, so those that come during an apology are the rest of a run that has
   // gone wrong. They were meant for menus that the caller never reached.
   is_dropped = @is_apologizing and key != person_key
   var has_moved = false
-  if not is_dropped and not @ignores(HeldKey { key }) {
+  if not is_dropped {
     @is_apologizing = false
     @held_keys.push(HeldKey { key })
     has_moved = @use_held_keys()
@@ -184,7 +189,6 @@ pub fn Flow.finish_prompt(edit self) -> Bool {
   proved require is_consistent(self)
   claim is_consistent(self)
   claim if holds_no_key_back(old self) { holds_no_key_back(self) }
-  claim if uses_taken_keys(old self) { uses_taken_keys(self) }
   claim if not result { @stage == old @stage and @prompt_key is none }
 
   was_apology = @is_apologizing
@@ -335,6 +339,7 @@ fn Flow.ignores(self, held: HeldKey) -> Bool {
 // What a held key stands for isn't known until its turn, so a doubled one can't be dropped yet.
 fn Flow.mark_doubled_keys(edit self) {
   claim @held_keys == held_past_prompt(old self)
+  claim if @prompt_key is some(key) { not @held_keys.has(HeldKey { key }) }
   claim identical(self, Flow { ..old self, held_keys: @held_keys })
 
   for edit held in @held_keys {
@@ -342,11 +347,16 @@ fn Flow.mark_doubled_keys(edit self) {
   }
 }
 
+fn Flow.holds_keys(self) -> Bool { @stage is :ringing | :notice | :announcement }
+
 fn Flow.takes_keys(self) -> Bool {
-  not @is_apologizing and @stage is not :ringing | :notice | :announcement | :transferred(_)
+  not @holds_keys() and not @is_apologizing and @stage is not :transferred(_)
 }
 
-// Uses keys until they run out or have to wait. Returns whether any had its turn.
+// Uses the held keys in order, and returns whether it used any. It stops when they run out, and at
+// a notice or the announcement, which the rest wait for. It also stops after an invalid key or a
+// transfer, and at a key that's ignored. Then it clears the rest, which were meant for somewhere
+// that the caller didn't get to.
 fn Flow.use_held_keys(edit self) -> Bool {
   proved require is_consistent(self)
   spec only_key = if old @held_keys is [held] and not is_ignored(old self, held) {
@@ -357,10 +367,7 @@ fn Flow.use_held_keys(edit self) -> Bool {
 
   claim is_consistent(self)
   claim takes_in_order(old self, old @held_keys, self) and holds_no_key_back(self)
-  claim if uses_taken_keys(old self) { uses_taken_keys(self) }
-  claim if not result or only_key is not none or not old @was_offered {
-    @taken.size - old @taken.size == @presses.size - old @presses.size
-  }
+  claim uses_no_doubled_key(old self, old @held_keys, self)
 
   claim if result and destination(self) is some(:callback(_)) {
     (old @held_keys).has(HeldKey { key: '2' })
@@ -370,7 +377,7 @@ fn Flow.use_held_keys(edit self) -> Bool {
     (old @held_keys).has(HeldKey { key: language.key })
   }
 
-  claim stops_at_invalid_key(old self, self) and stops_at_ignored_key(old self, self)
+  claim stops_at_invalid_key(old self, self)
   claim if follows_choices(old self) { follows_choices(self) }
   claim if keeps_answers(old self) { keeps_answers(self) }
   claim if is_where_answers_lead(old self) { is_where_answers_lead(self) }
@@ -388,38 +395,37 @@ fn Flow.use_held_keys(edit self) -> Bool {
 
   claim if is_listening(old self) and only_key is some(key) { obeys_key(old self, key, self) }
 
-  claim result == (is_listening(old self) and not (old @held_keys).is_empty())
+  claim result == (@presses.size > old @presses.size)
+  claim result
+    == (is_listening(old self)
+      and old @held_keys is [first, ..]
+      and not is_ignored(old self, first))
 
-  claim if @presses.size > old @presses.size {
-    result
-      and tracks_prompt_key(old self, self)
+  claim if result {
+    tracks_prompt_key(old self, self)
       and (not is_hearing_offer(self) or has_fresh_offer(self))
       and @stage is not :ringing
       and not @was_silent
       and @presses[old @presses.size].stage == old @stage
   } else {
-    identical(self, Flow { ..old self, held_keys: @held_keys, taken: @taken })
+    identical(self, Flow { ..old self, held_keys: @held_keys })
   }
 
-  var used = 0, has_ignored = false
-  while used < @held_keys.size and @takes_keys() and not has_ignored {
-    // The keys so far had their turn once each, in order.
-    invariant taken_keys(self) == taken_keys(old self) + @held_keys[..used]
-
-    // None of them came after an invalid one, or an ignored one.
+  var used = 0
+  while used < @held_keys.size and @takes_keys() and not @ignores(@held_keys[used]) {
+    // The keys so far were used once each, in order.
+    invariant used_keys(self) == used_keys(old self) + @held_keys[..used].map(held => held.key)
     invariant stops_at_invalid_key(old self, self)
-    invariant if has_ignored { used > 0 and @taken[@taken.size - 1].is_ignored }
-    invariant every at in old @taken.size..@taken.size {
-      if @taken[at].is_ignored { has_ignored and at == @taken.size - 1 }
-    }
+    invariant uses_no_doubled_key(old self, @held_keys, self)
 
-    invariant if @presses.size > old @presses.size {
-      @stage is not :ringing and @presses[old @presses.size].stage == old @stage
+    invariant if used > 0 {
+      @stage is not :ringing
+        and @presses[old @presses.size].stage == old @stage
+        and (@stage is :transferred(_) or @prompt_key == @held_keys[used - 1].key)
     } else {
-      identical(self, Flow { ..old self, taken: @taken })
+      identical(self, old self)
     }
 
-    invariant if used == 0 { identical(self, old self) }
     invariant if old @stage is :holding { @queue == old @queue }
     invariant if old @stage is :holding {
       tracks_offer(old self, self, keys_renewed_offer(old self, self))
@@ -430,32 +436,21 @@ fn Flow.use_held_keys(edit self) -> Bool {
     }
 
     spec start = self
-    held = @held_keys[used]
-    @taken = proof_only(@taken + [Taken { held, is_ignored: is_ignored(self, held) }])
-    has_ignored = @ignores(held)
-    if not has_ignored {
-      @use_key(held.key)
-      prove keys_renewed_offer(old self, self)
-        == (keys_renewed_offer(old self, start) or renews_offer(press_in(start, held.key)))
-    }
-
+    key = @held_keys[used].key
+    @use_key(key)
+    prove keys_renewed_offer(old self, self)
+      == (keys_renewed_offer(old self, start) or renews_offer(press_in(start, key)))
     used += 1
   }
 
-  // The keys behind an ignored one were meant for where it would have led.
-  if has_ignored or @is_apologizing or @stage is :transferred(_) {
-    @held_keys.clear()
-  } else {
-    @held_keys.remove_range(0, used)
-  }
-
+  if @holds_keys() { @held_keys.remove_range(0, used) } else { @held_keys.clear() }
   used > 0
 }
 
 fn Flow.use_key(edit self, key: Key) {
   proved require is_consistent(self) and is_listening(self)
   claim is_consistent(self) and @stage is not :ringing and not @was_silent
-  claim @held_keys == old @held_keys and @taken == old @taken
+  claim @held_keys == old @held_keys
   claim tracks_prompt_key(old self, self)
   claim @presses == old @presses + [press_in(old self, key)]
   claim if follows_choices(old self) { follows_choices(self) }
@@ -486,7 +481,7 @@ fn Flow.use_key(edit self, key: Key) {
 
   // **Consent.**
   claim if took_up_offer(old self, self) { is_offered_key(old self, key) }
-  claim if @accepted is some(language) and old @accepted != language { key == language.key }
+  claim accepts_only_keyed_language(old self, key, self)
 
   // **Callbacks.**
   claim (destination(self) is some(:callback(_)))

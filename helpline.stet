@@ -15,8 +15,8 @@ import ./rules {
   is_in_own_language, is_listed, is_listening, is_offered_key, is_playable, is_valid_key,
   is_where_answers_lead, keeps_answers, keeps_progress, keys_renewed_offer, language_page,
   last_key_used, overlooks_no_agent, plays_announcement_once, press_in, queue_waited_in,
-  skips_no_spoken_menu, stage_before_keys, stops_at_ignored_key, stops_at_invalid_key, suits_caller,
-  takes_in_order, tells_truth, took_up_offer, tracks_offer, tracks_prompt_key, uses_taken_keys,
+  skips_no_spoken_menu, stage_before_keys, stops_at_invalid_key, suits_caller, takes_in_order,
+  tells_truth, took_up_offer, tracks_offer, tracks_prompt_key, uses_no_doubled_key,
 }
 
 // Numbers a call's prompts and transfers, so that a late report about an earlier one can be
@@ -67,7 +67,7 @@ pub type Call {
   // Every sound that the server has been told to play. It takes no memory.
   played: ProofOnly<List<Sound>> = proof_only([]),
 }
-  claim is_consistent(@flow) and holds_no_key_back(@flow) and uses_taken_keys(@flow)
+  claim is_consistent(@flow) and holds_no_key_back(@flow)
   // **Language.** Nothing but the caller's own keys decides it.
   claim follows_choices(@flow)
   // **Answers.** Nothing but the caller's own keys adds one or takes one away.
@@ -202,26 +202,29 @@ export fn Call.handle(edit self, event: Event) -> List<Instruction> {
     @flow.prompt_key == before.prompt_key
   }
 
-  // **Keys ahead.** Any other key goes behind those that are held, and is used at once in a menu or
-  // on hold. During an apology, only 0 counts.
-  claim if event is :key(key) and not is_doubled and (key == '0' or not before.is_apologizing) {
-    takes_in_order(before, before.held_keys + [HeldKey { key }], @flow)
+  // **Keys ahead.** A key goes behind those that are held, and is used at once in a menu or on
+  // hold. During an apology, only 0 counts.
+  spec keys = if event is :key(key) and (key == '0' or not before.is_apologizing) {
+    before.held_keys + [HeldKey { key }]
   } else if ends_announcement {
-    takes_in_order(before, held_past_prompt(before), @flow)
+    held_past_prompt(before)
   } else {
-    takes_in_order(before, before.held_keys, @flow)
+    before.held_keys
   }
 
-  // Only a key that has waited for the announcement can be ignored when its turn comes.
-  claim ends_announcement
-    or @flow.taken.size - before.taken.size == @flow.presses.size - before.presses.size
+  claim takes_in_order(before, keys, @flow) and uses_no_doubled_key(before, keys, @flow)
+
+  // Of the keys that were held, only one that waited for the announcement can be ignored.
+  claim if is_listening(@flow) and @flow.presses.size - before.presses.size < keys.size {
+    ends_announcement or is_doubled
+  }
 
   claim if event is :key(key) and not is_doubled and is_listening(before) {
     @flow.presses == before.presses + [press_in(before, key)]
       and @flow.is_apologizing != is_valid_key(before, key)
   }
 
-  claim stops_at_invalid_key(before, @flow) and stops_at_ignored_key(before, @flow)
+  claim stops_at_invalid_key(before, @flow)
 
   // **Menus.** Only one that can't be spoken is skipped, and the offer never takes its place.
   claim if event is not :key('0') | :silence(_) and before.held_keys.is_empty() {

@@ -14,6 +14,7 @@ pub data Press {
   offered: List<Language>,
   key: Key,
   is_valid: Bool,
+  takes_up_offer: Bool,
 }
 
 pub spec fn press_in(flow: Flow, key: Key) -> Press {
@@ -24,11 +25,9 @@ pub spec fn press_in(flow: Flow, key: Key) -> Press {
     offered: flow.offered,
     key,
     is_valid: is_valid_key(flow, key),
+    takes_up_offer: is_offered_key(flow, key),
   }
 }
-
-// A key whose turn came, and whether it was then ignored or used.
-pub data Taken { held: HeldKey, is_ignored: Bool }
 
 // The page of the list of all languages that the caller is choosing from, if they are. On hold with
 // no language, it's the first.
@@ -135,13 +134,7 @@ pub spec fn is_ignored(flow: Flow, held: HeldKey) -> Bool {
   (held.is_doubled or flow.prompt_key == held.key) and is_offered_key(flow, held.key)
 }
 
-pub spec fn taken_keys(flow: Flow) -> [HeldKey] { flow.taken.map(taken => taken.held) }
-
-// Every key whose turn came was used then, unless it was ignored.
-pub spec fn uses_taken_keys(flow: Flow) -> Bool {
-  flow.presses.map(press => press.key)
-    == flow.taken.filter(taken => not taken.is_ignored).map(taken => taken.held.key)
-}
+pub spec fn used_keys(flow: Flow) -> [Key] { flow.presses.map(press => press.key) }
 
 // The last key that an event used, which began whatever prompt came of it.
 pub spec fn last_key_used(before: Flow, after: Flow) -> Key? {
@@ -159,17 +152,28 @@ pub spec fn stage_before_keys(before: Flow, after: Flow) -> Stage {
   after.presses.get(before.presses.size)?.stage else after.stage
 }
 
-// The first few of `keys` had their turn, once each and in order. The rest are still held, unless
-// an ignored key, an invalid choice or a transfer has cleared them.
+// The first few of `keys` were used, once each and in order, with no gap that could join two which
+// were never pressed together. The rest are still held, unless an invalid choice, a transfer or an
+// ignored key has cleared them.
 pub spec fn takes_in_order(before: Flow, keys: [HeldKey], after: Flow) -> Bool {
-  count = after.taken.size - before.taken.size
-  is_cleared = (count > 0 and after.taken[after.taken.size - 1].is_ignored)
-    or after.is_apologizing
-    or after.stage is :transferred(_)
+  count = after.presses.size - before.presses.size
+  if not (0 <= count <= keys.size) { return false }
 
-  0 <= count <= keys.size
-    and taken_keys(after) == taken_keys(before) + keys[..count]
+  is_cleared = after.is_apologizing
+    or after.stage is :transferred(_)
+    or (count < keys.size and is_ignored(after, keys[count]))
+  used_keys(after) == used_keys(before) + keys[..count].map(held => held.key)
     and if is_cleared { after.held_keys.is_empty() } else { after.held_keys == keys[count..] }
+}
+
+// Of the `keys` that were used, none that took up the offer was doubled by an announcement that it
+// waited for, or by the key just before it.
+pub spec fn uses_no_doubled_key(before: Flow, keys: [HeldKey], after: Flow) -> Bool {
+  every at, held in keys {
+    if after.presses.get(before.presses.size + at) is some(press) and press.takes_up_offer {
+      not held.is_doubled and (at == 0 or keys[at - 1].key != held.key)
+    }
+  }
 }
 
 // If several keys were used at once, only the last can have been invalid, and then it's apologized
@@ -177,14 +181,6 @@ pub spec fn takes_in_order(before: Flow, keys: [HeldKey], after: Flow) -> Bool {
 pub spec fn stops_at_invalid_key(before: Flow, after: Flow) -> Bool {
   every at in before.presses.size..after.presses.size {
     after.presses[at].is_valid == (at < after.presses.size - 1 or not after.is_apologizing)
-  }
-}
-
-// The keys that were used have no gap, which could join two that were never pressed together. So
-// no key has its turn after one that was ignored, and none is kept for later.
-pub spec fn stops_at_ignored_key(before: Flow, after: Flow) -> Bool {
-  every at in before.taken.size..after.taken.size {
-    if after.taken[at].is_ignored { at == after.taken.size - 1 and after.held_keys.is_empty() }
   }
 }
 
@@ -560,10 +556,18 @@ pub spec fn obeys_key(before: Flow, key: Key, after: Flow) -> Bool {
   after.presses == before.presses + [press_in(before, key)]
     and after.is_apologizing != is_valid_key(before, key)
     and (is_offered_key(before, key) or not took_up_offer(before, after))
+    and accepts_only_keyed_language(before, key, after)
     and (key != '9' or language_page(before) is none or after.stage is :languages(:second))
     and (key != '0' or is_getting_person(after))
     and (key == '0' or skips_no_spoken_menu(before, after))
     and ((key != '*' and before.stage is :question) or keeps_progress(before, after))
+}
+
+// If the caller has just accepted a language, it was in their list, and this is its key.
+pub spec fn accepts_only_keyed_language(before: Flow, key: Key, after: Flow) -> Bool {
+  language = after.accepted else return true
+  before.accepted == language
+    or (key == language.key and before.stage is :other_languages(_) and is_listed(before, language))
 }
 
 // Whether the key stands for a callback, the list of other languages or one of those languages.
