@@ -24,9 +24,12 @@ const other_language_key: Key = '3'
 // The key that a caller chose in a menu. It's the same in every language.
 pub data Answer { menu: MenuId, key: Key }
 
-// A key that was pressed ahead. It's doubled if the same key began an announcement that it waited
-// for.
-pub data HeldKey { key: Key, is_doubled: Bool = false }
+// A key that's waiting its turn.
+pub data HeldKey {
+  key: Key,
+  // What `Flow.is_doubled` said of it when an announcement that it waited for ended.
+  was_doubled: Bool = false,
+}
 
 // An agent who is free. List one who has several languages or queues once for each pair of them.
 pub data Agent { id: AgentId, queue: QueueId, language: Language }
@@ -181,7 +184,7 @@ fn Flow.end_prompt(edit self) {
   if not @is_apologizing { @has_dropped_nine = false }
   @is_apologizing = false
 
-  if @stage is :announcement { @mark_doubled_keys() }
+  if @stage is :announcement { @remember_doubled_keys() }
   @prompt_key = none
 }
 
@@ -328,23 +331,25 @@ fn Flow.would_take_up_offer(self, key: Key) -> Bool {
   }
 }
 
-// With no clock, a key that slipped can't be told from one that's meant again. So the key that
-// began a prompt has to wait for its end, where a slip would hang up or change the agent.
+// A key is doubled if it was pressed before the end of a prompt that the same key began.
+fn Flow.is_doubled(self, held: HeldKey) -> Bool { @prompt_key == held.key or held.was_doubled }
+
+// With no clock, a key that slipped can't be told from one that's meant again. So a doubled key
+// does nothing where a slip would hang up or change the agent.
 fn Flow.ignores(self, held: HeldKey) -> Bool {
   claim if is_consistent(self) { result == is_ignored(self, held) }
 
-  (held.is_doubled or @prompt_key == held.key) and @would_take_up_offer(held.key)
+  @is_doubled(held) and @would_take_up_offer(held.key)
 }
 
-// What a held key stands for isn't known until its turn, so a doubled one can't be dropped yet.
-fn Flow.mark_doubled_keys(edit self) {
+// Held keys outlast `prompt_key`, and what one stands for isn't known until its turn. Only the
+// announcement needs this, since no key that waits for a notice can take up the offer.
+fn Flow.remember_doubled_keys(edit self) {
   claim @held_keys == held_past_prompt(old self)
   claim if @prompt_key is some(key) { not @held_keys.has(HeldKey { key }) }
   claim identical(self, Flow { ..old self, held_keys: @held_keys })
 
-  for edit held in @held_keys {
-    if @prompt_key == held.key { held.is_doubled = true }
-  }
+  for at in 0..@held_keys.size { @held_keys[at].was_doubled = @is_doubled(@held_keys[at]) }
 }
 
 fn Flow.holds_keys(self) -> Bool { @stage is :ringing | :notice | :announcement }

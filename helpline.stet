@@ -11,7 +11,7 @@ import ./prompt { Sound, sounds_for }
 import ./rules {
   announces_listed_languages, asked_for_any_callback, asks_for_offer, awaits_agent, destination,
   explains_stage, follows_choices, has_offer, has_right_opening, held_past_prompt,
-  holds_no_key_back, is_consistent, is_getting_person, is_hearing_offer, is_in_menu,
+  holds_no_key_back, is_consistent, is_getting_person, is_hearing_offer, is_ignored, is_in_menu,
   is_in_own_language, is_listed, is_listening, is_offered_key, is_playable, is_valid_key,
   is_where_answers_lead, keeps_answers, keeps_progress, keys_renewed_offer, language_page,
   last_key_used, overlooks_no_agent, plays_announcement_once, press_in, queue_waited_in,
@@ -188,11 +188,9 @@ export fn Call.handle(edit self, event: Event) -> List<Instruction> {
   }
 
   // **Doubled keys.** One that would take up the offer does nothing at all.
-  spec is_doubled = event is :key(key)
-    and not before.is_apologizing
-    and before.prompt_key == key
-    and is_offered_key(before, key)
-  claim if is_doubled { result.is_empty() and identical(self, old self) }
+  spec ignores_key =
+    event is :key(key) and not before.is_apologizing and is_ignored(before, HeldKey { key })
+  claim if ignores_key { result.is_empty() and identical(self, old self) }
   claim if event is :key(key) and took_up_offer(before, @flow) { is_offered_key(before, key) }
 
   // Only the key that began a prompt can be doubled, and that lasts as long as the prompt plays.
@@ -216,10 +214,10 @@ export fn Call.handle(edit self, event: Event) -> List<Instruction> {
 
   // Of the keys that were held, only one that waited for the announcement can be ignored.
   claim if is_listening(@flow) and @flow.presses.size - before.presses.size < keys.size {
-    ends_announcement or is_doubled
+    ends_announcement or ignores_key
   }
 
-  claim if event is :key(key) and not is_doubled and is_listening(before) {
+  claim if event is :key(key) and not ignores_key and is_listening(before) {
     @flow.presses == before.presses + [press_in(before, key)]
       and @flow.is_apologizing != is_valid_key(before, key)
   }

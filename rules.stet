@@ -122,16 +122,18 @@ pub spec fn holds_no_key_back(flow: Flow) -> Bool {
   flow.held_keys.is_empty() or flow.stage is :ringing | :notice | :announcement
 }
 
-// The held keys as they are once the prompt ends, when any that's the same as its key is doubled.
-pub spec fn held_past_prompt(flow: Flow) -> [HeldKey] {
-  flow.held_keys.map(held => HeldKey {
-    key: held.key,
-    is_doubled: held.is_doubled or flow.prompt_key == held.key,
-  })
+// Whether the key was pressed before the end of a prompt that the same key began.
+spec fn is_doubled(flow: Flow, held: HeldKey) -> Bool {
+  held.was_doubled or flow.prompt_key == held.key
 }
 
 pub spec fn is_ignored(flow: Flow, held: HeldKey) -> Bool {
-  (held.is_doubled or flow.prompt_key == held.key) and is_offered_key(flow, held.key)
+  is_doubled(flow, held) and is_offered_key(flow, held.key)
+}
+
+// The held keys as they are once the prompt ends. Any that's doubled stays so.
+pub spec fn held_past_prompt(flow: Flow) -> [HeldKey] {
+  flow.held_keys.map(held => HeldKey { key: held.key, was_doubled: is_doubled(flow, held) })
 }
 
 pub spec fn used_keys(flow: Flow) -> [Key] { flow.presses.map(press => press.key) }
@@ -171,7 +173,7 @@ pub spec fn takes_in_order(before: Flow, keys: [HeldKey], after: Flow) -> Bool {
 pub spec fn uses_no_doubled_key(before: Flow, keys: [HeldKey], after: Flow) -> Bool {
   every at, held in keys {
     if after.presses.get(before.presses.size + at) is some(press) and press.takes_up_offer {
-      not held.is_doubled and (at == 0 or keys[at - 1].key != held.key)
+      not held.was_doubled and (at == 0 or keys[at - 1].key != held.key)
     }
   }
 }
