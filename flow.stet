@@ -3,14 +3,14 @@
 import ./language { Key, Language, Page, language_for, second_page_key }
 import ./plan { MenuId, Phrase, Plan, QueueId, Recording }
 import ./rules {
-  Press, accepts_only_keyed_language, answers_after, asked_for_any_callback, asks_for_offer,
-  can_have_callback, can_speak_offer, current_shortage, destination, follows_choices,
-  has_fresh_offer, has_suitable_transfer, held_past_prompt, holds_no_key_back, is_consistent,
-  is_getting_person, is_hearing_offer, is_ignored, is_listening, is_offered_key, is_valid_key,
-  is_where_answers_lead, keeps_answers, keeps_progress, keys_renewed_offer, language_page,
-  obeys_key, other_languages, overlooks_no_agent, owes_announcement, press_in, renews_offer,
-  skips_no_spoken_menu, stops_at_invalid_key, takes_in_order, took_up_offer, tracks_offer,
-  tracks_prompt_key, used_keys, uses_no_doubled_key,
+  Press, accepts_only_keyed_language, answers_after, asked_for_any_callback, can_have_callback,
+  can_speak_offer, current_shortage, destination, follows_choices, has_fresh_offer,
+  has_suitable_transfer, held_past_prompt, holds_no_key_back, is_consistent, is_getting_person,
+  is_hearing_offer, is_ignored, is_listening, is_offered_key, is_valid_key, is_where_answers_lead,
+  keeps_answers, keeps_progress, keys_renewed_offer, language_page, obeys_key, other_languages,
+  overlooks_no_agent, owes_announcement, press_in, renews_offer, skips_no_spoken_menu,
+  stops_at_invalid_key, takes_in_order, took_up_offer, tracks_offer, tracks_prompt_key, used_keys,
+  uses_no_doubled_key,
 }
 
 pub const person_key: Key = '0'
@@ -392,11 +392,9 @@ fn Flow.use_held_keys(edit self) -> Bool {
   claim identical(@heard_in_full, old @heard_in_full)
   claim if overlooks_no_agent(old self) { overlooks_no_agent(self) }
   claim if has_fresh_offer(old self) { has_fresh_offer(self) }
-  claim if old @stage is :holding {
+  claim if old @stage is :holding or only_key is not none {
     tracks_offer(old self, self, keys_renewed_offer(old self, self))
   }
-
-  claim if only_key is some(key) { tracks_offer(old self, self, asks_for_offer(old self, key)) }
 
   claim if is_listening(old self) and only_key is some(key) { obeys_key(old self, key, self) }
 
@@ -432,13 +430,11 @@ fn Flow.use_held_keys(edit self) -> Bool {
     }
 
     invariant if old @stage is :holding { @queue == old @queue }
-    invariant if old @stage is :holding {
+    invariant if old @stage is :holding or only_key is not none {
       tracks_offer(old self, self, keys_renewed_offer(old self, self))
     }
 
-    invariant if used > 0 and only_key is some(key) {
-      obeys_key(old self, key, self) and tracks_offer(old self, self, asks_for_offer(old self, key))
-    }
+    invariant if used > 0 and only_key is some(key) { obeys_key(old self, key, self) }
 
     spec start = self
     key = @held_keys[used].key
@@ -464,7 +460,7 @@ fn Flow.use_key(edit self, key: Key) {
   claim @can_call_back == old @can_call_back and @was_offered == old @was_offered
   claim identical(@heard_in_full, old @heard_in_full)
   claim if overlooks_no_agent(old self) { overlooks_no_agent(self) }
-  claim tracks_offer(old self, self, asks_for_offer(old self, key))
+  claim tracks_offer(old self, self, renews_offer(press_in(old self, key)))
   claim if old @stage is :languages(_) and old @queue is not none {
     (@stage is :languages(_)) != renews_offer(press_in(old self, key))
   }

@@ -9,14 +9,14 @@ import ./language { Key, Language }
 import ./plan { Plan, QueueId, Recording }
 import ./prompt { Sound, sounds_for }
 import ./rules {
-  announces_listed_languages, asked_for_any_callback, asks_for_offer, awaits_agent, destination,
-  explains_stage, follows_choices, has_offer, has_right_opening, held_past_prompt,
-  holds_no_key_back, is_consistent, is_getting_person, is_hearing_offer, is_ignored, is_in_menu,
-  is_in_own_language, is_listed, is_listening, is_offered_key, is_playable, is_valid_key,
-  is_where_answers_lead, keeps_answers, keeps_progress, keys_renewed_offer, language_page,
-  last_key_used, overlooks_no_agent, plays_announcement_once, press_in, queue_waited_in,
-  skips_no_spoken_menu, stage_before_keys, stops_at_invalid_key, suits_caller, takes_in_order,
-  tells_truth, took_up_offer, tracks_offer, tracks_prompt_key, uses_no_doubled_key,
+  announces_listed_languages, asked_for_any_callback, awaits_agent, destination, explains_stage,
+  follows_choices, has_offer, has_right_opening, held_past_prompt, holds_no_key_back, is_consistent,
+  is_getting_person, is_hearing_offer, is_ignored, is_in_menu, is_in_own_language, is_listed,
+  is_listening, is_offered_key, is_playable, is_valid_key, is_where_answers_lead, keeps_answers,
+  keeps_progress, keys_renewed_offer, language_page, last_key_used, overlooks_no_agent,
+  plays_announcement_once, press_in, queue_waited_in, skips_no_spoken_menu, stage_before_keys,
+  stops_at_invalid_key, suits_caller, takes_in_order, tells_truth, took_up_offer, tracks_offer,
+  tracks_prompt_key, uses_no_doubled_key,
 }
 
 // Numbers a call's prompts and transfers, so that a late report about an earlier one can be
@@ -307,15 +307,10 @@ export fn Call.handle(edit self, event: Event) -> List<Instruction> {
   // **Cover and the offer.** They go by who was on duty and free when they were worked out. For a
   // caller who is already waiting, that's when a key asks for it, or after music or an apology,
   // even if hold follows. The announcement's end only does so by the keys that waited for it.
-  spec is_made_again = (event is :key(key) and asks_for_offer(before, key))
-    or (event == :finished(old @turn)
-      and before.stage is :offer | :holding
-      and not is_hearing_offer(before))
-  claim tracks_offer(
-    before,
-    @flow,
-    is_made_again or (ends_announcement and keys_renewed_offer(before, @flow)),
-  )
+  spec ends_music_or_apology = event == :finished(old @turn)
+    and before.stage is :offer | :holding
+    and not is_hearing_offer(before)
+  claim tracks_offer(before, @flow, ends_music_or_apology or keys_renewed_offer(before, @flow))
 
   // **A true offer.** What it says of the staff is so, unless a silence is repeating it.
   claim if result.last() is some(:play(prompt)) {

@@ -451,23 +451,16 @@ pub spec fn tracks_offer(before: Flow, after: Flow, is_made_again: Bool) -> Bool
       or (after.shortage == before.shortage and after.offered == before.offered))
 }
 
-// Whether the key has the offer worked out again, as # does, or a language that's chosen on hold.
-pub spec fn asks_for_offer(flow: Flow, key: Key) -> Bool {
-  flow.stage is :offer | :holding
-    and not flow.is_apologizing
-    and (key == '#' or (flow.language is none and key is '1'..='8' and not is_split_key(flow, key)))
-}
-
-// Whether any of the keys that a waiting caller has just used had the offer worked out again, by
-// asking for it or by leaving the list of languages.
-pub spec fn keys_renewed_offer(before: Flow, after: Flow) -> Bool {
-  any at in before.presses.size..after.presses.size { renews_offer(after.presses[at]) }
-}
-
+// Whether the key has the offer worked out again: # in the offer or on hold, or a key that leaves
+// the list of all languages.
 pub spec fn renews_offer(press: Press) -> Bool {
   (press.stage is :offer | :holding and press.key == '#')
     or (press.stage is :languages(_) and press.key == '0')
     or language_chosen_by(press) is not none
+}
+
+pub spec fn keys_renewed_offer(before: Flow, after: Flow) -> Bool {
+  any at in before.presses.size..after.presses.size { renews_offer(after.presses[at]) }
 }
 
 pub spec fn is_hearing_offer(flow: Flow) -> Bool {
