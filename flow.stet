@@ -3,14 +3,14 @@
 import ./language { Key, Language, Page, language_for, second_page_key }
 import ./plan { MenuId, Phrase, Plan, QueueId, Recording }
 import ./rules {
-  Press, accepts_only_keyed_language, answers_after, asked_for_any_callback, can_have_callback,
-  can_speak_offer, current_shortage, destination, follows_choices, has_fresh_offer,
-  has_suitable_transfer, held_past_prompt, holds_no_key_back, is_consistent, is_getting_person,
-  is_hearing_offer, is_ignored, is_listening, is_offered_key, is_valid_key, is_where_answers_lead,
-  keeps_answers, keeps_progress, keys_renewed_offer, language_page, obeys_key, other_languages,
-  overlooks_no_agent, owes_announcement, press_in, renews_offer, skips_no_spoken_menu,
-  stops_at_invalid_key, takes_in_order, took_up_offer, tracks_offer, tracks_prompt_key, used_keys,
-  uses_no_doubled_key,
+  Press, accepts_only_keyed_language, answers_after, can_have_callback, can_speak_offer,
+  can_use_held_key, current_shortage, destination, follows_choices, has_fresh_offer,
+  has_suitable_transfer, has_used_keys, held_past_prompt, holds_no_key_back, is_consistent,
+  is_getting_person, is_hearing_offer, is_ignored, is_listening, is_offered_key, is_valid_key,
+  is_where_answers_lead, keeps_progress, keeps_reports, keys_renewed_offer, language_page,
+  obeys_held_keys, obeys_key, other_languages, overlooks_no_agent, owes_announcement, press_in,
+  renews_offer, skips_no_spoken_menu, takes_in_order, took_up_offer, tracks_offer,
+  tracks_prompt_key,
 }
 
 pub const person_key: Key = '0'
@@ -364,80 +364,21 @@ fn Flow.takes_keys(self) -> Bool {
 // that the caller didn't get to.
 fn Flow.use_held_keys(edit self) -> Bool {
   proved require is_consistent(self)
-  spec only_key = if old @held_keys is [held] and not is_ignored(old self, held) {
-    held.key
-  } else {
-    none
-  }
-
-  claim is_consistent(self)
   claim takes_in_order(old self, old @held_keys, self) and holds_no_key_back(self)
-  claim uses_no_doubled_key(old self, old @held_keys, self)
-
-  claim if result and destination(self) is some(:callback(_)) {
-    (old @held_keys).has(HeldKey { key: '2' })
-  }
-
-  claim if @accepted is some(language) and old @accepted != language {
-    (old @held_keys).has(HeldKey { key: language.key })
-  }
-
-  claim stops_at_invalid_key(old self, self)
-  claim if follows_choices(old self) { follows_choices(self) }
-  claim if keeps_answers(old self) { keeps_answers(self) }
-  claim if is_where_answers_lead(old self) { is_where_answers_lead(self) }
-  claim if result { has_suitable_transfer(self) and asked_for_any_callback(self) }
-  claim @free_agents == old @free_agents and @roster == old @roster and identical(@plan, old @plan)
-  claim @can_call_back == old @can_call_back and @was_offered == old @was_offered
-  claim identical(@heard_in_full, old @heard_in_full)
-  claim if overlooks_no_agent(old self) { overlooks_no_agent(self) }
-  claim if has_fresh_offer(old self) { has_fresh_offer(self) }
-  claim if old @stage is :holding or only_key is not none {
-    tracks_offer(old self, self, keys_renewed_offer(old self, self))
-  }
-
-  claim if is_listening(old self) and only_key is some(key) { obeys_key(old self, key, self) }
-
-  claim result == (@presses.size > old @presses.size)
-  claim result
-    == (is_listening(old self)
-      and old @held_keys is [first, ..]
-      and not is_ignored(old self, first))
-
+  claim result == can_use_held_key(old self)
   claim if result {
-    tracks_prompt_key(old self, self)
-      and (not is_hearing_offer(self) or has_fresh_offer(self))
-      and @stage is not :ringing
-      and not @was_silent
-      and @presses[old @presses.size].stage == old @stage
+    obeys_held_keys(old self, self)
   } else {
     identical(self, Flow { ..old self, held_keys: @held_keys })
   }
 
   var used = 0
   while used < @held_keys.size and @takes_keys() and not @ignores(@held_keys[used]) {
-    // The keys so far were used once each, in order.
-    invariant used_keys(self) == used_keys(old self) + @held_keys[..used].map(held => held.key)
-    invariant stops_at_invalid_key(old self, self)
-    invariant uses_no_doubled_key(old self, @held_keys, self)
+    invariant has_used_keys(old self, @held_keys[..used], self)
+    invariant if used > 0 { obeys_held_keys(old self, self) } else { identical(self, old self) }
 
-    invariant if used > 0 {
-      @stage is not :ringing
-        and @presses[old @presses.size].stage == old @stage
-        and (@stage is :transferred(_) or @prompt_key == @held_keys[used - 1].key)
-    } else {
-      identical(self, old self)
-    }
-
-    invariant if old @stage is :holding { @queue == old @queue }
-    invariant if old @stage is :holding or only_key is not none {
-      tracks_offer(old self, self, keys_renewed_offer(old self, self))
-    }
-
-    invariant if used > 0 and only_key is some(key) { obeys_key(old self, key, self) }
-
-    spec start = self
     key = @held_keys[used].key
+    spec start = self
     @use_key(key)
     prove keys_renewed_offer(old self, self)
       == (keys_renewed_offer(old self, start) or renews_offer(press_in(start, key)))
@@ -456,9 +397,7 @@ fn Flow.use_key(edit self, key: Key) {
   claim @presses == old @presses + [press_in(old self, key)]
   claim if follows_choices(old self) { follows_choices(self) }
   claim has_suitable_transfer(self)
-  claim @free_agents == old @free_agents and @roster == old @roster and identical(@plan, old @plan)
-  claim @can_call_back == old @can_call_back and @was_offered == old @was_offered
-  claim identical(@heard_in_full, old @heard_in_full)
+  claim keeps_reports(old self, self)
   claim if overlooks_no_agent(old self) { overlooks_no_agent(self) }
   claim tracks_offer(old self, self, renews_offer(press_in(old self, key)))
   claim if old @stage is :languages(_) and old @queue is not none {

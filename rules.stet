@@ -136,7 +136,11 @@ pub spec fn held_past_prompt(flow: Flow) -> [HeldKey] {
   flow.held_keys.map(held => HeldKey { key: held.key, was_doubled: is_doubled(flow, held) })
 }
 
-pub spec fn used_keys(flow: Flow) -> [Key] { flow.presses.map(press => press.key) }
+// Just these keys were used, once each and in order.
+pub spec fn has_used_keys(before: Flow, keys: [HeldKey], after: Flow) -> Bool {
+  after.presses.map(press => press.key)
+    == before.presses.map(press => press.key) + keys.map(held => held.key)
+}
 
 // The last key that an event used, which began whatever prompt came of it.
 pub spec fn last_key_used(before: Flow, after: Flow) -> Key? {
@@ -164,7 +168,7 @@ pub spec fn takes_in_order(before: Flow, keys: [HeldKey], after: Flow) -> Bool {
   is_cleared = after.is_apologizing
     or after.stage is :transferred(_)
     or (count < keys.size and is_ignored(after, keys[count]))
-  used_keys(after) == used_keys(before) + keys[..count].map(held => held.key)
+  has_used_keys(before, keys[..count], after)
     and if is_cleared { after.held_keys.is_empty() } else { after.held_keys == keys[count..] }
 }
 
@@ -648,4 +652,64 @@ pub spec fn tells_truth(flow: Flow, sounds: [Sound]) -> Bool {
   (not says(flow, sounds, :all_busy) or (has_speaker and lacks_own_agent(flow)))
     and not (says(flow, sounds, :not_on_duty) and has_speaker)
     and not (says(flow, sounds, :closed) and is_open)
+}
+
+pub spec fn can_use_held_key(flow: Flow) -> Bool {
+  is_listening(flow) and flow.held_keys is [first, ..] and not is_ignored(flow, first)
+}
+
+// No key changes the plan, what the server has reported, or what the caller has heard.
+pub spec fn keeps_reports(before: Flow, after: Flow) -> Bool {
+  identical(after.plan, before.plan)
+    and after.free_agents == before.free_agents
+    and after.roster == before.roster
+    and after.can_call_back == before.can_call_back
+    and after.was_offered == before.was_offered
+    and identical(after.heard_in_full, before.heard_in_full)
+}
+
+// Each of these rules still holds, if it did before.
+spec fn keeps_rules(before: Flow, after: Flow) -> Bool {
+  (not follows_choices(before) or follows_choices(after))
+    and (not keeps_answers(before) or keeps_answers(after))
+    and (not is_where_answers_lead(before) or is_where_answers_lead(after))
+    and (not overlooks_no_agent(before) or overlooks_no_agent(after))
+    and (not has_fresh_offer(before) or has_fresh_offer(after))
+}
+
+// A callback or another language was asked for by a held key that no announcement had doubled.
+spec fn has_held_consent(before: Flow, after: Flow) -> Bool {
+  if destination(after) is some(:callback(_)) and not before.held_keys.has(HeldKey { key: '2' }) {
+    return false
+  }
+
+  language = after.accepted else return true
+  before.accepted == language or before.held_keys.has(HeldKey { key: language.key })
+}
+
+// All that's known once one or more of the held keys have been used, however many that is.
+pub spec fn obeys_held_keys(before: Flow, after: Flow) -> Bool {
+  // The first key was used where the caller was, and the last began their prompt.
+  can_use_held_key(before)
+    and after.presses.size > before.presses.size
+    and stage_before_keys(before, after) == before.stage
+    and tracks_prompt_key(before, after)
+    and after.stage is not :ringing
+    and not after.was_silent
+    // Each key was one that could be used.
+    and stops_at_invalid_key(before, after)
+    and uses_no_doubled_key(before, before.held_keys, after)
+    and (before.held_keys is not [only] or obeys_key(before, only.key, after))
+    // The caller is somewhere that the rules allow.
+    and is_consistent(after)
+    and keeps_reports(before, after)
+    and keeps_rules(before, after)
+    and has_suitable_transfer(after)
+    and asked_for_any_callback(after)
+    and has_held_consent(before, after)
+    // The offer was worked out again when it should have been.
+    and (before.stage is not :holding or after.queue == before.queue)
+    and ((before.stage is not :holding and before.held_keys.size > 1)
+      or tracks_offer(before, after, keys_renewed_offer(before, after)))
+    and (not is_hearing_offer(after) or has_fresh_offer(after))
 }
