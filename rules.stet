@@ -526,7 +526,7 @@ pub spec fn announces_listed_languages(flow: Flow, sounds: [Sound]) -> Bool {
 }
 
 // Whether the caller is in a list of languages, and this may be the key after a 9 that was dropped.
-pub spec fn is_split_key(flow: Flow, key: Key) -> Bool {
+pub spec fn is_refused_after_dropped_nine(flow: Flow, key: Key) -> Bool {
   flow.has_dropped_nine
     and key is '1'..='3'
     and (language_page(flow) is not none or flow.stage is :other_languages(_))
@@ -534,7 +534,7 @@ pub spec fn is_split_key(flow: Flow, key: Key) -> Bool {
 
 // Whether the key stands for something where the caller is.
 pub spec fn is_valid_key(flow: Flow, key: Key) -> Bool {
-  if is_split_key(flow, key) { return false }
+  if is_refused_after_dropped_nine(flow, key) { return false }
   key is '0' | '*' | '#' or match flow.stage {
     :languages(page) => key == '9' or language_for(page, key) is not none
     :question => flow.menu < flow.plan.menus.size
