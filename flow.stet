@@ -9,9 +9,9 @@ import ./rules {
   has_suitable_transfer, has_used_keys, held_past_prompt, holds_no_key_back, is_consistent,
   is_getting_person, is_hearing_offer, is_ignored, is_listening, is_offered_key, is_valid_key,
   is_where_answers_lead, keeps_progress, keeps_reports, keys_renewed_offer, language_page,
-  obeys_held_keys, obeys_key, other_languages, overlooks_no_agent, owes_announcement, press_in,
-  renews_offer, skips_no_spoken_menu, takes_in_order, took_up_offer, tracks_offer,
-  tracks_prompt_key,
+  makes_offer_again, obeys_held_keys, obeys_key, other_languages, overlooks_no_agent,
+  owes_announcement, press_in, renews_offer, skips_no_spoken_menu, takes_in_order, took_up_offer,
+  tracks_offer, tracks_prompt_key,
 }
 
 part keys
@@ -145,6 +145,10 @@ pub fn Flow.finish_prompt(edit self) -> Bool {
   claim is_consistent(self)
   claim if holds_no_key_back(old self) { holds_no_key_back(self) }
   claim if not result { @stage == old @stage and @prompt_key is none }
+  claim if overlooks_no_agent(old self) { overlooks_no_agent(self) }
+  claim if holds_no_key_back(old self) {
+    tracks_offer(old self, self, makes_offer_again(old self, true, self))
+  }
 
   was_apology = @is_apologizing
   @end_prompt()

@@ -145,7 +145,8 @@ fn Flow.use_key(edit self, key: Key) {
   claim has_suitable_transfer(self)
   claim keeps_reports(old self, self)
   claim if overlooks_no_agent(old self) { overlooks_no_agent(self) }
-  claim tracks_offer(old self, self, renews_offer(press_in(old self, key)))
+  claim keys_renewed_offer(old self, self) == renews_offer(press_in(old self, key))
+  claim tracks_offer(old self, self, makes_offer_again(old self, false, self))
   claim if old @stage is :languages(_) and old @queue is not none {
     (@stage is :languages(_)) != renews_offer(press_in(old self, key))
   }

@@ -142,6 +142,10 @@ pub spec fn has_used_keys(before: Flow, keys: [HeldKey], after: Flow) -> Bool {
     == before.presses.map(press => press.key) + keys.map(held => held.key)
 }
 
+pub spec fn count_used_keys(before: Flow, after: Flow) -> Int {
+  after.presses.size - before.presses.size
+}
+
 // The last key that an event used, which began whatever prompt came of it.
 pub spec fn last_key_used(before: Flow, after: Flow) -> Key? {
   if after.presses.size > before.presses.size { after.presses.last()?.key } else { none }
@@ -162,7 +166,7 @@ pub spec fn stage_before_keys(before: Flow, after: Flow) -> Stage {
 // were never pressed together. The rest are still held, unless an invalid choice, a transfer or an
 // ignored key has cleared them.
 pub spec fn takes_in_order(before: Flow, keys: [HeldKey], after: Flow) -> Bool {
-  count = after.presses.size - before.presses.size
+  count = count_used_keys(before, after)
   if not (0 <= count <= keys.size) { return false }
 
   is_cleared = after.is_apologizing
@@ -467,6 +471,18 @@ pub spec fn keys_renewed_offer(before: Flow, after: Flow) -> Bool {
   any at in before.presses.size..after.presses.size { renews_offer(after.presses[at]) }
 }
 
+// For a caller who is already waiting, the offer is worked out again when a key asks for it, or
+// after music or an apology, even if hold follows. The announcement's end only does so by the keys
+// that waited for it.
+pub spec fn makes_offer_again(before: Flow, is_prompt_over: Bool, after: Flow) -> Bool {
+  match before.stage {
+    :offer | :holding =>
+      keys_renewed_offer(before, after) or (is_prompt_over and not is_hearing_offer(before))
+    :announcement => is_prompt_over and keys_renewed_offer(before, after)
+    else => false
+  }
+}
+
 pub spec fn is_hearing_offer(flow: Flow) -> Bool {
   flow.stage is :offer and not flow.is_apologizing
 }
@@ -556,6 +572,7 @@ pub spec fn obeys_key(before: Flow, key: Key, after: Flow) -> Bool {
     and after.is_apologizing != is_valid_key(before, key)
     and (is_offered_key(before, key) or not took_up_offer(before, after))
     and accepts_only_keyed_language(before, key, after)
+    and tracks_offer(before, after, makes_offer_again(before, false, after))
     and (key != '9' or language_page(before) is none or after.stage is :languages(:second))
     and (key != '0' or is_getting_person(after))
     and (key == '0' or skips_no_spoken_menu(before, after))
@@ -708,8 +725,8 @@ pub spec fn obeys_held_keys(before: Flow, after: Flow) -> Bool {
     and asked_for_any_callback(after)
     and has_held_consent(before, after)
     // The offer was worked out again when it should have been.
-    and (before.stage is not :holding or after.queue == before.queue)
-    and ((before.stage is not :holding and before.held_keys.size > 1)
-      or tracks_offer(before, after, keys_renewed_offer(before, after)))
+    and (before.stage is not :holding
+      or (after.queue == before.queue
+        and tracks_offer(before, after, keys_renewed_offer(before, after))))
     and (not is_hearing_offer(after) or has_fresh_offer(after))
 }
