@@ -599,7 +599,6 @@ pub spec fn other_languages(flow: Flow) -> [Language] {
 
 // The languages that these agents speak in this queue.
 spec fn staffed_languages(agents: [Agent], queue: QueueId?) -> [Language] {
-  opaque
   Language.all.filter(language => any agent in agents {
     queue == agent.queue and agent.language == language
   })
@@ -607,7 +606,6 @@ spec fn staffed_languages(agents: [Agent], queue: QueueId?) -> [Language] {
 
 // The languages that this roster or these agents have in this queue.
 spec fn on_duty_languages(roster: [Duty], agents: [Agent], queue: QueueId?) -> [Language] {
-  opaque
   Language.all.filter(language => {
     roster.any(duty => queue == duty.queue and duty.language == language)
       or agents.any(agent => queue == agent.queue and agent.language == language)
