@@ -6,7 +6,7 @@ import random { Rng }
 import ./flow { Agent, Duty }
 import ./language { Key, Language }
 import ./plan { Choice, Menu, Phrase, Plan, Recording, Target }
-import ./sample
+import ./test_plans
 
 // There are few of each, so that callers and agents often meet, and an agent is often listed twice.
 const queue_count = 2
@@ -52,28 +52,24 @@ fn draw_menu(edit rng: Rng, menu_count: Size) -> Menu {
 // Each language has anything from every phrase to nothing but its name. Some lack both of the
 // openings that only a roster calls for, and half have the announcement.
 fn draw_recordings(edit rng: Rng, menu_count: Size) -> List<Recording> {
-  var phrases = copy sample.phrases, recordings = List<Recording>()
+  var phrases = copy test_plans.phrases
   for id in 0..menu_count {
     phrases.push_unique(:notice(id))
     phrases.push_unique(:question(id))
   }
 
-  for language in Language.all {
+  test_plans.recordings(_ => {
     percent_missing = pick(edit rng, [0, 0, 0, 10, 10, 20, 50, 100])
     lacks_openings = rng.below(5) == 0
-    if rng.below(2) == 0 {
-      recordings.push(Recording { language, phrase: :announcement })
-    }
-
+    var recorded = List<Phrase>()
+    if rng.below(2) == 0 { recorded.push(:announcement) }
     for phrase in phrases {
       if lacks_openings and phrase is :not_on_duty | :closed { continue }
-      if phrase is :language_option or rng.below(100) >= percent_missing {
-        recordings.push(Recording { language, phrase })
-      }
+      if rng.below(100) >= percent_missing { recorded.push(phrase) }
     }
-  }
 
-  recordings
+    recorded
+  })
 }
 
 // This favors the two whose keys are also the offer's, where a doubled key matters.

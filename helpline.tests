@@ -1,7 +1,10 @@
 import ./flow { Answer }
 import ./language { Language }
 import ./plan { Phrase }
-import ./sample { general, grants, health, lost_cards }
+import ./test_plans {
+  four_menu_plan, general, grants, health, lost_cards, one_language_plan, phrases_without,
+  two_menu_plan, two_menus,
+}
 
 fn describe_sound(sound: Sound) -> Text {
   match sound {
@@ -62,7 +65,7 @@ fn Call.dial(edit self, keys: Str) -> Text {
 }
 
 fn answered(missing_in_zulu: [Phrase] = [], has_notices: Bool = false) -> Call {
-  var call = Call.new(sample.plan(missing_in_zulu, has_notices), true)
+  var call = Call.new(two_menu_plan(missing_in_zulu, has_notices), true)
   _ = call.handle(:answered)
   call
 }
@@ -72,7 +75,7 @@ const offer = "zulu.all_busy zulu.callback_option"
 const hold = "zulu.please_hold music"
 
 test "a caller chooses a language, answers the menus and holds" {
-  var call = Call.new(sample.plan(), true)
+  var call = Call.new(two_menu_plan(), true)
   expect call.report(:answered) == "greeting {all_languages}"
   expect call.finish() == ""
   expect call.dial("2") == "xhosa.question(0) xhosa.menu_help"
@@ -107,7 +110,7 @@ test "going back to a menu withdraws the answers from there on" {
 }
 
 test "going back to a later menu keeps the answers from before it" {
-  var call = Call.new(sample.deep_plan(), true)
+  var call = Call.new(four_menu_plan(), true)
   _ = call.report(:answered)
   _ = call.staff([(general, :zulu)])
   (keys, answers) = each(
@@ -270,7 +273,7 @@ test "or may have a person in their own" {
 }
 
 test "a language with nothing but its name goes straight to a person" {
-  var call = answered(sample.phrases[1..])
+  var call = answered(test_plans.phrases)
   _ = call.staff([(general, :english)])
   expect call.dial("1") == "stop; music"
   expect call.staff([(general, :zulu)]) == "stop; agent(1) of 10 in zulu []"
@@ -282,7 +285,7 @@ test "a menu is still asked if only its help is missing" {
 }
 
 test "keys pressed before the line is picked up skip their menus" {
-  var call = Call.new(sample.plan(), true)
+  var call = Call.new(two_menu_plan(), true)
   expect call.dial("41") == ""
   expect call.report(:answered) == "english.question(1) english.menu_help"
 }
@@ -318,7 +321,7 @@ test "a notice is played even if its question is missing" {
 }
 
 test "keys that are left at a transfer don't come back if it fails" {
-  var call = Call.new(sample.plan(), true)
+  var call = Call.new(two_menu_plan(), true)
   _ = call.staff([(health, :zulu)])
   _ = call.dial("12*")
   expect call.report(:answered) == "agent(1) of 13 in zulu [0:2]"
@@ -395,7 +398,7 @@ test "an agent who comes free interrupts the offer" {
 }
 
 test "a withheld number isn't offered a callback" {
-  var call = Call.new(sample.plan(), false)
+  var call = Call.new(two_menu_plan(), false)
   _ = call.dial("12")
   expect call.report(:answered) == "zulu.all_busy"
   expect call.dial("2") == "stop; tone zulu.invalid_choice"
@@ -525,7 +528,7 @@ test "a key that's repeated during a notice doesn't book a callback that was nev
 }
 
 test "held keys don't accept a language that was never offered" {
-  var call = Call.new(sample.plan(), true)
+  var call = Call.new(two_menu_plan(), true)
   _ = call.staff([(health, :afrikaans)])
   _ = call.dial("1233")
   expect call.report(:answered) == "tone zulu.invalid_choice"
@@ -648,7 +651,7 @@ test "a 9 on hold with no language asks for the second key, and an agent waits f
 }
 
 test "a language's key that's held behind a 0 chooses it" {
-  var call = Call.new(sample.plan(), true)
+  var call = Call.new(two_menu_plan(), true)
   _ = call.dial("01")
   expect call.report(:answered) == offer
 }
@@ -889,9 +892,7 @@ test "silence leads to the announcement, which has no silence timer" {
 
 // IsiZulu has these phrases, and the other languages have just their names.
 fn answered_with_only(phrases: [Phrase]) -> Call {
-  recordings = Language.all.map(language => Recording { language, phrase: :language_option })
-    + phrases.map(phrase => Recording { language: :zulu, phrase })
-  var call = Call.new(Plan.new(sample.menus(false), recordings), true)
+  var call = Call.new(one_language_plan(two_menus(false), :zulu, phrases), true)
   _ = call.report(:answered)
   call
 }
@@ -1111,15 +1112,10 @@ test "a dropped 9 outlasts a transfer that cuts off its apology, and not one tha
 }
 
 test "a caller whose menu can't be spoken hears music before the offer, even if a transfer fails" {
-  var recordings = Language.all.map(language => Recording { language, phrase: :language_option })
-  for phrase in sample.phrases {
-    if phrase is :question(1) | :not_recorded | :not_on_duty | :closed { continue }
-    recordings.push(Recording { language: :venda, phrase })
-  }
-
-  // Only menu 0 has a notice, as in the sample server's plan.
-  menus = [sample.menus(has_notices: true)[0], sample.menus(has_notices: false)[1]]
-  var call = Call.new(Plan.new(menus, recordings), true)
+  // Only menu 0 has a notice.
+  menus = [two_menus(has_notices: true)[0], two_menus(has_notices: false)[1]]
+  recorded = phrases_without([:question(1), :not_recorded, :not_on_duty, :closed])
+  var call = Call.new(one_language_plan(menus, :venda, recorded), true)
   _ = call.staff([(grants, :venda)])
   _ = call.report(:answered)
   _ = call.dial("92")

@@ -1,6 +1,7 @@
-fn options() -> List<Recording> {
-  Language.all.map(language => Recording { language, phrase: :language_option })
-}
+import ./test_plans
+
+// Just each language's name.
+fn options() -> List<Recording> { test_plans.recordings(_ => []) }
 
 fn menu(choices: [(Key, Target)]) -> Menu {
   Menu { choices: choices.map(((key, target)) => Choice { key, target }), person_queue: 0 }
