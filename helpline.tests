@@ -199,7 +199,7 @@ test "0 leads to the person of whichever menu the caller is in" {
 
 test "0 in the offer holds, and keeps the queue that the caller chose" {
   var call = answered()
-  expect call.dial("120") == "stop; zulu.please_hold music"
+  expect call.dial("120") == "stop; {hold}"
   expect call.queue() == health
 }
 
@@ -266,7 +266,7 @@ test "a menu that isn't recorded is left to the caller, who may hear it in anoth
   expect call.flow.answers == [Answer { menu: 0, key: '1' }]
 }
 
-test "or may have a person in their own" {
+test "a caller whose menu isn't recorded may have a person in their own language" {
   var call = answered([:question(1)])
   _ = call.staff([(grants, :english), (grants, :zulu)])
   expect call.dial("110") == "stop; agent(2) of 11 in zulu [0:1]"
@@ -386,9 +386,9 @@ test "the offer comes round after the music, and silence goes on waiting" {
   _ = call.dial("121")
   expect call.finish() == offer
   expect call.stay_silent() == offer
-  expect call.stay_silent() == "zulu.please_hold music"
+  expect call.stay_silent() == hold
   expect call.finish() == offer
-  expect call.stay_silent() == "zulu.please_hold music"
+  expect call.stay_silent() == hold
 }
 
 test "an agent who comes free interrupts the offer" {
@@ -425,7 +425,7 @@ test "the answers outlast a callback that couldn't be booked, silence and music"
   _ = call.dial("2")
   expect call.fail_transfer() == "zulu.all_busy"
   _ = call.stay_silent()
-  expect call.stay_silent() == "zulu.please_hold music"
+  expect call.stay_silent() == hold
   _ = call.finish()
   expect call.staff([(lost_cards, :zulu)]) == "stop; agent(1) of 12 in zulu [0:1 1:2]"
 }
@@ -441,12 +441,13 @@ fn short_of_agents() -> Call {
 test "a caller can accept a language that has a free agent in their queue" {
   var call = short_of_agents()
   expect call.dial("3") == "stop; english venda zulu.menu_help"
-  if each(true, false) {
-    expect call.dial("4") == "stop; agent(3) of 13 in english [0:2]"
-  } else {
-    expect call.dial("9") == "stop; venda zulu.menu_help"
-    expect call.dial("2") == "stop; agent(1) of 13 in venda [0:2]"
-  }
+  expect call.dial("4") == "stop; agent(3) of 13 in english [0:2]"
+}
+
+test "a language whose keys begin with 9 is accepted by both of them" {
+  var call = short_of_agents()
+  expect call.dial("39") == "stop; venda zulu.menu_help"
+  expect call.dial("2") == "stop; agent(1) of 13 in venda [0:2]"
 }
 
 test "a language that wasn't offered can't be accepted" {
@@ -455,23 +456,24 @@ test "a language that wasn't offered can't be accepted" {
   expect call.finish() == "english venda zulu.menu_help"
 }
 
-test "neither silence nor 0 accepts another language" {
+test "0 in the list of other languages accepts none of them" {
+  var call = short_of_agents()
+  expect call.dial("30") == "stop; {hold}"
+  expect call.staff([(health, :english)]) == ""
+}
+
+test "silence in the list of other languages accepts none of them" {
   var call = short_of_agents()
   _ = call.dial("3")
-  if each(true, false) {
-    expect call.dial("0") == "stop; zulu.please_hold music"
-  } else {
-    _ = call.stay_silent()
-    expect call.stay_silent() == "zulu.please_hold music"
-  }
-
+  _ = call.stay_silent()
+  expect call.stay_silent() == hold
   expect call.staff([(health, :english)]) == ""
 }
 
 test "if the offered agent is taken, the caller waits for either language, and prefers their own" {
   var call = short_of_agents()
   _ = call.staff([])
-  expect call.dial("34") == "stop; zulu.please_hold music"
+  expect call.dial("34") == "stop; {hold}"
   expect call.staff([(health, :venda)]) == ""
   expect call.staff([(health, :english), (health, :zulu)]) == "stop; agent(2) of 13 in zulu [0:2]"
   expect call.fail_transfer() == "agent(1) of 13 in english [0:2]"
@@ -492,17 +494,19 @@ test "an agent who comes free in another language is in the next offer" {
   expect call.dial("3") == "stop; sotho zulu.menu_help"
 }
 
-test "a silence repeats the offer as it was, and # makes it again" {
+test "a silence repeats the offer with the languages that it had" {
   var call = short_of_agents()
   _ = call.staff([(health, :sotho)])
-  if each(true, false) {
-    _ = call.stay_silent()
-    expect call.dial("3") == "stop; english venda zulu.menu_help"
-    expect call.dial("7") == "stop; tone zulu.invalid_choice"
-  } else {
-    expect call.dial("#3") == "stop; sotho zulu.menu_help"
-    expect call.dial("4") == "stop; tone zulu.invalid_choice"
-  }
+  _ = call.stay_silent()
+  expect call.dial("3") == "stop; english venda zulu.menu_help"
+  expect call.dial("7") == "stop; tone zulu.invalid_choice"
+}
+
+test "# makes the offer again, with the languages that are free by then" {
+  var call = short_of_agents()
+  _ = call.staff([(health, :sotho)])
+  expect call.dial("#3") == "stop; sotho zulu.menu_help"
+  expect call.dial("4") == "stop; tone zulu.invalid_choice"
 }
 
 test "another language can't be chosen if it can't be offered" {
@@ -550,7 +554,7 @@ test "keys that were meant for a menu which can't be spoken don't answer the off
 
 test "a caller whose menu can't be spoken hears the offer after the music" {
   var call = answered([:question(1), :not_recorded])
-  expect call.dial("11") == "stop; zulu.please_hold music"
+  expect call.dial("11") == "stop; {hold}"
   expect call.finish() == offer
   expect call.dial("2") == "stop; callback(zulu.callback_booked) of 11 in zulu [0:1]"
 }
@@ -589,7 +593,7 @@ test "a doubled key does nothing on hold, after the agent that it accepted has b
   _ = call.dial("123")
   _ = call.staff([])
   (keys, again) = each(("2", "2"), ("93", "3"))
-  expect call.dial(keys) == "stop; zulu.please_hold music"
+  expect call.dial(keys) == "stop; {hold}"
   expect call.dial(again) == ""
 }
 
@@ -605,7 +609,7 @@ test "an offer that no key led to takes the last key again at once" {
       _ = call.finish()
     }
     "music" => {
-      expect call.dial("32") == "stop; zulu.please_hold music"
+      expect call.dial("32") == "stop; {hold}"
       _ = call.finish()
     }
     else => {
@@ -637,17 +641,25 @@ test "a language that's chosen on hold counts, and the menus aren't asked" {
   expect call.staff([(general, language)]) == "stop; agent(1) of 10 in {language} []"
 }
 
-test "a 9 on hold with no language asks for the second key, and an agent waits for that" {
+// A caller with no language who pressed 9 on hold, and has since been silent once. Two agents have
+// come free, and are waiting for their second key.
+fn paused_after_nine_on_hold() -> Call {
   var call = answered()
   _ = call.dial("0")
   expect call.handle(:key('9')) is [_, :play(Prompt { expects_key: true, .. })]
   expect call.staff([(general, :english), (general, :venda)]) == ""
   expect call.stay_silent() == "swati venda ndebele"
-  if each(true, false) {
-    expect call.dial("2") == "stop; agent(2) of 10 in venda []"
-  } else {
-    expect call.stay_silent() == "agent(1) of 10 in any language []"
-  }
+  call
+}
+
+test "a 9 on hold with no language asks for the second key, and an agent waits for that" {
+  var call = paused_after_nine_on_hold()
+  expect call.dial("2") == "stop; agent(2) of 10 in venda []"
+}
+
+test "a caller who stays silent after a 9 on hold gets an agent in any language" {
+  var call = paused_after_nine_on_hold()
+  expect call.stay_silent() == "agent(1) of 10 in any language []"
 }
 
 test "a language's key that's held behind a 0 chooses it" {
@@ -684,28 +696,41 @@ test "there's no cover without a roster, if the team has anybody, or if the desk
   expect call.queue() == health
 }
 
-test "cover begins and ends only when the offer is worked out" {
+test "cover only begins when the offer is worked out" {
   var call = answered()
   _ = call.dial("12")
   call.roster([(general, :zulu)])
   expect call.staff([(general, :zulu)]) == "" and call.staff([]) == ""
   expect call.stay_silent() == offer and call.queue() == health
   expect call.dial("#") == "stop; {offer}" and call.queue() == general
+}
 
+// A covered caller who went to hold just after their own team came on duty.
+fn covered_after_team_is_back() -> Call {
+  var call = answered()
+  _ = call.dial("12")
+  call.roster([(general, :zulu)])
+  _ = call.dial("#")
   call.roster([(general, :zulu), (health, :zulu)])
-  expect call.dial("1") == "stop; zulu.please_hold music" and call.queue() == general
-  if each(true, false) {
-    expect call.staff([(general, :zulu)]) == "stop; agent(1) of 10 in zulu [0:2]"
-  } else {
-    expect call.finish() == offer and call.queue() == health
-    expect call.staff([(general, :zulu)]) == ""
-  }
+  expect call.dial("1") == "stop; {hold}" and call.queue() == general
+  call
+}
+
+test "the front desk can take a caller until the offer is next worked out" {
+  var call = covered_after_team_is_back()
+  expect call.staff([(general, :zulu)]) == "stop; agent(1) of 10 in zulu [0:2]"
+}
+
+test "cover ends when the offer is next worked out" {
+  var call = covered_after_team_is_back()
+  expect call.finish() == offer and call.queue() == health
+  expect call.staff([(general, :zulu)]) == ""
 }
 
 test "a free front desk takes a waiting caller as soon as cover begins" {
   var call = answered()
   _ = call.staff([(general, :zulu)])
-  (key, heard) = each(("1", "zulu.please_hold music"), ("7", "tone zulu.invalid_choice"))
+  (key, heard) = each(("1", hold), ("7", "tone zulu.invalid_choice"))
   expect call.dial("12{key}") == "stop; {heard}"
   call.roster([])
   expect call.finish() == "agent(1) of 10 in zulu [0:2]"
@@ -714,7 +739,7 @@ test "a free front desk takes a waiting caller as soon as cover begins" {
 test "a caller who gets hold in place of the offer is covered too" {
   var call = answered([:all_busy])
   call.roster([(general, :zulu)])
-  expect call.dial("12") == "stop; zulu.please_hold music" and call.queue() == general
+  expect call.dial("12") == "stop; {hold}" and call.queue() == general
   call.roster([])
   _ = call.finish()
   expect call.queue() == health
@@ -754,18 +779,25 @@ test "a covered caller who changes language keeps their own queue" {
   expect call.dial(each("1", "0")) == "stop; agent(2) of 13 in zulu [0:2]"
 }
 
-test "an agent whose transfer failed is only on duty if the roster says so" {
+// A caller who is being transferred to a health agent, with an empty roster and a free front desk.
+fn transferred_with_empty_roster() -> Call {
   var call = answered()
   call.roster([])
   _ = call.staff([(health, :zulu), (general, :zulu)])
   expect call.dial("12") == "stop; agent(1) of 13 in zulu [0:2]"
-  if each(true, false) {
-    expect call.fail_transfer() == "agent(2) of 10 in zulu [0:2]"
-  } else {
-    call.roster([(health, :zulu)])
-    expect call.fail_transfer() == hold and call.queue() == health
-    expect call.finish() == offer
-  }
+  call
+}
+
+test "an agent whose transfer failed isn't on duty if the roster lacks them" {
+  var call = transferred_with_empty_roster()
+  expect call.fail_transfer() == "agent(2) of 10 in zulu [0:2]"
+}
+
+test "an agent whose transfer failed is still on duty if the roster has them" {
+  var call = transferred_with_empty_roster()
+  call.roster([(health, :zulu)])
+  expect call.fail_transfer() == hold and call.queue() == health
+  expect call.finish() == offer
 }
 
 const off_duty_offer = "zulu.not_on_duty zulu.callback_option zulu.other_language_option"
@@ -778,7 +810,7 @@ test "a caller whose language isn't on duty is offered all that are, busy or fre
   _ = call.staff([(queue, :english), (grants, :sotho)])
   expect call.dial("12") == "stop; {off_duty_offer}"
   expect call.dial("3") == "stop; xhosa english venda zulu.menu_help"
-  expect call.dial("2") == "stop; zulu.please_hold music"
+  expect call.dial("2") == "stop; {hold}"
 
   // The language that they accepted is on duty, but their own still isn't.
   expect call.finish() == off_duty_offer
@@ -800,23 +832,19 @@ test "an offer does without the recordings that are missing, and 1 still waits" 
     ([], [:closed], "zulu.not_on_duty zulu.callback_option"),
     ([], [:callback_booked], "zulu.closed"),
     ([], [:closed, :not_on_duty], "zulu.callback_option"),
-    ([], [:closed, :not_on_duty, :callback_option], "zulu.please_hold music"),
+    ([], [:closed, :not_on_duty, :callback_option], hold),
     ([:english], [:other_language_option], "zulu.not_on_duty zulu.callback_option"),
     ([:english], [:not_on_duty], "zulu.callback_option zulu.other_language_option"),
     ([:english], [:not_on_duty, :callback_option], "zulu.other_language_option"),
-    (
-      [:english],
-      [:not_on_duty, :callback_option, :other_language_option],
-      "zulu.please_hold music",
-    ),
-    ([:zulu], [:all_busy], "zulu.please_hold music"),
+    ([:english], [:not_on_duty, :callback_option, :other_language_option], hold),
+    ([:zulu], [:all_busy], hold),
   ]
   (on_duty, missing, heard) = each(cases)
 
   var call = answered(missing)
   call.roster(on_duty.map(language => (health, language)))
   expect call.dial("12") == "stop; {heard}"
-  expect call.dial("1") == "stop; zulu.please_hold music"
+  expect call.dial("1") == "stop; {hold}"
   expect call.dial("2").contains("callback") == heard.contains("callback")
 }
 
@@ -830,7 +858,7 @@ test "a new roster changes neither the offer nor its keys, until it's worked out
     "2" => expect call.dial("2") == "stop; callback(zulu.callback_booked) of 13 in zulu [0:2]"
     "3" => expect call.dial("3") == "stop; english zulu.menu_help"
     else => {
-      expect call.dial("#") == "stop; zulu.please_hold music"
+      expect call.dial("#") == "stop; {hold}"
       expect call.dial(each("2", "3")) == "stop; tone zulu.invalid_choice"
     }
   }
@@ -843,7 +871,7 @@ test "closing doesn't hang up on a caller who goes on waiting" {
   expect call.finish() == closed_offer
   expect call.stay_silent() == closed_offer
   for _ in 0..3 {
-    expect call.stay_silent() == "zulu.please_hold music"
+    expect call.stay_silent() == hold
     expect call.finish() == closed_offer
   }
 
@@ -1100,15 +1128,26 @@ test "a 9 that's an invalid choice itself, or is cleared behind one, doesn't ref
   expect call.dial("2") == "stop; {sotho_hold}"
 }
 
-test "a dropped 9 outlasts a transfer that cuts off its apology, and not one that cuts off the list" {
-  var call = answered()
-  _ = call.dial("0A9")
-  cuts_off_list = each(false, true)
-  if cuts_off_list { _ = call.finish() }
+// Has two agents come free for a caller with no language, and fails both transfers.
+fn fail_two_transfers(edit call: Call) {
   _ = call.staff([(general, :english), (general, :sotho)])
   expect call.fail_transfer() == "agent(2) of 10 in any language []"
   expect call.fail_transfer() == "{all_languages} music"
-  expect call.dial("1") == if cuts_off_list { "stop; {offer}" } else { "stop; tone" }
+}
+
+test "a dropped 9 outlasts a transfer that cuts off its apology" {
+  var call = answered()
+  _ = call.dial("0A9")
+  fail_two_transfers(edit call)
+  expect call.dial("1") == "stop; tone"
+}
+
+test "a dropped 9 is forgotten at a transfer that cuts off the list after its apology" {
+  var call = answered()
+  _ = call.dial("0A9")
+  _ = call.finish()
+  fail_two_transfers(edit call)
+  expect call.dial("1") == "stop; {offer}"
 }
 
 test "a caller whose menu can't be spoken hears music before the offer, even if a transfer fails" {
