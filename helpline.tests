@@ -25,7 +25,7 @@ fn describe_handover(handover: Handover) -> Text {
   "{to} of {handover.queue} in {language} [{answers.join(" ")}]"
 }
 
-fn describe(instructions: [Instruction]) -> Text {
+pub fn describe(instructions: [Instruction]) -> Text {
   lines = instructions.map(instruction => match instruction {
     :play(prompt) => prompt.sounds.map(describe_sound).join(" ")
     :stop(_) => "stop"
@@ -35,47 +35,89 @@ fn describe(instructions: [Instruction]) -> Text {
   lines.join("; ")
 }
 
-fn Call.report(edit self, event: Event) -> Text { describe(@handle(event)) }
-fn Call.finish(edit self) -> Text { @report(:finished(@turn)) }
+// A call that answers in words, such as "stop; zulu.question(0) zulu.menu_help". A language's name
+// alone stands for its entry in the list.
+pub type TestCall { call: Call }
 
-// Lets the prompt finish, and its silence timer run out.
-fn Call.stay_silent(edit self) -> Text {
-  expect @finish() == ""
-  @report(:silence(@turn))
+pub fn TestCall.new(plan: Plan, can_call_back: Bool) -> TestCall {
+  TestCall { call: Call.new(plan, can_call_back) }
 }
 
-fn Call.fail_transfer(edit self) -> Text { @report(:transfer_failed(@turn)) }
+pub fn TestCall.handle(edit self, event: Event) -> List<Instruction> { @call.handle(event) }
+pub fn TestCall.queue(self) -> QueueId? { @call.queue() }
+pub fn TestCall.turn(self) -> Turn { @call.turn }
+pub fn TestCall.is_playing(self) -> Bool { @call.is_playing }
+pub fn TestCall.flow(self) -> Flow { @call.flow }
+
+pub fn TestCall.report(edit self, event: Event) -> Text { describe(@handle(event)) }
+pub fn TestCall.finish(edit self) -> Text { @report(:finished(@turn())) }
+
+// Lets the prompt finish, and its silence timer run out.
+pub fn TestCall.stay_silent(edit self) -> Text {
+  expect @finish() == ""
+  @report(:silence(@turn()))
+}
+
+pub fn TestCall.fail_transfer(edit self) -> Text { @report(:transfer_failed(@turn())) }
 
 // Reports these agents as free, and numbers them from 1.
-fn Call.staff(edit self, agents: [(QueueId, Language)]) -> Text {
+pub fn TestCall.staff(edit self, agents: [(QueueId, Language)]) -> Text {
   @report(:agents(List.filled_by(agents.size, at => {
     Agent { id: at + 1, queue: agents[at].0, language: agents[at].1 }
   })))
 }
 
-fn Call.roster(edit self, pairs: [(QueueId, Language)]) {
+pub fn TestCall.roster(edit self, pairs: [(QueueId, Language)]) {
   expect @report(:roster(pairs.map(((queue, language)) => Duty { queue, language }))) == ""
 }
 
 // Presses the keys, and describes the answer to the last.
-fn Call.dial(edit self, keys: Str) -> Text {
+pub fn TestCall.dial(edit self, keys: Str) -> Text {
   var last = ""
   for key in keys.bytes { last = @report(:key(key)) }
   last
 }
 
-fn answered(missing_in_zulu: [Phrase] = [], has_notices: Bool = false) -> Call {
-  var call = Call.new(two_menu_plan(missing_in_zulu, has_notices), true)
+// What callers often hear.
+pub const all_languages =
+  "zulu xhosa afrikaans english sepedi tswana sotho tsonga swati venda ndebele"
+
+pub const offer = "zulu.all_busy zulu.callback_option"
+pub const hold = "zulu.please_hold music"
+pub const off_duty_offer = "zulu.not_on_duty zulu.callback_option zulu.other_language_option"
+pub const closed_offer = "zulu.closed zulu.callback_option"
+
+pub const sotho_offer = "sotho.all_busy sotho.callback_option sotho.other_language_option"
+pub const sotho_hold = "sotho.please_hold music"
+pub const sotho_list = "xhosa afrikaans tswana sotho.menu_help"
+pub const sotho_callback = "callback(sotho.callback_booked) of 13 in sotho [0:2]"
+
+// A caller who is hearing the greeting.
+pub fn answered(missing_in_zulu: [Phrase] = [], has_notices: Bool = false) -> TestCall {
+  var call = TestCall(two_menu_plan(missing_in_zulu, has_notices), true)
   _ = call.handle(:answered)
   call
 }
 
-const all_languages = "zulu xhosa afrikaans english sepedi tswana sotho tsonga swati venda ndebele"
-const offer = "zulu.all_busy zulu.callback_option"
-const hold = "zulu.please_hold music"
+// A caller in isiZulu who has been offered English and Tshivenda.
+pub fn short_of_agents() -> TestCall {
+  var call = answered()
+  _ = call.staff([(health, :venda), (grants, :xhosa), (health, :english), (health, :english)])
+  expect call.dial("12") == "stop; {offer} zulu.other_language_option"
+  call
+}
+
+// A caller in Sesotho who has been offered three languages, whose agents have since been taken.
+pub fn offered_in_sotho() -> TestCall {
+  var call = answered()
+  _ = call.staff([(health, :xhosa), (health, :afrikaans), (health, :tswana)])
+  expect call.dial("72") == "stop; {sotho_offer}"
+  _ = call.staff([])
+  call
+}
 
 test "a caller chooses a language, answers the menus and holds" {
-  var call = Call.new(two_menu_plan(), true)
+  var call = TestCall(two_menu_plan(), true)
   expect call.report(:answered) == "greeting {all_languages}"
   expect call.finish() == ""
   expect call.dial("2") == "xhosa.question(0) xhosa.menu_help"
@@ -106,11 +148,11 @@ test "going back to a menu withdraws the answers from there on" {
   var call = answered()
   expect call.dial("119") == "stop; zulu.question(0) zulu.menu_help"
   _ = call.dial("2")
-  expect call.flow.answers == [Answer { menu: 0, key: '2' }]
+  expect call.flow().answers == [Answer { menu: 0, key: '2' }]
 }
 
 test "going back to a later menu keeps the answers from before it" {
-  var call = Call.new(four_menu_plan(), true)
+  var call = TestCall(four_menu_plan(), true)
   _ = call.report(:answered)
   _ = call.staff([(general, :zulu)])
   (keys, answers) = each(
@@ -129,9 +171,9 @@ test "going back to a later menu keeps the answers from before it" {
 test "a late or repeated report changes nothing" {
   var call = answered()
   _ = call.dial("12")
-  expect call.report(:finished(call.turn - 1)) == ""
+  expect call.report(:finished(call.turn() - 1)) == ""
   expect call.report(:answered) == ""
-  expect call.is_playing
+  expect call.is_playing()
 }
 
 test "the first free agent of the right queue and language gets the caller and the answers" {
@@ -163,7 +205,7 @@ test "after a failed transfer the next agent is tried, and then the caller waits
   _ = call.staff([(health, :zulu), (health, :zulu)])
   _ = call.dial("12")
   expect call.fail_transfer() == "agent(2) of 13 in zulu [0:2]"
-  expect call.report(:transfer_failed(call.turn - 1)) == ""
+  expect call.report(:transfer_failed(call.turn() - 1)) == ""
   expect call.fail_transfer() == hold
   expect call.fail_transfer() == ""
   expect call.queue() == health
@@ -221,7 +263,7 @@ test "a caller who never presses a key reaches a person" {
 test "a key starts the count of silences again, and makes the old timer stale" {
   var call = answered()
   _ = call.stay_silent()
-  timer = call.turn
+  timer = call.turn()
   _ = call.dial("1")
   expect call.report(:silence(timer)) == ""
   expect call.stay_silent() == "zulu.question(0) zulu.menu_help"
@@ -232,7 +274,7 @@ test "the silence timer is asked for in a menu, and not on hold" {
   expect call.handle(:key('1')) is [_, :play(Prompt { expects_key: true, .. })]
   expect call.handle(:key('0')) is [_, :play(Prompt { expects_key: true, .. })]
   expect call.handle(:key('0')) is [_, :play(Prompt { expects_key: false, .. })]
-  expect call.report(:silence(call.turn)) == ""
+  expect call.report(:silence(call.turn())) == ""
 }
 
 test "a change of language returns to the same menu, and keeps the answers" {
@@ -263,7 +305,7 @@ test "a menu that isn't recorded is left to the caller, who may hear it in anoth
   var call = answered([:question(1)])
   expect call.dial("11") == "stop; zulu.not_recorded"
   expect call.dial("*2") == "stop; xhosa.question(1) xhosa.menu_help"
-  expect call.flow.answers == [Answer { menu: 0, key: '1' }]
+  expect call.flow().answers == [Answer { menu: 0, key: '1' }]
 }
 
 test "a caller whose menu isn't recorded may have a person in their own language" {
@@ -285,7 +327,7 @@ test "a menu is still asked if only its help is missing" {
 }
 
 test "keys pressed before the line is picked up skip their menus" {
-  var call = Call.new(two_menu_plan(), true)
+  var call = TestCall(two_menu_plan(), true)
   expect call.dial("41") == ""
   expect call.report(:answered) == "english.question(1) english.menu_help"
 }
@@ -295,9 +337,9 @@ test "keys wait for each notice, and are then used once and in order" {
   _ = call.staff([(grants, :zulu), (lost_cards, :zulu)])
   expect call.dial("1") == "stop; zulu.notice(0)"
   expect call.dial("12") == ""
-  expect call.report(:silence(call.turn)) == ""
+  expect call.report(:silence(call.turn())) == ""
   expect call.finish() == "zulu.notice(1)"
-  expect call.report(:finished(call.turn - 1)) == ""
+  expect call.report(:finished(call.turn() - 1)) == ""
   expect call.finish() == "agent(2) of 12 in zulu [0:1 1:2]"
 }
 
@@ -321,13 +363,13 @@ test "a notice is played even if its question is missing" {
 }
 
 test "keys that are left at a transfer don't come back if it fails" {
-  var call = Call.new(two_menu_plan(), true)
+  var call = TestCall(two_menu_plan(), true)
   _ = call.staff([(health, :zulu)])
   _ = call.dial("12*")
   expect call.report(:answered) == "agent(1) of 13 in zulu [0:2]"
   _ = call.dial("4")
   _ = call.fail_transfer()
-  expect call.flow.held_keys.is_empty() and call.flow.language == Language.zulu
+  expect call.flow().held_keys.is_empty() and call.flow().language == Language.zulu
 }
 
 test "an invalid choice clears the keys that were held behind it" {
@@ -335,14 +377,14 @@ test "an invalid choice clears the keys that were held behind it" {
   _ = call.dial(each("1712", "170"))
   expect call.finish() == "tone zulu.invalid_choice"
   expect call.finish() == "zulu.question(0) zulu.menu_help"
-  expect call.flow.answers.is_empty()
+  expect call.flow().answers.is_empty()
 }
 
 test "keys that follow an invalid choice are dropped until the apology is over" {
   var call = answered()
   expect call.dial("1" + each("7", "A")) == "stop; tone zulu.invalid_choice"
   expect call.dial("12*#") == ""
-  expect call.report(:silence(call.turn)) == ""
+  expect call.report(:silence(call.turn())) == ""
   expect call.finish() == "zulu.question(0) zulu.menu_help"
   expect call.dial("1") == "stop; zulu.question(1) zulu.menu_help"
 }
@@ -398,7 +440,7 @@ test "an agent who comes free interrupts the offer" {
 }
 
 test "a withheld number isn't offered a callback" {
-  var call = Call.new(two_menu_plan(), false)
+  var call = TestCall(two_menu_plan(), false)
   _ = call.dial("12")
   expect call.report(:answered) == "zulu.all_busy"
   expect call.dial("2") == "stop; tone zulu.invalid_choice"
@@ -428,14 +470,6 @@ test "the answers outlast a callback that couldn't be booked, silence and music"
   expect call.stay_silent() == hold
   _ = call.finish()
   expect call.staff([(lost_cards, :zulu)]) == "stop; agent(1) of 12 in zulu [0:1 1:2]"
-}
-
-// A caller in isiZulu who has been offered English and Tshivenda.
-fn short_of_agents() -> Call {
-  var call = answered()
-  _ = call.staff([(health, :venda), (grants, :xhosa), (health, :english), (health, :english)])
-  expect call.dial("12") == "stop; {offer} zulu.other_language_option"
-  call
 }
 
 test "a caller can accept a language that has a free agent in their queue" {
@@ -532,7 +566,7 @@ test "a key that's repeated during a notice doesn't book a callback that was nev
 }
 
 test "held keys don't accept a language that was never offered" {
-  var call = Call.new(two_menu_plan(), true)
+  var call = TestCall(two_menu_plan(), true)
   _ = call.staff([(health, :afrikaans)])
   _ = call.dial("1233")
   expect call.report(:answered) == "tone zulu.invalid_choice"
@@ -565,7 +599,7 @@ test "the key that began the offer doesn't book a callback until the offer has e
   expect call.dial("2") == "" and call.dial("2") == ""
 
   // Neither of these reports ends the prompt.
-  expect call.staff([(grants, :zulu)]) == "" and call.report(:finished(call.turn - 1)) == ""
+  expect call.staff([(grants, :zulu)]) == "" and call.report(:finished(call.turn() - 1)) == ""
   expect call.dial("2") == ""
   expect call.finish() == ""
   expect call.dial("2") == "callback(zulu.callback_booked) of 13 in zulu [0:2]"
@@ -603,7 +637,7 @@ test "an offer that no key led to takes the last key again at once" {
   _ = call.dial("12")
   _ = call.staff([])
   match each("silence", "apology", "music", "failed transfer") {
-    "silence" => _ = call.report(:silence(call.turn))
+    "silence" => _ = call.report(:silence(call.turn()))
     "apology" => {
       expect call.dial("7") == "stop; tone zulu.invalid_choice"
       _ = call.finish()
@@ -625,7 +659,7 @@ test "a caller on hold with no language hears the languages and music, with no s
   var call = answered()
   expect call.dial(each("0", "90", "00", "0#")) == "stop; {all_languages} music"
   expect call.finish() == "{all_languages} music"
-  expect call.handle(:finished(call.turn)) is [:play(Prompt { expects_key: false, .. })]
+  expect call.handle(:finished(call.turn())) is [:play(Prompt { expects_key: false, .. })]
   expect call.dial("A") == "stop; tone"
   expect call.dial("1") == ""
   expect call.finish() == "{all_languages} music"
@@ -643,7 +677,7 @@ test "a language that's chosen on hold counts, and the menus aren't asked" {
 
 // A caller with no language who pressed 9 on hold, and has since been silent once. Two agents have
 // come free, and are waiting for their second key.
-fn paused_after_nine_on_hold() -> Call {
+fn paused_after_nine_on_hold() -> TestCall {
   var call = answered()
   _ = call.dial("0")
   expect call.handle(:key('9')) is [_, :play(Prompt { expects_key: true, .. })]
@@ -663,7 +697,7 @@ test "a caller who stays silent after a 9 on hold gets an agent in any language"
 }
 
 test "a language's key that's held behind a 0 chooses it" {
-  var call = Call.new(two_menu_plan(), true)
+  var call = TestCall(two_menu_plan(), true)
   _ = call.dial("01")
   expect call.report(:answered) == offer
 }
@@ -706,7 +740,7 @@ test "cover only begins when the offer is worked out" {
 }
 
 // A covered caller who went to hold just after their own team came on duty.
-fn covered_after_team_is_back() -> Call {
+fn covered_after_team_is_back() -> TestCall {
   var call = answered()
   _ = call.dial("12")
   call.roster([(general, :zulu)])
@@ -780,7 +814,7 @@ test "a covered caller who changes language keeps their own queue" {
 }
 
 // A caller who is being transferred to a health agent, with an empty roster and a free front desk.
-fn transferred_with_empty_roster() -> Call {
+fn transferred_with_empty_roster() -> TestCall {
   var call = answered()
   call.roster([])
   _ = call.staff([(health, :zulu), (general, :zulu)])
@@ -799,9 +833,6 @@ test "an agent whose transfer failed is still on duty if the roster has them" {
   expect call.fail_transfer() == hold and call.queue() == health
   expect call.finish() == offer
 }
-
-const off_duty_offer = "zulu.not_on_duty zulu.callback_option zulu.other_language_option"
-const closed_offer = "zulu.closed zulu.callback_option"
 
 test "a caller whose language isn't on duty is offered all that are, busy or free" {
   var call = answered(each([], [Phrase.all_busy]))
@@ -888,20 +919,6 @@ test "a held key doesn't answer an offer that has no opening" {
   expect call.dial("3") == "stop; english zulu.menu_help"
 }
 
-const sotho_offer = "sotho.all_busy sotho.callback_option sotho.other_language_option"
-const sotho_hold = "sotho.please_hold music"
-const sotho_list = "xhosa afrikaans tswana sotho.menu_help"
-const sotho_callback = "callback(sotho.callback_booked) of 13 in sotho [0:2]"
-
-// A caller in Sesotho who has been offered three languages, whose agents have since been taken.
-fn offered_in_sotho() -> Call {
-  var call = answered()
-  _ = call.staff([(health, :xhosa), (health, :afrikaans), (health, :tswana)])
-  expect call.dial("72") == "stop; {sotho_offer}"
-  _ = call.staff([])
-  call
-}
-
 test "the announcement comes before the first hold, by whichever key, and never again" {
   var call = offered_in_sotho()
   expect call.dial(each("1", "0", "50", "30", "36")) == "stop; sotho.announcement"
@@ -913,14 +930,14 @@ test "the announcement comes before the first hold, by whichever key, and never 
 test "silence leads to the announcement, which has no silence timer" {
   var call = offered_in_sotho()
   _ = call.stay_silent()
-  expect call.handle(:silence(call.turn)) is [_, :play(Prompt { expects_key: false, .. })]
-  expect call.report(:silence(call.turn)) == ""
+  expect call.handle(:silence(call.turn())) is [_, :play(Prompt { expects_key: false, .. })]
+  expect call.report(:silence(call.turn())) == ""
   expect call.finish() == sotho_hold
 }
 
 // IsiZulu has these phrases, and the other languages have just their names.
-fn answered_with_only(phrases: [Phrase]) -> Call {
-  var call = Call.new(one_language_plan(two_menus(false), :zulu, phrases), true)
+fn answered_with_only(phrases: [Phrase]) -> TestCall {
+  var call = TestCall(one_language_plan(two_menus(false), :zulu, phrases), true)
   _ = call.report(:answered)
   call
 }
@@ -981,7 +998,7 @@ test "neither end of the announcement has the offer or the cover worked out" {
 test "an agent interrupts the announcement, which is still owed if the transfer fails" {
   var call = offered_in_sotho()
   _ = call.dial("36" + each("", "2", "*4"))
-  announcement = call.turn
+  announcement = call.turn()
   language = each(Language.sotho, :tswana)
   expect call.staff([(health, :zulu)]) == ""
   expect call.staff([(health, language)]) == "stop; agent(1) of 13 in {language} [0:2]"
@@ -1069,7 +1086,7 @@ test "the keys behind one that's ignored after the announcement are cleared, eve
 }
 
 // A caller who is hearing an apology, after which a list has every language of the keys 1 to 4.
-fn apologizing_before_list() -> Call {
+fn apologizing_before_list() -> TestCall {
   var call = answered()
   _ = call.staff([Language.zulu, :xhosa, :afrikaans, :english].map(language => (health, language)))
 
@@ -1104,7 +1121,7 @@ test "a dropped 9 is forgotten after another key, and once the next prompt has e
     "the end" => _ = (call.dial("9"), call.finish(), call.finish())
     else => {
       _ = (call.dial("9"), call.finish())
-      if call.report(:silence(call.turn)) == "" { _ = call.finish() }
+      if call.report(:silence(call.turn())) == "" { _ = call.finish() }
     }
   }
 
@@ -1129,7 +1146,7 @@ test "a 9 that's an invalid choice itself, or is cleared behind one, doesn't ref
 }
 
 // Has two agents come free for a caller with no language, and fails both transfers.
-fn fail_two_transfers(edit call: Call) {
+fn fail_two_transfers(edit call: TestCall) {
   _ = call.staff([(general, :english), (general, :sotho)])
   expect call.fail_transfer() == "agent(2) of 10 in any language []"
   expect call.fail_transfer() == "{all_languages} music"
@@ -1154,7 +1171,7 @@ test "a caller whose menu can't be spoken hears music before the offer, even if 
   // Only menu 0 has a notice.
   menus = [two_menus(has_notices: true)[0], two_menus(has_notices: false)[1]]
   recorded = phrases_without([:question(1), :not_recorded, :not_on_duty, :closed])
-  var call = Call.new(one_language_plan(menus, :venda, recorded), true)
+  var call = TestCall(one_language_plan(menus, :venda, recorded), true)
   _ = call.staff([(grants, :venda)])
   _ = call.report(:answered)
   _ = call.dial("92")
