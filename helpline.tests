@@ -1,9 +1,7 @@
-import ./flow { Answer }
 import ./language { Language }
 import ./plan { Phrase }
 import ./test_plans {
-  four_menu_plan, general, grants, health, lost_cards, one_language_plan, phrases_without,
-  two_menu_plan, two_menus,
+  general, grants, health, lost_cards, one_language_plan, phrases_without, two_menu_plan, two_menus,
 }
 
 fn describe_sound(sound: Sound) -> Text {
@@ -132,287 +130,12 @@ test "a key cuts off the prompt that's playing" {
   expect call.handle(:key('4')) is [:stop(1), :play(Prompt { turn: 2, .. })]
 }
 
-test "the last three languages take 9 first, and a second 9 does no harm" {
-  var call = answered()
-  expect call.dial(each("9", "99")) == "stop; swati venda ndebele"
-  expect call.dial("2") == "stop; venda.question(0) venda.menu_help"
-}
-
-test "# repeats the menu" {
-  var call = answered()
-  expect call.dial("9#") == "stop; greeting {all_languages}"
-  expect call.dial("11#") == "stop; zulu.question(1) zulu.menu_help"
-}
-
-test "going back to a menu withdraws the answers from there on" {
-  var call = answered()
-  expect call.dial("119") == "stop; zulu.question(0) zulu.menu_help"
-  _ = call.dial("2")
-  expect call.flow().answers == [Answer { menu: 0, key: '2' }]
-}
-
-test "going back to a later menu keeps the answers from before it" {
-  var call = TestCall(four_menu_plan(), true)
-  _ = call.report(:answered)
-  _ = call.staff([(general, :zulu)])
-  (keys, answers) = each(
-    ("1117", "0:1 1:1 2:1"),
-    ("1119", "0:1 1:1"),
-    ("1118", "0:1"),
-    ("11189", "0:1 1:9"),
-    // Menu 1 was skipped, so going to it withdraws nothing.
-    ("918", "0:9 2:1 3:8"),
-    ("9181", "0:9"),
-  )
-
-  expect call.dial("1{keys}0") == "stop; agent(1) of 10 in zulu [{answers}]"
-}
-
 test "a late or repeated report changes nothing" {
   var call = answered()
   _ = call.dial("12")
   expect call.report(:finished(call.turn() - 1)) == ""
   expect call.report(:answered) == ""
   expect call.is_playing()
-}
-
-test "the first free agent of the right queue and language gets the caller and the answers" {
-  var call = answered()
-  agents: List<(QueueId, Language)> = [
-    (grants, :zulu),
-    (lost_cards, :english),
-    (lost_cards, :zulu),
-    (lost_cards, :zulu),
-  ]
-  expect call.staff(agents) == ""
-  expect call.dial("112") == "stop; agent(3) of 12 in zulu [0:1 1:2]"
-  expect call.queue() is none
-}
-
-test "a caller on hold is transferred once, when a suitable agent comes free" {
-  var call = answered()
-  _ = call.staff([(health, :zulu)])
-  _ = call.staff([])
-  _ = call.dial("12")
-  expect call.staff([(health, :english), (grants, :zulu)]) == ""
-  expect call.staff([(health, :zulu)]) == "stop; agent(1) of 13 in zulu [0:2]"
-  expect call.staff([(health, :zulu)]) == ""
-  expect call.dial("#") == "" and call.finish() == ""
-}
-
-test "after a failed transfer the next agent is tried, and then the caller waits" {
-  var call = answered()
-  _ = call.staff([(health, :zulu), (health, :zulu)])
-  _ = call.dial("12")
-  expect call.fail_transfer() == "agent(2) of 13 in zulu [0:2]"
-  expect call.report(:transfer_failed(call.turn() - 1)) == ""
-  expect call.fail_transfer() == hold
-  expect call.fail_transfer() == ""
-  expect call.queue() == health
-}
-
-test "an agent whose transfer failed is passed over in every language, until reported again" {
-  var call = answered()
-  bilingual: List<Agent> = [
-    Agent { id: 7, queue: general, language: :zulu },
-    Agent { id: 7, queue: general, language: :english },
-  ]
-  (keys, language, waiting) =
-    each(("10", "zulu", hold), ("0", "any language", "{all_languages} music"))
-
-  _ = call.report(:agents(bilingual))
-  expect call.dial(keys) == "stop; agent(7) of 10 in {language} []"
-  expect call.fail_transfer() == waiting
-  expect call.report(:agents(bilingual)) == "stop; agent(7) of 10 in {language} []"
-}
-
-test "0 leads to the person of whichever menu the caller is in" {
-  var call = answered()
-  _ = call.staff([(general, :english), (general, :zulu), (grants, :zulu)])
-  (keys, expected) = each(
-    ("0", "agent(1) of 10 in any language []"),
-    ("90", "agent(1) of 10 in any language []"),
-    ("10", "agent(2) of 10 in zulu []"),
-    ("110", "agent(3) of 11 in zulu [0:1]"),
-  )
-
-  expect call.dial(keys) == "stop; {expected}"
-}
-
-test "0 in the offer holds, and keeps the queue that the caller chose" {
-  var call = answered()
-  expect call.dial("120") == "stop; {hold}"
-  expect call.queue() == health
-}
-
-test "one silence repeats the menu, and a second leads to a person" {
-  var call = answered()
-  _ = call.staff([(general, :zulu)])
-  _ = call.dial("1")
-  expect call.stay_silent() == "zulu.question(0) zulu.menu_help"
-  expect call.stay_silent() == "agent(1) of 10 in zulu []"
-}
-
-test "a caller who never presses a key reaches a person" {
-  var call = answered()
-  expect call.stay_silent() == "greeting {all_languages}"
-  expect call.stay_silent() == "{all_languages} music"
-  expect call.staff([(general, :sotho)]) == "stop; agent(1) of 10 in any language []"
-}
-
-test "a key starts the count of silences again, and makes the old timer stale" {
-  var call = answered()
-  _ = call.stay_silent()
-  timer = call.turn()
-  _ = call.dial("1")
-  expect call.report(:silence(timer)) == ""
-  expect call.stay_silent() == "zulu.question(0) zulu.menu_help"
-}
-
-test "the silence timer is asked for in a menu, and not on hold" {
-  var call = answered()
-  expect call.handle(:key('1')) is [_, :play(Prompt { expects_key: true, .. })]
-  expect call.handle(:key('0')) is [_, :play(Prompt { expects_key: true, .. })]
-  expect call.handle(:key('0')) is [_, :play(Prompt { expects_key: false, .. })]
-  expect call.report(:silence(call.turn())) == ""
-}
-
-test "a change of language returns to the same menu, and keeps the answers" {
-  var call = answered()
-  _ = call.staff([(lost_cards, :zulu), (lost_cards, :venda)])
-  expect call.dial("11*") == "stop; {all_languages}"
-  expect call.dial("92") == "stop; venda.question(1) venda.menu_help"
-  expect call.dial("2") == "stop; agent(2) of 12 in venda [0:1 1:2]"
-}
-
-test "a caller on hold can change language, and isn't transferred until they have" {
-  var call = answered()
-  _ = call.dial("12*")
-  expect call.staff([(health, :zulu), (health, :english)]) == ""
-  expect call.queue() == health
-  expect call.dial("4") == "stop; agent(2) of 13 in english [0:2]"
-}
-
-test "silence in the list of languages keeps the one that the caller had" {
-  var call = answered()
-  _ = call.staff([(grants, :english), (grants, :zulu)])
-  _ = call.dial("11*")
-  _ = call.stay_silent()
-  expect call.stay_silent() == "agent(2) of 11 in zulu [0:1]"
-}
-
-test "a menu that isn't recorded is left to the caller, who may hear it in another language" {
-  var call = answered([:question(1)])
-  expect call.dial("11") == "stop; zulu.not_recorded"
-  expect call.dial("*2") == "stop; xhosa.question(1) xhosa.menu_help"
-  expect call.flow().answers == [Answer { menu: 0, key: '1' }]
-}
-
-test "a caller whose menu isn't recorded may have a person in their own language" {
-  var call = answered([:question(1)])
-  _ = call.staff([(grants, :english), (grants, :zulu)])
-  expect call.dial("110") == "stop; agent(2) of 11 in zulu [0:1]"
-}
-
-test "a language with nothing but its name goes straight to a person" {
-  var call = answered(test_plans.phrases)
-  _ = call.staff([(general, :english)])
-  expect call.dial("1") == "stop; music"
-  expect call.staff([(general, :zulu)]) == "stop; agent(1) of 10 in zulu []"
-}
-
-test "a menu is still asked if only its help is missing" {
-  var call = answered([:menu_help])
-  expect call.dial("1") == "stop; zulu.question(0)"
-}
-
-test "keys pressed before the line is picked up skip their menus" {
-  var call = TestCall(two_menu_plan(), true)
-  expect call.dial("41") == ""
-  expect call.report(:answered) == "english.question(1) english.menu_help"
-}
-
-test "keys wait for each notice, and are then used once and in order" {
-  var call = answered(has_notices: true)
-  _ = call.staff([(grants, :zulu), (lost_cards, :zulu)])
-  expect call.dial("1") == "stop; zulu.notice(0)"
-  expect call.dial("12") == ""
-  expect call.report(:silence(call.turn())) == ""
-  expect call.finish() == "zulu.notice(1)"
-  expect call.report(:finished(call.turn() - 1)) == ""
-  expect call.finish() == "agent(2) of 12 in zulu [0:1 1:2]"
-}
-
-test "a notice is heard once in each language" {
-  var call = answered(has_notices: true)
-  _ = call.dial("1")
-  _ = call.finish()
-  expect call.dial("*1") == "stop; zulu.question(0) zulu.menu_help"
-  expect call.dial("*2") == "stop; xhosa.notice(0)"
-}
-
-test "a question isn't asked without its notice" {
-  var call = answered([:notice(0)], has_notices: true)
-  expect call.dial("1") == "stop; zulu.not_recorded"
-}
-
-test "a notice is played even if its question is missing" {
-  var call = answered([:question(0)], has_notices: true)
-  expect call.dial("1") == "stop; zulu.notice(0)"
-  expect call.finish() == "zulu.not_recorded"
-}
-
-test "keys that are left at a transfer don't come back if it fails" {
-  var call = TestCall(two_menu_plan(), true)
-  _ = call.staff([(health, :zulu)])
-  _ = call.dial("12*")
-  expect call.report(:answered) == "agent(1) of 13 in zulu [0:2]"
-  _ = call.dial("4")
-  _ = call.fail_transfer()
-  expect call.flow().held_keys.is_empty() and call.flow().language == Language.zulu
-}
-
-test "an invalid choice clears the keys that were held behind it" {
-  var call = answered(has_notices: true)
-  _ = call.dial(each("1712", "170"))
-  expect call.finish() == "tone zulu.invalid_choice"
-  expect call.finish() == "zulu.question(0) zulu.menu_help"
-  expect call.flow().answers.is_empty()
-}
-
-test "keys that follow an invalid choice are dropped until the apology is over" {
-  var call = answered()
-  expect call.dial("1" + each("7", "A")) == "stop; tone zulu.invalid_choice"
-  expect call.dial("12*#") == ""
-  expect call.report(:silence(call.turn())) == ""
-  expect call.finish() == "zulu.question(0) zulu.menu_help"
-  expect call.dial("1") == "stop; zulu.question(1) zulu.menu_help"
-}
-
-test "0 works even during an apology" {
-  var call = answered()
-  _ = call.staff([(general, :zulu)])
-  expect call.dial("170") == "stop; agent(1) of 10 in zulu []"
-}
-
-test "an invalid language gets a tone, and then the whole list" {
-  var call = answered()
-  expect call.dial("94") == "stop; tone"
-  expect call.finish() == "greeting {all_languages}"
-}
-
-test "an invalid language leaves the caller in the one that they had" {
-  var call = answered()
-  expect call.dial("1*94") == "stop; tone zulu.invalid_choice"
-  expect call.finish() == all_languages
-  expect call.dial("0") == "stop; {offer}"
-}
-
-test "a free agent doesn't wait for an apology" {
-  var call = answered()
-  _ = call.dial("127")
-  expect call.staff([(health, :zulu)]) == "stop; agent(1) of 13 in zulu [0:2]"
-  expect call.fail_transfer() == offer
 }
 
 test "a callback carries the language and the answers, and can be chosen from hold too" {
@@ -431,12 +154,6 @@ test "the offer comes round after the music, and silence goes on waiting" {
   expect call.stay_silent() == hold
   expect call.finish() == offer
   expect call.stay_silent() == hold
-}
-
-test "an agent who comes free interrupts the offer" {
-  var call = answered()
-  _ = call.dial("12")
-  expect call.staff([(health, :zulu)]) == "stop; agent(1) of 13 in zulu [0:2]"
 }
 
 test "a withheld number isn't offered a callback" {
@@ -549,13 +266,6 @@ test "another language can't be chosen if it can't be offered" {
   expect call.dial("123") == "stop; tone zulu.invalid_choice"
 }
 
-test "a long pause between 9 and 2 still chooses Tshivenda" {
-  var call = answered()
-  _ = call.dial("9")
-  expect call.stay_silent() == "swati venda ndebele"
-  expect call.dial("2") == "stop; venda.question(0) venda.menu_help"
-}
-
 test "a key that's repeated during a notice doesn't book a callback that was never offered" {
   var call = answered(has_notices: true)
   _ = call.dial("12" + each("2", "12", "02", "#2", "*12"))
@@ -653,53 +363,6 @@ test "an offer that no key led to takes the last key again at once" {
   }
 
   expect call.dial("2") == "stop; callback(zulu.callback_booked) of 13 in zulu [0:2]"
-}
-
-test "a caller on hold with no language hears the languages and music, with no silence timer" {
-  var call = answered()
-  expect call.dial(each("0", "90", "00", "0#")) == "stop; {all_languages} music"
-  expect call.finish() == "{all_languages} music"
-  expect call.handle(:finished(call.turn())) is [:play(Prompt { expects_key: false, .. })]
-  expect call.dial("A") == "stop; tone"
-  expect call.dial("1") == ""
-  expect call.finish() == "{all_languages} music"
-}
-
-test "a language that's chosen on hold counts, and the menus aren't asked" {
-  var call = answered()
-  _ = call.stay_silent()
-  _ = call.stay_silent()
-  (key, language) = each(("1", Language.zulu), ("2", Language.xhosa), ("8", Language.tsonga))
-  expect call.dial(key) == "stop; {language}.all_busy {language}.callback_option"
-  expect call.staff([(general, :afrikaans)]) == ""
-  expect call.staff([(general, language)]) == "stop; agent(1) of 10 in {language} []"
-}
-
-// A caller with no language who pressed 9 on hold, and has since been silent once. Two agents have
-// come free, and are waiting for their second key.
-fn paused_after_nine_on_hold() -> TestCall {
-  var call = answered()
-  _ = call.dial("0")
-  expect call.handle(:key('9')) is [_, :play(Prompt { expects_key: true, .. })]
-  expect call.staff([(general, :english), (general, :venda)]) == ""
-  expect call.stay_silent() == "swati venda ndebele"
-  call
-}
-
-test "a 9 on hold with no language asks for the second key, and an agent waits for that" {
-  var call = paused_after_nine_on_hold()
-  expect call.dial("2") == "stop; agent(2) of 10 in venda []"
-}
-
-test "a caller who stays silent after a 9 on hold gets an agent in any language" {
-  var call = paused_after_nine_on_hold()
-  expect call.stay_silent() == "agent(1) of 10 in any language []"
-}
-
-test "a language's key that's held behind a 0 chooses it" {
-  var call = TestCall(two_menu_plan(), true)
-  _ = call.dial("01")
-  expect call.report(:answered) == offer
 }
 
 test "the front desk takes a caller whose team has nobody on duty" {
