@@ -1,6 +1,6 @@
 // Generated callers, who know only what the instructions tell them.
 
-import random
+import random { Rng }
 
 import ./flow { Agent, Duty }
 import ./generated { Setup }
@@ -32,8 +32,7 @@ fn Phone.finish(edit self) {
 
 fn Phone.hears_tone(self) -> Bool { @prompt is some(prompt) and prompt.sounds.has(:tone) }
 
-// The announcement counts as one, since keys wait for it too.
-fn Phone.hears_notice(self) -> Bool {
+fn Phone.hears_notice_or_announcement(self) -> Bool {
   @prompt is some(prompt)
     and prompt.sounds is [:speech(first)]
     and first.phrase is :notice(_) | :announcement
@@ -55,16 +54,16 @@ fn Phone.is_waiting(self) -> Bool {
   })
 }
 
-fn Phone.hear_notices(edit self) {
-  while @hears_notice() { @finish() }
+fn Phone.finish_prompts_that_hold_keys(edit self) {
+  while @hears_notice_or_announcement() { @finish() }
 }
 
-// Fails a transfer, ends an apology or a notice, or stays silent in a menu. Music plays on, and so
-// does the list of languages.
+// Fails a transfer, ends an apology, a notice or the announcement, or stays silent in a menu. Music
+// plays on, and so does the list of languages.
 fn Phone.go_on_without_key(edit self) {
   if @transfer is some(transfer) {
     @report(:transfer_failed(transfer.turn))
-  } else if @hears_tone() or @hears_notice() {
+  } else if @hears_tone() or @hears_notice_or_announcement() {
     @finish()
   } else if @prompt is some(prompt) and prompt.expects_key and not @hears_languages() {
     turn = prompt.turn
@@ -73,49 +72,16 @@ fn Phone.go_on_without_key(edit self) {
   }
 }
 
-test "pressing keys ahead ends where pressing them patiently does, up to the first invalid one" (
-  seed: u32,
-) {
-  var rng = random.new(seed)
-  setup = Setup.draw(edit rng)
-  agents = setup.draw_agents(edit rng)
-  roster = setup.draw_first_roster(edit rng)
-  var keys = setup.draw_first_keys(edit rng)
-  for _ in 0..rng.below(12) { keys += setup.draw_keys(edit rng) }
+fn Phone.expect_unanswered_offer(self) {
+  expect @transfer?.handover.to is not some(:callback(_))
 
-  var patient = Phone.new(setup, agents, roster)
-  patient.report(:answered)
-  for key in keys {
-    if patient.hears_tone() { break }
-
-    // The offer's 2 and 3 are invalid when they're held, as A is anywhere.
-    needs_offer = key is '2' | '3' and patient.is_waiting() and not patient.hears_languages()
-    patient.report(:key(if needs_offer { 'A' } else { key }))
-    patient.hear_notices()
-  }
-
-  var hasty = Phone.new(setup, agents, roster)
-  for key in keys { hasty.report(:key(key)) }
-  hasty.report(:answered)
-  hasty.hear_notices()
-
-  // The second round shows that no key was left over.
-  for _ in 0..2 {
-    expect hasty.prompt?.sounds == patient.prompt?.sounds
-    expect hasty.transfer?.handover == patient.transfer?.handover
-    was_apology = patient.hears_tone()
-    hasty.finish()
-    patient.finish()
-
-    // Only the patient caller can have had an offer yet, so the other gets hold in place of this
-    // one.
-    if was_apology and patient.is_waiting() and patient.prompt?.expects_key == true {
-      patient.report(:key('1'))
-    }
-  }
+  // Once in a queue, the caller never gets as far as a list of languages.
+  expect @call.queue() is none or @is_waiting() or @hears_tone()
 }
 
-test "keys for the menus never answer the offer, whichever recordings are missing" (seed: u32) {
+// Has ten callers key their way through one helpline's menus, with a `pause` after each key, and
+// expects that none of them answers the offer.
+fn key_through_menus(seed: u32, pause: fn(edit Phone, edit Rng)) {
   var rng = random.new(seed)
   setup = Setup.draw(edit rng)
   for _ in 0..10 {
@@ -123,28 +89,9 @@ test "keys for the menus never answer the offer, whichever recordings are missin
     phone.report(:answered)
     for key in setup.draw_route(edit rng) {
       phone.report(:key(key))
-      if rng.below(2) == 0 { phone.hear_notices() }
-      expect phone.transfer?.handover.to is not some(:callback(_))
-
-      // Once in a queue, the caller never gets as far as a list of languages.
-      expect phone.call.queue() is none or phone.is_waiting() or phone.hears_tone()
-    }
-  }
-}
-
-test "keys for the menus never answer the offer after a silence, an apology or a failed transfer" (
-  seed: u32,
-) {
-  var rng = random.new(seed)
-  setup = Setup.draw(edit rng)
-  for _ in 0..10 {
-    var phone = Phone.new(setup, setup.draw_agents(edit rng), setup.draw_first_roster(edit rng))
-    phone.report(:answered)
-    for key in setup.draw_route(edit rng) {
-      for _ in 0..rng.below(4) { phone.go_on_without_key() }
-      phone.report(:key(key))
-      expect phone.transfer?.handover.to is not some(:callback(_))
-      expect phone.call.queue() is none or phone.is_waiting() or phone.hears_tone()
+      phone.expect_unanswered_offer()
+      pause(edit phone, edit rng)
+      phone.expect_unanswered_offer()
     }
   }
 }
@@ -166,6 +113,62 @@ fn announced_digits(prompt: Prompt, menus: [Menu], is_after_nine: Bool) -> Text 
   })
 
   digits.join("")
+}
+
+test "pressing keys ahead ends where pressing them patiently does, up to the first invalid one" (
+  seed: u32,
+) {
+  var rng = random.new(seed)
+  setup = Setup.draw(edit rng)
+  agents = setup.draw_agents(edit rng)
+  roster = setup.draw_first_roster(edit rng)
+  var keys = setup.draw_first_keys(edit rng)
+  for _ in 0..rng.below(12) { keys += setup.draw_keys(edit rng) }
+
+  var patient = Phone.new(setup, agents, roster)
+  patient.report(:answered)
+  for key in keys {
+    if patient.hears_tone() { break }
+
+    // The offer's 2 and 3 are invalid when they're held, as A is anywhere.
+    needs_offer = key is '2' | '3' and patient.is_waiting() and not patient.hears_languages()
+    patient.report(:key(if needs_offer { 'A' } else { key }))
+    patient.finish_prompts_that_hold_keys()
+  }
+
+  var hasty = Phone.new(setup, agents, roster)
+  for key in keys { hasty.report(:key(key)) }
+  hasty.report(:answered)
+  hasty.finish_prompts_that_hold_keys()
+
+  // The second round shows that no key was left over.
+  for _ in 0..2 {
+    expect hasty.prompt?.sounds == patient.prompt?.sounds
+    expect hasty.transfer?.handover == patient.transfer?.handover
+    was_apology = patient.hears_tone()
+    hasty.finish()
+    patient.finish()
+
+    // Only the patient caller can have had an offer yet, so the other gets hold in place of this
+    // one.
+    if was_apology and patient.is_waiting() and patient.prompt?.expects_key == true {
+      patient.report(:key('1'))
+    }
+  }
+}
+
+test "keys for the menus never answer the offer, whichever recordings are missing" (seed: u32) {
+  key_through_menus(seed, (edit phone, edit rng) => {
+    if rng.below(2) == 0 { phone.finish_prompts_that_hold_keys() }
+  })
+}
+
+test "keys for the menus never answer the offer after a silence, an apology or a failed transfer" (
+  seed: u32,
+) {
+  key_through_menus(seed, (edit phone, edit rng) => {
+    for _ in 0..rng.below(4) { phone.go_on_without_key() }
+  })
 }
 
 test "a menu takes just the digits that it announces, less a list's 1 to 3 after a dropped 9" (
@@ -190,7 +193,7 @@ test "a menu takes just the digits that it announces, less a list's 1 to 3 after
       }
     }
 
-    phone.hear_notices()
+    phone.finish_prompts_that_hold_keys()
     if step is :press(key) {
       is_after_dropped_nine = was_apology and key == '9'
     } else if not was_apology
@@ -206,8 +209,8 @@ test "a menu takes just the digits that it announces, less a list's 1 to 3 after
       var other = copy phone
       other.report(:key(digit))
       is_announced = announced_digits(prompt, setup.menus, is_after_nine).has(digit)
-      is_split = is_after_dropped_nine and phone.hears_languages() and digit <= '3'
-      expect other.hears_tone() == (not is_announced or is_split)
+      is_refused = is_after_dropped_nine and phone.hears_languages() and digit <= '3'
+      expect other.hears_tone() == (not is_announced or is_refused)
     }
   }
 }
