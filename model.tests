@@ -434,7 +434,10 @@ fn rare_cases(before: Model, event: Event, after: Model) -> List<Text> {
     cases.push("a doubled {Char(key)} at {before.place}")
   }
 
-  if event is :key(key) and before.refuses(key) { cases.push("a split key at {before.place}") }
+  if event is :key(key) and before.refuses(key) {
+    cases.push("a key refused after a dropped 9 at {before.place}")
+  }
+
   if after.turn == before.turn { return cases }
 
   if 0 < after.answers.size < before.answers.size { cases.push("back to a later menu") }
@@ -507,11 +510,61 @@ fn rare_cases(before: Model, event: Event, after: Model) -> List<Text> {
   cases
 }
 
+const expected_rare_cases: List<Text> = [
+  // Menus and languages.
+  "back to a later menu",
+  "an invalid key pressed ahead",
+  "a late change of language",
+  "a language chosen on hold",
+  // Doubled keys.
+  "a doubled 2 at offer",
+  "a doubled 2 at hold",
+  "a doubled 3 at offer",
+  "a doubled 3 at hold",
+  "a doubled 3 at accepting_language",
+  // A dropped 9.
+  "a key refused after a dropped 9 at changing_language",
+  "a key refused after a dropped 9 at accepting_language",
+  "a key refused after a dropped 9 at hold",
+  // The announcement.
+  "a held callback",
+  "a doubled 2 held for the announcement",
+  "a doubled 3 held for the announcement",
+  "keys held behind a doubled one",
+  "a key held through two announcements",
+  "held keys cleared by an agent",
+  // Failed transfers.
+  "a failed callback",
+  "a failed agent who is listed twice",
+  // Cover.
+  "the front desk's agent under cover",
+  "their own team's agent under cover",
+  "a callback under cover",
+  "cover ending",
+  // The first recording of an offer when the caller's language isn't on duty.
+  "off duty, from not_on_duty",
+  "off duty, from callback_option",
+  "off duty, from other_language_option",
+  "closed, from closed",
+  "closed, from not_on_duty",
+  "closed, from callback_option",
+  "no opening and no options",
+]
+
 test "the random calls reach the rare cases, in every language" {
   var seen = Set<Text>()
   for seed in 0..2000 {
     compare_call(u32(seed), (before, event, after) => seen.extend(rare_cases(before, event, after)))
   }
 
-  expect seen.size == 31 + 2 * Language.all.size
+  var expected = Set.of(expected_rare_cases)
+  for language in Language.all {
+    expected.add("a menu missing in {language}")
+    expected.add("accepting {language}")
+  }
+
+  missing = expected.difference(seen).keys()
+  unexpected = seen.difference(expected).keys()
+  expect missing == []
+  expect unexpected == []
 }
