@@ -111,7 +111,7 @@ pub type Flow {
   pub readonly was_silent: Bool = false,
   // Whether the caller is being told that their last key was invalid.
   pub readonly is_apologizing: Bool = false,
-  // Whether their last key was a 9 that an apology dropped. Only keys.stet reads or writes it.
+  // Whether their last key was a 9 that an apology dropped. Only `press` and `end_prompt` write it.
   pub readonly has_dropped_nine: Bool = false,
   // The key that began the prompt that's playing. It's none if no key did, or once the prompt ends.
   pub readonly prompt_key: Key? = none,

@@ -12,11 +12,11 @@ import ./rules {
   announces_listed_languages, asked_for_any_callback, awaits_agent, count_used_keys, destination,
   explains_stage, follows_choices, has_offer, has_right_opening, held_past_prompt,
   holds_no_key_back, is_consistent, is_getting_person, is_hearing_offer, is_ignored, is_in_menu,
-  is_in_own_language, is_listed, is_listening, is_offered_key, is_playable, is_valid_key,
-  is_where_answers_lead, keeps_answers, keeps_progress, makes_offer_again, language_page,
-  last_key_used, overlooks_no_agent, plays_announcement_once, press_in, queue_waited_in,
-  skips_no_spoken_menu, stage_before_keys, stops_at_invalid_key, suits_caller, takes_in_order,
-  tells_truth, took_up_offer, tracks_offer, tracks_prompt_key, uses_no_doubled_key,
+  is_in_own_language, is_listed, is_listening, is_offered_key, is_playable, is_where_answers_lead,
+  keeps_answers, keeps_progress, language_page, last_key_used, makes_offer_again,
+  overlooks_no_agent, plays_announcement_once, press_in, queue_waited_in, skips_no_spoken_menu,
+  stage_before_keys, stops_at_invalid_key, suits_caller, takes_in_order, tells_truth, took_up_offer,
+  tracks_offer, tracks_prompt_key, uses_no_doubled_key,
 }
 
 part laws, promises
