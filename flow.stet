@@ -173,8 +173,8 @@ pub fn Flow.finish_prompt(edit self) -> Bool {
     else => return false
   }
 
-  // A notice and the announcement share this call, since with one for each, `Call.handle` is much
-  // harder to prove.
+  // A notice and the announcement share this call, since with one for each, `Call.handle` takes
+  // longer to prove.
   _ = @use_held_keys()
   true
 }

@@ -118,6 +118,9 @@ fn Flow.use_held_keys(edit self) -> Bool {
     identical(self, Flow { ..old self, held_keys: @held_keys })
   }
 
+  // The loop would stop at once, but this spares each held key the cost of setting it up.
+  if @holds_keys() { return false }
+
   var used = 0
   while used < @held_keys.size and @takes_keys() and not @ignores(@held_keys[used]) {
     invariant has_used_keys(old self, @held_keys[..used], self)
