@@ -10,7 +10,7 @@
 7. If I'm on hold with no language, I'm told the languages, and my language's keys choose it, except under rule 13.
 8. An offer never tells me "busy", "not on duty" or "closed" unless that was so when it was worked out.
 9. No roster changes my language or my answers, or ends my call.
-10. **The first offer.** Only my own key, or the music's end, begins it, and its 2 and 3 are invalid until then, however long they're held. After a failed transfer, a silence or an apology, or if neither my menu nor `not_recorded` can be spoken, I go to hold instead, and the offer follows the music or `#`.
+10. **The first offer.** Only my own key, or the music's end, begins it, and its 2 and 3 are invalid until then, however long they're held. After a failed transfer, a silence or an apology, or if neither my menu nor `not_recorded` can be spoken, I go to hold instead if no agent takes me, and the offer follows the music or `#`.
 11. **The announcement.** If it's recorded in my language, it plays whenever I would go to hold, until I've heard all of it, and then never again in that language. It's a prompt of its own with no silence timer, and hold follows. No key cuts it short: each waits, and then works as it does on hold. An agent who interrupts it clears those keys, even a `*`, and if that transfer fails, it plays from its start before my next hold.
 12. **A doubled key** never gets me a callback or another language that one press wouldn't have. A key is *doubled* if I press it before the end of a prompt that the same key began. So a held key is doubled if it's the same as the key used just before it, or as one that began an announcement that it waited for. Where a doubled key would book a callback, open the list of other languages or accept one, it's *ignored*, with no apology. Anywhere else it counts.
 13. **A dropped 9.** If my last key was a 9 that an apology dropped, a 1, 2 or 3 never chooses or accepts a language until the next prompt has ended. It's an invalid choice in both lists, and on hold with no language. If an agent cuts the apology off and the transfer fails, the next prompt is the one after the failure.
